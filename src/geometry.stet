@@ -7,3 +7,53 @@ pub type Position = Int where 0 <= it <= max_position
 pub data Point { x: Position, y: Position }
 
 pub fn Point.new(x: Position, y: Position) -> Point { Point { x, y } }
+
+Point is Shown {
+  fn text(self) -> Text { "{millimetres(@x)},{millimetres(@y)}" }
+}
+
+pub type Millimetres = Decimal(2)
+
+pub fn millimetres(steps: Int) -> Text { Millimetres.units(steps).text().without_trailing_zeros() }
+
+pub data Segment { from: Point, to: Point }
+
+// Positive if the point is to the left of the segment's line, and zero if it's on that line.
+pub fn Segment.side(self, point: Point) -> Int {
+  (@to.x - @from.x) * (point.y - @from.y) - (@to.y - @from.y) * (point.x - @from.x)
+}
+
+// How far along the segment the point lies, multiplied by the segment's length.
+pub fn Segment.progress(self, point: Point) -> Int {
+  (@to.x - @from.x) * (point.x - @from.x) + (@to.y - @from.y) * (point.y - @from.y)
+}
+
+pub fn Segment.length_squared(self) -> Int { @progress(@to) }
+
+pub fn Segment.has(self, point: Point) -> Bool {
+  if @from == @to { return point == @from }
+  @side(point) == 0 and 0 <= @progress(point) <= @length_squared()
+}
+
+// The last corner joins the first.
+pub type Polygon = List<Point> where it.size >= 3
+
+// Leaves out repeated points and those in the middle of a straight line, so that each edge is a
+// whole straight stretch.
+pub fn true_corners(points: [Point]) -> List<Point> {
+  var ring = copy points
+  ring.dedup()
+  if ring.size > 1 and ring.first() == ring.last() { _ = ring.pop() }
+
+  var corners = List<Point>()
+  for at, point in ring {
+    shortcut = Segment {
+      from: ring[(at + ring.size - 1) % ring.size],
+      to: ring[(at + 1) % ring.size],
+    }
+
+    if not shortcut.has(point) { corners.push(point) }
+  }
+
+  corners
+}

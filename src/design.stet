@@ -1,0 +1,162 @@
+// Reads a design, which README.md describes.
+import ./geometry { Millimetres, Point, Polygon, Position, max_position, millimetres }
+
+pub type Length = Int where 1 <= it <= max_position
+pub type BridgeCount = Int where it >= 1
+
+// Lengths are in steps.
+pub data Settings {
+  bridges: BridgeCount = 2,
+  bridge_width: Length = 300,
+  cutter: Length = 300,
+  clearance: Length = 500,
+}
+
+// How far the cutter stays raised for a bridge. It takes half of its own width from each end.
+pub fn Settings.gap(self) -> Int { @bridge_width + @cutter }
+
+pub data Shape { name: Text, corners: Polygon }
+
+pub data Panel {
+  name: Text,
+  settings: Settings = Settings {},
+  outlines: List<Shape> = [],
+  carvings: List<Shape> = [],
+}
+
+pub data Mistake { line: Int, message: Text }
+
+data Word { line: Int, text: Str }
+
+// A keyword with the words after it, including any lines of points below it.
+data Statement { keyword: Word, arguments: List<Word> }
+
+fn Word.mistake(self, message: Str) -> Mistake { Mistake { line: @line, message } }
+
+fn statements(text: Str) -> List<Statement> {
+  var found = List<Statement>()
+  for index, line in text.trim_prefix("\u{feff}").lines() {
+    words = line.cut('#').0.words().map(word => Word { line: index + 1, text: word })
+    first = words.first() else continue
+
+    // Points that don't fit on one line may go on over the next ones.
+    if first.text.has(',') and not found.is_empty() {
+      found[found.size - 1].arguments.extend(words)
+    } else {
+      found.push(Statement { keyword: first, arguments: words[1..] })
+    }
+  }
+
+  found
+}
+
+fn read_position(text: Str) -> Position? { Position.of((try Millimetres.read(text)).units) }
+
+fn read_point(word: Word) -> Point {
+  if word.text.cut(',') is (left, some(right))
+      and read_position(left) is some(x)
+      and read_position(right) is some(y) {
+    return Point(x, y)
+  }
+
+  fail word.mistake(
+    "{word.text} isn't a point such as 12.5,40, in hundredths from 0 to {millimetres(max_position)}"
+  )
+}
+
+fn Statement.only_argument(self) -> Word {
+  [word] = @arguments else fail @keyword.mistake("{@keyword.text} takes one value")
+  word
+}
+
+fn Statement.length(self) -> Length {
+  word = @only_argument()
+  if read_position(word.text) is some(steps) and steps > 0 { return steps }
+  fail word.mistake(
+    "{word.text} isn't a length in hundredths from 0.01 to {millimetres(max_position)}"
+  )
+}
+
+fn Statement.bridge_count(self) -> BridgeCount {
+  word = @only_argument()
+  if word.text.to_int() is some(count) and count >= 1 { return count }
+  fail word.mistake("{word.text} isn't a whole number of bridges, from 1 up")
+}
+
+const name_characters = ascii_set_where(c => c is 'a'..='z' | 'A'..='Z' | '0'..='9' | '-' | '_')
+
+fn Statement.panel_name(self) -> Text {
+  word = @only_argument()
+  if not word.text.bytes.all(c => name_characters.has(c)) {
+    fail word.mistake(
+      "a panel's name becomes a file's, so use only A to Z, a to z, digits, - and _"
+    )
+  }
+
+  word.text
+}
+
+fn Statement.shape(self) -> Shape {
+  name = @arguments.first() else fail @keyword.mistake("expected a name, and then points")
+  if name.text.has(',') { fail name.mistake("expected a name before the points") }
+  points = @arguments[1..].map(word => read_point(word))
+  corners = Polygon.of(geometry.true_corners(points))
+    else fail name.mistake("{name.text} needs three points that aren't in a line")
+
+  Shape { name: name.text, corners }
+}
+
+fn Word.use_once(self, edit used: Set<Text>, what: Str) {
+  if used.has(what) { fail @mistake("{what} is given twice") }
+  used.add(what)
+}
+
+fn read_panel(heading: Statement, body: [Statement]) -> Panel {
+  var panel = Panel { name: heading.panel_name() }, used = Set<Text>()
+  for statement in body {
+    keyword = statement.keyword
+    match keyword.text {
+      "outline" | "carving" => {
+        shape = statement.shape()
+        keyword.use_once(edit used, "{keyword.text} {shape.name}")
+        if keyword.text == "outline" {
+          panel.outlines.push(shape)
+        } else {
+          panel.carvings.push(shape)
+        }
+
+        continue
+      }
+      "bridges" => panel.settings.bridges = statement.bridge_count()
+      "bridge-width" => panel.settings.bridge_width = statement.length()
+      "cutter" => panel.settings.cutter = statement.length()
+      "clearance" => panel.settings.clearance = statement.length()
+      else => fail keyword.mistake("{keyword.text} isn't a keyword")
+    }
+
+    keyword.use_once(edit used, keyword.text)
+  }
+
+  if panel.outlines.is_empty() { fail heading.keyword.mistake("{panel.name} has no outline") }
+  panel
+}
+
+pub fn read(text: Str) -> List<Panel> {
+  all = statements(text)
+  if all.is_empty() { fail Mistake { line: 1, message: "the design is empty" } }
+
+  var panels = List<Panel>(), used = Set<Text>(), rest = all[..]
+  while rest.first() is some(heading) {
+    if heading.keyword.text != "panel" { fail heading.keyword.mistake("expected panel NAME") }
+    below = rest[1..]
+    end = below.find_where(statement => statement.keyword.text == "panel") else below.size
+    panel = read_panel(heading, below[..end])
+
+    // A machine's memory card may not tell the cases of letters apart.
+    heading.keyword.use_once(edit used, "panel {panel.name.lower_ascii()}")
+    panels.push(panel)
+    rest = below[end..]
+  }
+
+  panels
+}

@@ -1,0 +1,89 @@
+const triangle = "outline t 0,0 9,0 0,9"
+
+test "a design has panels, each with its own settings and shapes" {
+  text = """
+    # A comment
+    panel door
+      bridges 3
+      bridge-width 2.5
+      cutter 6
+      clearance 10
+      outline frame 0,0 100.25,0  # The points go on below.
+        100.25,50.5
+      carving कमल 1,1 2,1 2,2
+
+    panel side
+      outline frame 0,0 167772.15,0 0,0.01
+    """
+
+  expect read(text) == [
+    Panel {
+      name: "door",
+      settings: Settings { bridges: 3, bridge_width: 250, cutter: 600, clearance: 1000 },
+      outlines: [
+        Shape { name: "frame", corners: [Point(0, 0), Point(10025, 0), Point(10025, 5050)] },
+      ],
+      carvings: [
+        Shape { name: "कमल", corners: [Point(100, 100), Point(200, 100), Point(200, 200)] },
+      ],
+    },
+    Panel {
+      name: "side",
+      outlines: [
+        Shape { name: "frame", corners: [Point(0, 0), Point(max_position, 0), Point(0, 1)] },
+      ],
+    },
+  ]
+}
+
+test "a file from Windows reads the same" {
+  expect read("\u{feff}panel a\r\n{triangle}\r\n") == read("panel a\n{triangle}")
+}
+
+test "points that aren't corners are dropped" {
+  expect read("panel a\noutline t 0,4 0,0 3,0 3,0 6,0 9,0 4.5,4.5 0,9 0,4")
+    == read("panel a\n{triangle}")
+}
+
+fn mistake_in(text: Str) -> Text {
+  _ = read(text) catch e { return "{e.line}: {e.message}" }
+  "none"
+}
+
+test "a mistake in the layout is reported with its line" {
+  expect mistake_in("# nothing") == "1: the design is empty"
+  expect mistake_in(each(triangle, "1,2")) == "1: expected panel NAME"
+  expect mistake_in("panel a") == "1: a has no outline"
+  expect mistake_in(each("panel", "panel a b")) == "1: panel takes one value"
+  expect mistake_in("panel ../a").starts_with("1: a panel's name becomes a file's")
+  expect mistake_in("panel a\nhole h") == "2: hole isn't a keyword"
+  expect mistake_in("panel a\noutline") == "2: expected a name, and then points"
+  expect mistake_in("panel a\noutline 0,0 1,0 1,1 0,1") == "2: expected a name before the points"
+}
+
+test "nothing may be given twice" {
+  expect mistake_in("panel a\n{triangle}\n{triangle}") == "3: outline t is given twice"
+  expect mistake_in("panel a\ncutter 1\ncutter 2") == "3: cutter is given twice"
+  expect mistake_in("panel a\n{triangle}\npanel A\n{triangle}") == "3: panel a is given twice"
+}
+
+test "a number that the machine can't use is refused" {
+  point =
+    each("1", "1,", "-1,0", "0,167772.16", "0.001,0", "1,2,3", "x,y", "99999999999999999999,0")
+  expect mistake_in("panel a\noutline t\n0,0 {point}").starts_with("3: {point} isn't a point")
+  expect mistake_in("panel a\ncutter 0").starts_with("2: 0 isn't a length")
+  expect mistake_in("panel a\nbridges 0") == "2: 0 isn't a whole number of bridges, from 1 up"
+}
+
+test "a shape has to have some area" {
+  expect mistake_in("panel a\noutline t {each("", "1,1", "0,0 5,5", "0,0 1,1 2,2")}")
+    == "2: t needs three points that aren't in a line"
+}
+
+test "a damaged design is read or refused" (position: u16, new_byte: u8?) {
+  var input =
+    copy "panel a\nbridges 2\ncutter 1.5\n{triangle}\n1,1 # c\ncarving c 1,1 2,1 2,2".bytes
+  index = Int(position) % input.size
+  if new_byte is some(byte) { input[index] = byte } else { input.truncate(index) }
+  _ = mistake_in(input.utf8_lossy())
+}
