@@ -57,3 +57,20 @@ pub fn true_corners(points: [Point]) -> List<Point> {
 
   corners
 }
+
+// The edge that leaves the corner at this position.
+pub fn edge(corners: [Point], at: Size) -> Segment {
+  Segment { from: corners[at], to: corners[if at + 1 == corners.size { 0 } else { at + 1 }] }
+}
+
+// Whether the polygon winds round the point. A point on an edge may count either way.
+pub fn surrounds(corners: [Point], point: Point) -> Bool {
+  var turns = 0
+  for at in 0..corners.size {
+    segment = edge(corners, at)
+    if segment.from.y <= point.y < segment.to.y and segment.side(point) > 0 { turns += 1 }
+    if segment.to.y <= point.y < segment.from.y and segment.side(point) < 0 { turns -= 1 }
+  }
+
+  turns != 0
+}

@@ -1,0 +1,102 @@
+// Finds which outlines enclose others, and orders the cuts from the inside out.
+import ./bounds { Bounds, Tree }
+import ./design { Shape }
+import ./geometry
+
+// Outlines that don't touch are nested or apart, so one point of the inner one tells which.
+pub spec fn encloses(outer: Shape, inner: Shape) -> Bool {
+  is_within(Bounds.around(inner.corners), Bounds.around(outer.corners))
+    and geometry.surrounds(outer.corners, inner.corners[0])
+}
+
+fn is_within(inner: Bounds, outer: Bounds) -> Bool {
+  outer.left < inner.left <= inner.right < outer.right
+    and outer.bottom < inner.bottom <= inner.top < outer.top
+}
+
+// Returns the positions of the outlines around this one. The tree holds the outlines' bounds.
+fn enclosers(outlines: [Shape], tree: Tree, inner: Size) -> List<Size> {
+  proved require tree.items == outlines.map(outline => Bounds.around(outline.corners))
+  claim every outer in result {
+    outer < outlines.size and tree.items[outer].left < tree.items[inner].left
+  }
+
+  claim every outer in 0..outlines.size {
+    if encloses(outlines[outer], outlines[inner]) { result.has(outer) }
+  }
+
+  tree.search(tree.items[inner]).filter(outer => {
+    is_within(tree.items[inner], tree.items[outer])
+      and geometry.surrounds(outlines[outer].corners, outlines[inner].corners[0])
+  })
+}
+
+// Returns a depth that's greater than that of each of the outer outlines.
+fn depth_inside(outers: [Size], depths: [Int]) -> Int {
+  claim every outer in outers { result > depths[outer] }
+
+  var depth = 0
+  for outer in outers { depth = max(depth, depths[outer] + 1) }
+  depth
+}
+
+// An outline reaches further left than anything inside it, so going from left to right finds its
+// depth before theirs.
+fn depths_from(outers: [List<Size>], bounds: [Bounds]) -> List<Int> {
+  proved require outers.size == bounds.size
+  proved require every inner in 0..outers.size {
+    every outer in outers[inner] {
+      outer < bounds.size and bounds[outer].left < bounds[inner].left
+    }
+  }
+
+  claim result.size == outers.size
+  claim every inner in 0..outers.size {
+    every outer in outers[inner] { result[inner] > result[outer] }
+  }
+
+  from_left = positions(outers.size).sorted_by(id => bounds[id].left)
+  var found = List.filled(outers.size, 0)
+  for at, inner in from_left {
+    invariant every done in 0..at {
+      every outer in outers[from_left[done]] { found[from_left[done]] > found[outer] }
+    }
+
+    prove every done in 0..at { bounds[from_left[done]].left <= bounds[inner].left }
+    found[inner] = depth_inside(outers[inner], found)
+  }
+
+  found
+}
+
+// Returns how many outlines each one is inside.
+pub fn depths(outlines: [Shape]) -> List<Int> {
+  claim result.size == outlines.size
+  claim every inner in 0..outlines.size {
+    every outer in 0..outlines.size {
+      if encloses(outlines[outer], outlines[inner]) { result[inner] > result[outer] }
+    }
+  }
+
+  tree = Tree(outlines.map(outline => Bounds.around(outline.corners)))
+  depths_from(List.filled_by(outlines.size, inner => enclosers(outlines, tree, inner)), tree.items)
+}
+
+fn positions(count: Size) -> List<Size> { List.filled_by(count, id => id) }
+
+// Returns the outlines' positions in the order to cut them: deepest first, and then as drawn.
+pub fn cut_order(outlines: [Shape]) -> List<Size> {
+  // Every outline is cut, and just once.
+  claim result.size == outlines.size and every id in result { id < outlines.size }
+  claim every id in 0..outlines.size { result.has(id) }
+
+  // Nothing is cut after an outline that surrounds it.
+  claim every later in 0..result.size {
+    every earlier in 0..later {
+      not encloses(outlines[result[earlier]], outlines[result[later]])
+    }
+  }
+
+  depth = depths(outlines)
+  positions(outlines.size).sorted_by(id => -depth[id])
+}

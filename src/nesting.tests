@@ -1,0 +1,75 @@
+import random
+import ./design
+import ./geometry { Point }
+
+fn names_in_order(shapes: Str) -> Text {
+  outlines = design.read("panel p\n{shapes}")[0].outlines
+  cut_order(outlines).map(id => outlines[id].name).join(" ")
+}
+
+test "the deepest outlines come first, and equals stay as drawn" {
+  expect names_in_order("""
+    outline frame 0,0 100,0 100,100 0,100
+    outline right 60,10 90,10 90,90 60,90
+    outline island 20,20 30,20 30,30
+    outline left 10,10 10,90 50,90 50,10
+    """)
+    == "island right left frame"
+}
+
+test "an outline in another's bay isn't inside it" {
+  expect names_in_order("""
+    outline cup 0,0 90,0 90,90 60,90 60,30 30,30 30,90 0,90
+    outline in-bay 40,40 50,40 50,50
+    outline in-arm 10,40 20,40 20,50
+    """)
+    == "in-arm cup in-bay"
+}
+
+test "a point that's level with a corner is placed rightly" {
+  expect names_in_order("""
+    outline diamond 50,0 100,50 50,100 0,50
+    outline outside 1,1 9,1 1,9
+    outline inside 40,50 60,50 50,60
+    """)
+    == "inside diamond outside"
+}
+
+// Draws squares and diamonds inside one another. An outline's name begins with those around it.
+fn draw(edit outlines: List<Shape>, edit rng: random.Rng, name: Text, x: Int, y: Int, reach: Int) {
+  offsets = if rng.below(2) == 0 {
+    [(-1, -1), (1, -1), (1, 1), (-1, 1)]
+  } else {
+    [(0, -1), (1, 0), (0, 1), (-1, 0)]
+  }
+
+  var corners = List.filled_by(4, at => Point(x + offsets[at].0 * reach, y + offsets[at].1 * reach))
+  if rng.below(2) == 0 { corners.reverse() }
+  outlines.push(Shape { name, corners })
+  if reach < 50 { return }
+  for at, (across, up) in offsets {
+    if rng.below(2) == 0 {
+      draw(
+        edit outlines,
+        edit rng,
+        "{name}{at}",
+        x + across * reach / 2,
+        y + up * reach / 2,
+        reach / 5,
+      )
+    }
+  }
+}
+
+test "shuffled outlines are found at the depths where they were drawn" (seed: u32) {
+  var rng = random.new(seed), outlines = List<Shape>()
+  draw(edit outlines, edit rng, "a", 5000, 5000, 5000)
+  draw(edit outlines, edit rng, "b", 15_001, 5000, 5000)
+  rng.shuffle(edit outlines)
+  expect depths(outlines) == outlines.map(outline => outline.name.size - 1)
+
+  names = cut_order(outlines).map(id => outlines[id].name)
+  for at, name in names {
+    expect not names[at + 1..].any(later => later.starts_with(name))
+  }
+}
