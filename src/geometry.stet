@@ -18,6 +18,10 @@ pub fn millimetres(steps: Int) -> Text { Millimetres.units(steps).text().without
 
 pub data Segment { from: Point, to: Point }
 
+Segment is Shown {
+  fn text(self) -> Text { "{@from} to {@to}" }
+}
+
 // Positive if the point is to the left of the segment's line, and zero if it's on that line.
 pub fn Segment.side(self, point: Point) -> Int {
   (@to.x - @from.x) * (point.y - @from.y) - (@to.y - @from.y) * (point.x - @from.x)
@@ -30,9 +34,31 @@ pub fn Segment.progress(self, point: Point) -> Int {
 
 pub fn Segment.length_squared(self) -> Int { @progress(@to) }
 
-pub fn Segment.has(self, point: Point) -> Bool {
-  if @from == @to { return point == @from }
-  @side(point) == 0 and 0 <= @progress(point) <= @length_squared()
+pub fn Segment.length(self) -> F64 { F64(@length_squared()).sqrt() }
+
+// Whether the point is at most `reach` from some part of the segment.
+pub fn Segment.is_near(self, point: Point, reach: Int) -> Bool {
+  progress = @progress(point)
+  if 0 < progress < @length_squared() {
+    side = i128(@side(point))
+    return side * side <= i128(reach * reach) * i128(@length_squared())
+  }
+
+  nearer_end = if progress <= 0 { @from } else { @to }
+  Segment { from: nearer_end, to: point }.length_squared() <= reach * reach
+}
+
+fn Segment.separates(self, other: Segment) -> Bool {
+  @side(other.from).sign() * @side(other.to).sign() < 0
+}
+
+// Whether the segments are at most `reach` apart. Unless they cross, they're closest at an end.
+pub fn Segment.comes_within(self, other: Segment, reach: Int) -> Bool {
+  (@separates(other) and other.separates(self))
+    or @is_near(other.from, reach)
+    or @is_near(other.to, reach)
+    or other.is_near(@from, reach)
+    or other.is_near(@to, reach)
 }
 
 // The last corner joins the first.
@@ -52,7 +78,7 @@ pub fn true_corners(points: [Point]) -> List<Point> {
       to: ring[(at + 1) % ring.size],
     }
 
-    if not shortcut.has(point) { corners.push(point) }
+    if not shortcut.is_near(point, 0) { corners.push(point) }
   }
 
   corners

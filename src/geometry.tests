@@ -1,0 +1,45 @@
+type Small = Int where 0 <= it <= 12
+
+fn segment(x1: Int, y1: Int, x2: Int, y2: Int) -> Segment {
+  Segment { from: Point(x1, y1), to: Point(x2, y2) }
+}
+
+fn samples(line: Segment) -> List<(F64, F64)> {
+  List.filled_by(
+    101,
+    at => (
+      F64(line.from.x * (100 - at) + line.to.x * at) / 100,
+      F64(line.from.y * (100 - at) + line.to.y * at) / 100,
+    ),
+  )
+}
+
+test "distances agree with sampling both segments" (a: [Small; 4], b: [Small; 4], reach: Small) {
+  first = segment(a[0], a[1], a[2], a[3])
+  second = segment(b[0], b[1], b[2], b[3])
+  others = samples(second)
+  var least = F64.infinity()
+  for (x, y) in samples(first) {
+    for (u, v) in others {
+      least = min(least, ((x - u) * (x - u) + (y - v) * (y - v)).sqrt())
+    }
+  }
+
+  // Every point of a segment is within 0.085 of a sample.
+  if least < F64(reach) { expect first.comes_within(second, reach) }
+  if least > F64(reach) + 0.17 { expect not first.comes_within(second, reach) }
+}
+
+test "a distance of exactly the reach is within it" {
+  slope = segment(0, 0, 40, 30)
+  point = each(Point(17, 19), Point(43, 34))
+  expect slope.is_near(point, 5) and not slope.is_near(point, 4)
+  expect slope.comes_within(each(segment(20, 15, 20, 40), segment(0, 30, 40, 0)), 0)
+  expect not slope.comes_within(segment(44, 33, 48, 36), 4)
+}
+
+test "the largest distances don't overflow" {
+  diagonal = segment(0, 0, max_position, max_position)
+  expect diagonal.is_near(Point(0, max_position), max_position)
+  expect not diagonal.is_near(Point(0, max_position), max_position / 2)
+}
