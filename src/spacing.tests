@@ -36,3 +36,22 @@ test "an outline may not cross, touch or retrace itself" {
 test "a sharp tip and a finely drawn corner are no clash" {
   expect clashes_in(["tip 0,0 90,2 0,4", "round 0,20 49,20 49.7,20.3 50,21 50,50"]).is_empty()
 }
+
+test "a waist that the cutter would cut through is reported, wherever the outline starts" {
+  var points: List<Str> = ["0,0", "90,0", "90,40", "45,3", "0,40"]
+  if each(false, true) { points.reverse() }
+  start = each(0..5)
+  drawn = "waist {(points[start..] + points[..start]).join(" ")}"
+  expect clashes_in([drawn]) == ["the cutter would cut through a neck of waist, at 45,3"]
+  expect clashes_in([drawn.replace("45,3", "45,3.01")]).is_empty()
+}
+
+test "a bay whose mouth the cutter would close is reported" {
+  drawn = "bay 0,0 90,0 90,90 46,90 70,30 20,30 44,90 0,90"
+  expect clashes_in([drawn]) is [message] and message.contains("a neck of bay")
+  expect clashes_in([drawn.replace("46,90", "48,90")]).is_empty()
+}
+
+test "a slot that the cutter clears altogether is no neck" {
+  expect clashes_in(["keyway 0,0 40,0 40,20 120,20 120,23 40,23 40,40 0,40"]).is_empty()
+}
