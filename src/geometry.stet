@@ -36,6 +36,17 @@ pub fn Segment.length_squared(self) -> Int { @progress(@to) }
 
 pub fn Segment.length(self) -> F64 { F64(@length_squared()).sqrt() }
 
+// Returns the point of the grid that's nearest to the one this many steps along the segment.
+pub fn Segment.point_at(self, distance: Int) -> Point {
+  share = F64(distance) / @length()
+  Point(position_between(@from.x, @to.x, share), position_between(@from.y, @to.y, share))
+}
+
+fn position_between(from: Position, to: Position, share: F64) -> Position {
+  (F64(from) + F64(to - from) * share).round().to_int(0, max_position)
+    else panic("the point is on the segment")
+}
+
 // Whether the point is at most `reach` from some part of the segment.
 pub fn Segment.is_near(self, point: Point, reach: Int) -> Bool {
   progress = @progress(point)

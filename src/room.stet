@@ -1,0 +1,87 @@
+// Finds the parts of an edge where a bridge may go: away from carving, and away from other cuts,
+// which would eat into the bridge or the wood that it holds on to.
+import ./bounds { Bounds, Tree }
+import ./design { Panel }
+import ./edges { Edge, Edges }
+import ./geometry { Point, Segment }
+
+// A panel, made ready for searching.
+pub type Board {
+  pub readonly panel: Panel,
+  pub readonly cuts: Edges,
+  pub readonly carving_edges: Edges,
+  carving_bounds: Tree,
+}
+
+pub fn Board.new(panel: Panel) -> Board {
+  Board {
+    panel,
+    cuts: Edges(panel.outlines),
+    carving_edges: Edges(panel.carvings),
+    carving_bounds: Tree(panel.carvings.map(carving => Bounds.around(carving.corners))),
+  }
+}
+
+pub fn Board.is_carved(self, point: Point) -> Bool {
+  @carving_bounds.search(Bounds.at(point))
+    .any(id => geometry.surrounds(@panel.carvings[id].corners, point))
+}
+
+// Part of an edge, in steps from the edge's start.
+pub data Span { start: Int, end: Int }
+
+// Returns the part of the edge's line that's less than `reach` from the obstacle. That zone is a
+// disc at each of the obstacle's ends and a straight side between them on each hand, so the line
+// enters and leaves it by those.
+fn shadow(edge: Segment, obstacle: Segment, reach: F64) -> Span? {
+  // These are measured along the edge and across it.
+  length = edge.length()
+  (x1, y1) = (F64(edge.progress(obstacle.from)) / length, F64(edge.side(obstacle.from)) / length)
+  (x2, y2) = (F64(edge.progress(obstacle.to)) / length, F64(edge.side(obstacle.to)) / length)
+
+  var crossings = List<F64>()
+  for (x, y) in [(x1, y1), (x2, y2)] {
+    if y.abs() < reach {
+      half_chord = (reach * reach - y * y).sqrt()
+      crossings.extend([x - half_chord, x + half_chord])
+    }
+  }
+
+  for offset in [-reach / obstacle.length(), reach / obstacle.length()] {
+    share = (y1 + offset * (x2 - x1)) / (y1 - y2)
+    if y1 != y2 and 0 <= share <= 1 { crossings.push(x1 + share * (x2 - x1) + offset * (y1 - y2)) }
+  }
+
+  crossings.sort_by(x => x)
+  Span { start: whole((try crossings.first()).floor()), end: whole((try crossings.last()).ceil()) }
+}
+
+fn whole(steps: F64) -> Int { steps.to_int() else panic("distances on a panel are finite") }
+
+// Rounding a point to the grid moves it less than this many steps.
+const slack = 1
+
+fn Board.shadows(self, edge: Edge) -> List<Span> {
+  cutter = @panel.settings.cutter + slack
+  clearance = @panel.settings.clearance + slack
+  other_cuts = @cuts.near(edge.segment, cutter).filter(other => other != edge)
+  carvings = @carving_edges.near(edge.segment, clearance)
+  other_cuts.filter_map(other => shadow(edge.segment, other.segment, F64(cutter)))
+    + carvings.filter_map(other => shadow(edge.segment, other.segment, F64(clearance)))
+}
+
+// Returns the parts of an edge where the cutter may be raised, in order.
+pub fn Board.free_spans(self, edge: Edge) -> List<Span> {
+  // The neighbouring edges shade both ends, so every free span lies between two shadows.
+  var spans = List<Span>(), shaded_to = 0
+  for shaded in @shadows(edge).sorted_by(span => span.start) {
+    is_free = shaded_to < shaded.start
+      and F64(shaded.start) < edge.segment.length()
+      and not @is_carved(edge.segment.point_at(shaded_to))
+
+    if is_free { spans.push(Span { start: shaded_to, end: shaded.start }) }
+    shaded_to = max(shaded_to, shaded.end)
+  }
+
+  spans
+}

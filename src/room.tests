@@ -1,0 +1,54 @@
+import ./design { Settings, Shape }
+
+// The free spans of a square's first edge, which runs from 0,20 to 100,20.
+fn spans_beside(others: Str) -> List<(Int, Int)> {
+  board = Board(design.read("panel p\noutline a 0,20 100,20 100,120 0,120\n{others}")[0])
+  board.free_spans(board.cuts.all[0]).map(span => (span.start, span.end))
+}
+
+test "a bare edge is free, apart from its corners" { expect spans_beside("") == [(301, 9699)] }
+
+test "carving shades the part of an edge that's within the clearance" {
+  expect spans_beside("carving c 40,10 60,10 60,30 40,30") == [(301, 3499), (6501, 9699)]
+  expect spans_beside("carving c 40,10 60,10 60,17 40,17") == [(301, 3598), (6402, 9699)]
+  expect spans_beside("carving c 0,0 100,0 100,15 0,15") == []
+  expect spans_beside("carving c 0,0 100,0 100,14.99 0,14.99") == [(301, 9699)]
+}
+
+test "an edge that's deep inside carving has no room" {
+  expect spans_beside("carving c 0,0 200,0 200,200 0,200") == []
+}
+
+type Small = Int where 0 <= it <= 150
+
+test "the free spans agree with a look at each step" (
+  xs: [Small; 6],
+  ys: [Small; 6],
+  reach: Small,
+) {
+  corners = List.filled_by(6, at => Point(xs[at], ys[at]))
+  outline = geometry.Polygon.of(geometry.true_corners(corners[..3])) else return
+  carving = geometry.Polygon.of(geometry.true_corners(corners[3..])) else return
+  clearance = 1 + reach / 10
+  board = Board(Panel {
+    name: "p",
+    settings: Settings { cutter: 3, clearance },
+    outlines: [Shape { name: "a", corners: outline }],
+    carvings: [Shape { name: "c", corners: carving }],
+  })
+
+  edge = board.cuts.all[0]
+  spans = board.free_spans(edge)
+  for distance in 0..=whole(edge.segment.length().floor()) {
+    point = edge.segment.point_at(distance)
+
+    // A free step has to be clear, and one that's clear by three more steps has to be free.
+    is_free = spans.any(span => span.start <= distance <= span.end)
+    margin = if is_free { 0 } else { 3 }
+    is_clear = not geometry.surrounds(carving, point)
+      and [0, 1, 2].all(at => not geometry.edge(carving, at).is_near(point, clearance + margin))
+      and [1, 2].all(at => not geometry.edge(outline, at).is_near(point, 3 + margin))
+
+    expect is_free == is_clear
+  }
+}
