@@ -1,0 +1,58 @@
+import ./design
+import ./legacy { Stroke }
+
+const drawing = """
+  panel p
+  bridges 1
+  outline a 0,0 100,0 100,100 0,100
+  outline b 70,2 80,2 80,30
+  carving small 40,4 42,4 41,6
+  carving large 80,40 120,40 120,90 80,90
+  """
+
+// Reads a path in millimetres. The cutter is raised on the way to a point that follows a ^.
+fn track(path: Str) -> Track {
+  strokes = path.words().map(word => {
+    numbers = word.trim_prefix("^").split(',').filter_map(text => geometry.Millimetres.read(text))
+    Stroke { to: Point(numbers[0].units, numbers[1].units), is_cutting: not word.starts_with("^") }
+  })
+
+  Track { start: strokes[0].to, strokes: strokes[1..] }
+}
+
+fn check_square(path: Str) { check(Board(design.read(drawing)[0]), [0], [track(path)]) }
+
+fn check_first_edge(path: Str) { check_square("0,0 {path} 100,0 100,100 0,100 0,0") }
+
+test "a right path passes" { check_first_edge("10,0 ^13,0 ^16,0 50,0.02") }
+
+test "a path has to close, and go once round its own outline" {
+  expect check_square("0,0 10,0 ^16,0 100,0 100,100 0,100 0,0.01") fails :not_closed
+  expect check_square("0,0") fails :not_closed
+  path = each(
+    "0,0 10,0 ^16,0 50,0.03 100,0 100,100 0,100 0,0",
+    "0,0 20,0 10,0 ^16,0 100,0 100,100 0,100 0,0",
+    "0,0 10,0 ^16,0 100,0 100,100 0,0",
+    "0,0 10,0 ^16,0 100,0 100,100 0,100 0,0 100,0 0,0",
+    "1,0 10,0 ^16,0 100,0 100,100 0,100 0,0 1,0",
+  )
+
+  expect check_square(path) fails :off_outline
+}
+
+test "an outline may not be missing or out of order" {
+  board = Board(design.read(drawing)[0])
+  square = track("0,0 10,0 ^16,0 100,0 100,100 0,100 0,0")
+  triangle = track("70,2 80,2 80,10 ^80,16 80,30 70,2")
+  check(board, [1, 0], [triangle, square])
+  expect check(board, [1, 0], [square, triangle]) fails :off_outline
+  expect check(board, [1, 0], [triangle]) fails :wrong_count
+}
+
+test "each kind of bad bridge is caught" {
+  expect check_first_edge(each("", "10,0 ^16,0 20,0 ^26,0")) fails :bridge_count
+  expect check_first_edge("10,0 ^15.99,0") fails :short_bridge
+  expect check_first_edge(each("^6,0", "3,0 ^9,0", "72,0 ^78,0", "94,0 ^100,0")) fails :near_cut
+  expect check_first_edge("31,0 ^37,0") fails :near_carving
+  expect check_square("0,0 100,0 100,60 ^100,66 100,100 0,100 0,0") fails :near_carving
+}
