@@ -1,0 +1,114 @@
+// Turns a design's panels into checked machine files, in memory.
+import ./audit
+import ./bridges { Bridge }
+import ./design { Panel }
+import ./legacy { Legacy }
+import ./nesting
+import ./room { Board }
+import ./spacing
+import ./writer
+
+// The design can't be cut as it's drawn. Each problem is a line for the user.
+pub data Refused { problems: List<Text> }
+
+// A file didn't pass the old decoder or the audit, which means a bug in this program.
+pub data FailedCheck { panel: Text, reason: Text }
+
+// Only this module can make one, so no other file can be saved. `listing` describes its cuts.
+pub type MachineFile {
+  pub readonly name: Text,
+  pub readonly bytes: List<u8>,
+  pub readonly listing: Text,
+}
+
+// Returns the bridges of each outline.
+fn place_bridges(board: Board) -> List<List<Bridge>> {
+  claim if succeeds { bridges.place never failed }
+  claim if succeeds { result.size == board.panel.outlines.size }
+
+  var placed = List<List<Bridge>>(), problems = List<Text>()
+  for id, outline in board.panel.outlines {
+    found = bridges.place(board, id) catch e {
+      problems.push(
+        "{outline.name} has room for {e.room_for.with_noun("bridge", "bridges")}, and needs {board.panel.settings.bridges}"
+      )
+      continue
+    }
+
+    placed.push(found)
+  }
+
+  if not problems.is_empty() { fail Refused { problems } }
+  placed
+}
+
+fn list_cuts(name: Str, panel: Panel, order: [Size], placed: [List<Bridge>]) -> Text {
+  var listing = "{name}\n"
+  for at, id in order {
+    gaps = placed[id].map(bridge => "{bridge.gap}").join("; ")
+    listing.add("  {at + 1}. {panel.outlines[id].name}, raised from {gaps}\n")
+  }
+
+  listing
+}
+
+fn verify(board: Board, order: [Size], bytes: [u8]) {
+  claim if succeeds {
+    any Legacy.decode(file) returned tracks {
+      file == bytes
+        and tracks.size == order.size
+        and every track in tracks { audit.is_closed(track) }
+    }
+  }
+
+  panel = board.panel.name
+  tracks = Legacy.decode(bytes) catch e {
+    fail FailedCheck { panel, reason: "{e.reason} at byte {e.offset}" }
+  }
+
+  audit.check(board, order, tracks) catch fault {
+    fail FailedCheck { panel, reason: fault.message }
+  }
+}
+
+fn prepare_panel(panel: Panel) -> MachineFile {
+  claim if succeeds { bridges.place never failed }
+
+  // The file's very bytes were checked, against the order that puts inner outlines first.
+  claim if succeeds {
+    any verify(board, order, bytes) returned _ {
+      board.panel == panel and order == nesting.cut_order(panel.outlines) and bytes == result.bytes
+    }
+  }
+
+  board = Board(panel)
+  problems = spacing.clashes(panel, board.cuts).map(clash => clash.describe(panel))
+  if not problems.is_empty() { fail Refused { problems } }
+
+  placed = place_bridges(board)
+  order = nesting.cut_order(panel.outlines)
+  bytes = writer.encode(order.map(id => bridges.route(panel.outlines[id].corners, placed[id])))
+  verify(board, order, bytes)
+
+  name = "{panel.name}.cut"
+  listing = list_cuts(name, panel, order, placed)
+  MachineFile { name, bytes, listing }
+}
+
+// Returns a file for every panel, or fails with the problems of all of them.
+pub fn prepare(panels: [Panel]) -> List<MachineFile> {
+  claim if succeeds { result.size == panels.size and bridges.place never failed }
+
+  var files = List<MachineFile>(), problems = List<Text>()
+  for panel in panels {
+    file = prepare_panel(panel) catch Refused(refused) {
+      problems.append(refused.problems.map(problem => "{panel.name}: {problem}"))
+      continue
+    }
+
+    files.push(file)
+  }
+
+  if files.size < panels.size { fail Refused { problems } }
+  files
+}

@@ -1,0 +1,107 @@
+import random
+import ./design { Settings, Shape }
+import ./geometry { Point }
+import ./legacy { Damaged, Track }
+
+fn prepare_text(text: Str) -> List<MachineFile> { prepare(design.read(text)) }
+
+const frame = "outline frame 0,0 90,0 90,90 0,90"
+const window = "panel window\n{frame}\noutline hole 30,30 60,30 60,60 30,60"
+
+test "the old decoder finds the hole first, and then the frame" {
+  [file] = prepare_text(window) else panic("expected one file")
+  expect file.name == "window.cut"
+  expect Legacy.decode(file.bytes).map(track => track.start) == [Point(3000, 3000), Point(0, 0)]
+}
+
+test "every panel's problems are reported together" {
+  problems: List<Text> = [
+    "a: eye has room for 0 bridges, and needs 2",
+    "a: drop has room for 1 bridge, and needs 2",
+    "b: the cutter would leave no wood between frame and hole, along 0,0 to 90,0",
+  ]
+
+  expect prepare_text("""
+    panel a
+      {frame}
+      outline eye 10,10 15,10 15,15
+      outline drop 30,30 50,30 40,36
+    {window}
+    panel b
+      {frame}
+      outline hole 30,2 60,30 30,60
+    """) fails Refused { problems }
+}
+
+test "a file that the old decoder refuses or reads differently isn't returned" {
+  Legacy.decode.answer_next([])
+  expect prepare_text(window) fails FailedCheck {
+    panel: "window",
+    reason: "it has the wrong number of outlines",
+  }
+}
+
+// A polygon whose corners go round a point, each between half of the radius and all of it away.
+fn blob(edit rng: random.Rng, name: Text, x: Int, y: Int, radius: Int) -> Shape {
+  count = 5 + rng.below(4)
+  turn = rng.float()
+  corners = List.filled_by(count, at => {
+    angle = (360 * (F64(at) + turn) / F64(count)).to_radians()
+    reach = F64(radius) * (1 + rng.float()) / 2
+    Point(
+      x + (reach * angle.cos()).to_int_clamped(-radius, radius),
+      y + (reach * angle.sin()).to_int_clamped(-radius, radius),
+    )
+  })
+
+  Shape { name, corners }
+}
+
+fn random_panel(edit rng: random.Rng) -> Panel {
+  outlines =
+    List.filled_by(3, at => blob(edit rng, "{at}", 20_000, 20_000, [6000, 18_000, 2000][at]))
+  carvings = List.filled_by(
+    rng.below(4),
+    at => blob(edit rng, "{at}", 12_000 + rng.below(16_000), 12_000 + rng.below(16_000), 4000),
+  )
+  settings = Settings {
+    bridges: 1 + rng.below(5),
+    bridge_width: [1, 3, 127, 300][rng.below(4)],
+    cutter: [1, 2, 50, 300][rng.below(4)],
+    clearance: 1 + rng.below(500),
+  }
+
+  Panel { name: "p", settings, outlines, carvings }
+}
+
+fn count_bridges(track: Track) -> Int {
+  var count = 0
+  for at in 1..track.strokes.size {
+    if track.strokes[at - 1].is_cutting and not track.strokes[at].is_cutting { count += 1 }
+  }
+
+  count
+}
+
+// Returns false if the panel is refused. A failed check fails the test.
+fn cuts_rightly(seed: Int) -> Bool {
+  var rng = random.new(seed)
+  panel = random_panel(edit rng)
+  files = prepare([panel]) catch Refused(_) { return false }
+  tracks = Legacy.decode(files[0].bytes)
+  expect tracks.map(track => track.start) == [2, 0, 1].map(at => panel.outlines[at].corners[0])
+  for track in tracks {
+    expect track.strokes.last()?.to == track.start
+    expect count_bridges(track) == panel.settings.bridges
+  }
+
+  true
+}
+
+test "a random panel is refused, or is cut inside out with its bridges" (seed: u32) {
+  _ = cuts_rightly(seed)
+}
+
+test "most random panels aren't refused" {
+  expect List.filled_by(40, seed => cuts_rightly(seed)).count(is_cut => is_cut) >= 25
+}
