@@ -85,10 +85,15 @@ fn walk(slots: [Slot], perimeter: Int, count: Int, first: Size, spacing: Int) ->
 fn spread(slots: [Slot], perimeter: Int, count: BridgeCount) -> List<Size> {
   require count <= slots.size
 
+  // No spacing is over `widest`. A choice that starts later than that could trade its last slot for
+  // the very first, and be no worse.
+  widest = perimeter / count
+  start_count = slots.partition_point(slot => slot.around < slots[0].around + widest)
+
   var best = List<Size>(), best_spacing = 0
-  for first in List.filled_by(slots.size - count + 1, at => at).sorted_by(at => -slots[at].margin) {
+  for first in List.filled_by(start_count, at => at).sorted_by(at => -slots[at].margin) {
     // This searches by halves, after one try has shown that this start is an improvement.
-    var spacing = best_spacing + 1, too_wide = perimeter / count + 1
+    var spacing = best_spacing + 1, too_wide = widest + 1
     while spacing < too_wide {
       if walk(slots, perimeter, count, first, spacing) is some(chosen) {
         best = chosen
