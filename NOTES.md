@@ -13,3 +13,14 @@
 4. The machine cuts what I drew: every outline once, and nothing else.
 5. No piece comes loose: each keeps its bridges, on straight stretches and away from marked carving.
 6. I get all of a design's files or none of them, and nothing that I had is overwritten.
+
+## Other rules
+- Outlines are cut deepest first, and those at one depth in the design's order. Each is cut in the direction that it's drawn, from its first corner.
+- Repeated points, and points exactly on the line between their neighbours, aren't corners. A point even 0.01 mm off that line is one, and ends a straight stretch.
+- A panel is refused if an outline touches itself, or if two outlines are no more than the cutter's width apart. Its bridges are only looked at once that's mended.
+- It's also refused if the cutter would cut through an outline's neck, or close the mouth of a bay, with wood left on both sides. A side counts as wood if its area is over its perimeter times half the cutter's width, so a chip about as wide as the cutter may come away.
+- Bridges are spread so that the closest two are as far apart along the outline as their possible places allow. Two on one edge have at least the cutter's width of cut between them.
+- Room for a bridge is judged with a few hundredths of a millimetre to spare, so an exact fit may be refused.
+- A panel's name uses only A to Z, a to z, digits, - and _, and differs from the others by more than case. Within a panel, no setting, outline's name or carving's name may be given twice.
+- A number with more than two decimal places is refused, and never rounded.
+- Reading a design stops at its first mistake. Problems with cutting it are reported for all panels together.

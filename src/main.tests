@@ -92,3 +92,16 @@ test "whatever fails, there are all of the files or none" with scenarios {
 test "two runs at once don't mix their files" with scenarios {
   with_tool(() => check_concurrent("in --out cuts", "other --out cuts", busy: ["busy"]))
 }
+
+const example: [u8] = embed "../examples/window.txt"
+
+test "the example is cut from the inside out" with scenarios {
+  with_tool(() => {
+    write_file("in", example)
+    run = run_command("in --out cuts")
+    expect run.exit_code == 0
+      and run.stdout.contains("1. eye,")
+      and run.stdout.contains("8. frame,")
+    expect starts_in("cuts/window.cut").size == 8 and starts_in("cuts/tile.cut").size == 2
+  })
+}
