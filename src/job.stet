@@ -98,6 +98,11 @@ fn prepare_panel(panel: Panel) -> MachineFile {
 // Returns a file for every panel, or fails with the problems of all of them.
 pub fn prepare(panels: [Panel]) -> List<MachineFile> {
   claim if succeeds { result.size == panels.size and bridges.place never failed }
+  claim if succeeds {
+    every at in 0..panels.size {
+      any prepare_panel(panel) returned file { panel == panels[at] and file == result[at] }
+    }
+  }
 
   var files = List<MachineFile>(), problems = List<Text>()
   for panel in panels {

@@ -21,6 +21,11 @@ claim before file_trees.save_tree_with(_, _, _) {
   job.prepare returned _ and bridges.place never failed
 }
 
+// What's passed on to be saved is what was checked.
+claim before save(_, files) {
+  any job.prepare(_) returned prepared { prepared == files }
+}
+
 claim never uses files except [
   io.read_text,
   file_trees.save_tree_with,
