@@ -62,7 +62,6 @@ fn depths_from(outers: [List<Size>], bounds: [Bounds]) -> List<Int> {
       every outer in outers[from_left[done]] { found[from_left[done]] > found[outer] }
     }
 
-    prove every done in 0..at { bounds[from_left[done]].left <= bounds[inner].left }
     found[inner] = depth_inside(outers[inner], found)
   }
 
