@@ -1,59 +1,118 @@
 // Finds where an outline is pinched to the cutter's width, as an hourglass is, or where it nearly
 // closes round a bay. The cutter would part the wood there, and one part might have no bridge.
-import vectors { Vec2, vec2 }
-import ./geometry { Point }
+import vectors { vec2 }
+import ./banks { Bank, Hand }
+import ./edges { Edge, Edges }
+import ./geometry { Point, Segment }
 
-type Vector = Vec2<F64>
+// An outline's corners and edges are numbered together, in the order that the cutter meets them.
+fn place_of_corner(corner: Size) -> Int { 2 * corner }
+fn place_of_edge(corner: Size) -> Int { 2 * corner + 1 }
 
-fn vector(point: Point) -> Vector { vec2(F64(point.x), F64(point.y)) }
+fn previous(corners: [Point], corner: Size) -> Size { (corner + corners.size - 1) % corners.size }
 
-// The length of a path, and the signed area that it sweeps around the origin. For a closed path,
-// that's the area inside it.
-data Measure { length: F64 = 0, area: F64 = 0 }
+// A line from a corner to the place that faces it, where the outline is at its narrowest and the
+// cutter takes all the wood. Any way from one piece of wood to another on that hand crosses one.
+pub type Pinch { corner: Size, facing: Int, hand: Hand }
 
-Measure is vector
+// A float that's this many steps short of a distance may have been rounded from it.
+const rounding = 0.000_001
 
-fn measure(from: Vector, to: Vector) -> Measure {
-  Measure { length: (to - from).length(), area: from.cross(to) / 2 }
+// Whether neither of a corner's edges heads towards the part of `facing` that's closest to it. This
+// is exact, since it settles which hand a pinch is on.
+fn points_at(arriving: Segment, leaving: Segment, facing: Segment) -> Bool {
+  corner = leaving.from
+  [arriving.from, leaving.to].all(neighbour => {
+    if facing.progress(corner) <= 0 {
+      Segment { from: corner, to: facing.from }.progress(neighbour) <= 0
+    } else {
+      (facing.side(neighbour) - facing.side(corner)) * facing.side(corner).sign() >= 0
+    }
+  })
 }
 
-// A closed path that's nowhere wider than the cutter has at most this much area, so wood is left
-// inside one that has more. A sharp tip doesn't.
-fn Measure.holds_wood(self, cutter: Int) -> Bool { @area.abs() > @length * F64(cutter) / 2 }
+// Returns the pinches at the corner that an edge leaves. `near` has the edges within the cutter's
+// width of that edge.
+pub fn pinches_at(corners: [Point], edge: Edge, near: [Edge], cutter: Int) -> List<Pinch> {
+  point = edge.segment.from
+  arriving = geometry.edge(corners, previous(corners, edge.corner))
+  near.filter_map(other => {
+    facing = other.segment
+    progress = facing.progress(point)
 
-// `so_far` measures the outline up to each corner, and then all the way round.
-pub type Rim { pub readonly corners: [Point], so_far: List<Measure> }
+    // An edge's far end is left to the next edge, which starts there.
+    if other.shape != edge.shape
+        or other.corner == edge.corner
+        or progress >= facing.length_squared()
+        or not points_at(arriving, edge.segment, facing)
+        or not facing.is_near(point, cutter) {
+      return none
+    }
 
-pub fn Rim.new(corners: [Point]) -> Rim {
-  var so_far: List<Measure> = [Measure {}]
-  for at in 0..corners.size {
-    edge = geometry.edge(corners, at)
-    so_far.push(so_far[at] + measure(vector(edge.from), vector(edge.to)))
+    // It's the narrowest place only if no edge enters the circle that the line spans.
+    middle = banks.way_to(facing, point, vec2(0.0, 0.0)) / 2
+    radius = middle.length() - rounding
+    if near.any(third => banks.way_to(third.segment, point, middle).length() < radius) {
+      return none
+    }
+
+    Pinch {
+      corner: edge.corner,
+      facing: if progress <= 0 {
+        place_of_corner(other.corner)
+      } else {
+        place_of_edge(other.corner)
+      },
+      hand: banks.outer_hand(arriving, edge.segment),
+    }
+  })
+}
+
+// Returns the places that have wood on this hand, in order.
+fn places_with_wood(
+  corners: [Point],
+  outline: Size,
+  cuts: Edges,
+  hand: Hand,
+  cutter: Int,
+) -> List<Int> {
+  var places = List<Int>()
+  for corner in 0..corners.size {
+    before = previous(corners, corner)
+    (arriving, leaving) = (geometry.edge(corners, before), geometry.edge(corners, corner))
+    near = cuts.near(leaving, cutter + 1)
+      .filter(other => other.shape == outline and other.corner != corner)
+    if banks.outer_hand(arriving, leaving) == hand {
+      others = near.filter(other => other.corner != before).map(other => other.segment)
+      if Bank.round(arriving, leaving, cutter).has_wood(others) {
+        places.push(place_of_corner(corner))
+      }
+    }
+
+    if Bank.beside(leaving, hand, cutter).has_wood(near.map(other => other.segment)) {
+      places.push(place_of_edge(corner))
+    }
   }
 
-  Rim { corners, so_far }
+  places
 }
 
-// Whether the cutter can reach from a corner to an edge, and that leaves wood on both sides.
-fn Rim.is_pinched(self, corner: Size, facing: Size, cutter: Int) -> Bool {
-  edge = geometry.edge(@corners, facing)
-  point = @corners[corner]
-  if not edge.is_near(point, cutter) { return false }
-
-  start = vector(edge.from)
-  share = (F64(edge.progress(point)) / F64(edge.length_squared())).clamp(0, 1)
-  closest = start + (vector(edge.to) - start) * share
-
-  whole = @so_far[@corners.size]
-  var ahead = @so_far[facing] + measure(start, closest) - @so_far[corner]
-  if facing < corner { ahead = ahead + whole }
-  (ahead + measure(closest, vector(point))).holds_wood(cutter)
-    and (whole - ahead + measure(vector(point), closest)).holds_wood(cutter)
+// Whether there's wood both ways round from one end of the pinch to the other. The ends themselves
+// can be left out, since it takes three places to enclose a piece of wood.
+fn Pinch.parts(self, wood: [Int]) -> Bool {
+  (low, high) = (min(place_of_corner(@corner), @facing), max(place_of_corner(@corner), @facing))
+  next = wood.get(wood.partition_point(place => place <= low)) else return false
+  next < high and (wood[0] < low or high < wood[wood.size - 1])
 }
 
-// Returns the corner at a neck between two edges, which are given by the corners that they leave.
-pub fn Rim.neck_between(self, first: Size, second: Size, cutter: Int) -> Point? {
-  if @is_pinched(first, second, cutter) { return @corners[first] }
-  if @is_pinched(second, first, cutter) { return @corners[second] }
+// Returns the corner of a pinch that has wood on both sides. The outline may not touch itself.
+pub fn find(corners: [Point], outline: Size, pinches: [Pinch], cuts: Edges, cutter: Int) -> Point? {
+  for hand in Hand.all {
+    on_hand = pinches.filter(pinch => pinch.hand == hand)
+    if on_hand.is_empty() { continue }
+    wood = places_with_wood(corners, outline, cuts, hand, cutter)
+    if on_hand.first_where(pinch => pinch.parts(wood)) is some(neck) { return corners[neck.corner] }
+  }
+
   none
 }

@@ -3,7 +3,7 @@
 import ./design { Panel }
 import ./edges { Edge, Edges }
 import ./geometry { Point, Segment }
-import ./necks { Rim }
+import ./necks { Pinch }
 
 // Outlines are given by their positions in the panel.
 pub type Clash =
@@ -15,33 +15,41 @@ fn are_neighbours(earlier: Edge, later: Edge, corner_count: Size) -> Bool {
   later.corner - earlier.corner == 1 or later.corner - earlier.corner == corner_count - 1
 }
 
-// Judges two edges of one outline that are within the cutter's width of each other.
-fn clash_within(rim: Rim, earlier: Edge, later: Edge, cutter: Int) -> Clash? {
-  if not are_neighbours(earlier, later, rim.corners.size)
+// Judges two edges that are within the cutter's width of each other.
+fn clash_between(panel: Panel, earlier: Edge, later: Edge) -> Clash? {
+  if earlier.shape != later.shape {
+    return :too_close(earlier.shape, later.shape, earlier.segment)
+  }
+
+  if not are_neighbours(earlier, later, panel.outlines[earlier.shape].corners.size)
       and earlier.segment.comes_within(later.segment, 0) {
     return :touches_itself(earlier.shape, earlier.segment)
   }
 
-  :neck(earlier.shape, try rim.neck_between(earlier.corner, later.corner, cutter))
+  none
 }
 
 // Returns at most one clash for each outline or pair of them. `cuts` has the outlines' edges.
 pub fn clashes(panel: Panel, cuts: Edges) -> List<Clash> {
   cutter = panel.settings.cutter
-  rims = panel.outlines.map(outline => Rim(outline.corners))
-  var found = Map<(Size, Size), Clash>()
+  var found = Map<(Size, Size), Clash>(), pinches = Map<Size, List<Pinch>>()
   for edge in cuts.all {
-    for other in cuts.near(edge.segment, cutter) {
+    near = cuts.near(edge.segment, cutter)
+    for other in near {
       pair = (edge.shape, other.shape)
-      if (other.shape, other.corner) <= (edge.shape, edge.corner) { continue }
+      if (other.shape, other.corner) <= (edge.shape, edge.corner) or found.has(pair) { continue }
+      if clash_between(panel, edge, other) is some(clash) { found[pair] = clash }
+    }
 
-      // An outline looks narrow beside the place where it touches itself, so that replaces a neck.
-      if found.get(pair) is some(known) and known is not :neck(_, _) { continue }
-      if other.shape != edge.shape {
-        found[pair] = :too_close(edge.shape, other.shape, edge.segment)
-      } else if clash_within(rims[edge.shape], edge, other, cutter) is some(clash) {
-        found[pair] = clash
-      }
+    for pinch in necks.pinches_at(panel.outlines[edge.shape].corners, edge, near, cutter) {
+      pinches.get_or_insert(edge.shape, []).push(pinch)
+    }
+  }
+
+  for id, pinched in pinches {
+    if found.has((id, id)) { continue }
+    if necks.find(panel.outlines[id].corners, id, pinched, cuts, cutter) is some(corner) {
+      found[(id, id)] = :neck(id, corner)
     }
   }
 

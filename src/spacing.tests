@@ -55,3 +55,52 @@ test "a bay whose mouth the cutter would close is reported" {
 test "a slot that the cutter clears altogether is no neck" {
   expect clashes_in(["keyway 0,0 40,0 40,20 120,20 120,23 40,23 40,40 0,40"]).is_empty()
 }
+
+fn has_neck(points: Str) -> Bool {
+  clashes_in(["a {points}"]) is [message] and message.contains("a neck of a")
+}
+
+test "a severed bud is reported, however long a spire it has" {
+  tip = each(70, 166, 5000)
+  expect has_neck(
+    "0,0 40,0 40,19 50,19 50,12 66,12 66,19.5 {tip},20 66,20.5 66,28 50,28 50,21 40,21 40,40 0,40"
+  )
+}
+
+test "a bay is reported, however long a slit leads out of it" {
+  expect has_neck(
+    "0,0 200,0 200,40 0,40 0,21 10,21 10,28 26,28 26,20.5 126,20 26,19.5 26,12 10,12 10,19 0,19"
+  )
+}
+
+test "a chip or a shaving beyond a neck is reported" {
+  keyway = "0,0 40,0 40,20 END 40,23 40,40 0,40"
+  expect has_neck(keyway.replace("END", "120,20 120,50 117,50 117,23"))
+  expect has_neck(keyway.replace("END", "120,20 120,23.01 50,23.01 50,23"))
+}
+
+test "wood that's bordered only by the tips of teeth is still wood" {
+  teeth = List.filled_by(175, at => {
+    (angle, radius) = (F64(2 * at - 174).to_radians(), if at % 2 == 0 { 10.0 } else { 14.0 })
+    "{(70 + radius * angle.cos()).to_fixed(2)},{(20 + radius * angle.sin()).to_fixed(2)}"
+  })
+
+  expect has_neck("0,0 40,0 40,19 {teeth.join(" ")} 40,21 40,40 0,40")
+}
+
+test "a hairline slit or spike parts nothing" {
+  tip = each(10, 199, 150_000)
+  expect clashes_in(["a 0,0 9,0 9,5 {tip},5 9,5.01 9,10 0,10"]).is_empty()
+  expect clashes_in(["a 0,0 900,0 900,40 0,40 0,20.01 890,20 0,20"]).is_empty()
+}
+
+test "a slender, finely drawn leaf has no neck at its tips" {
+  width = each(4.0, 10.0, 30.0)
+  points = List.filled_by(400, at => {
+    x = F64(min(at, 400 - at)) / 2
+    y = 50 + width / 2 * (x * 1.8).to_radians().sin() * if at < 200 { 1.0 } else { -1.0 }
+    "{x.to_fixed(2)},{y.to_fixed(2)}"
+  })
+
+  expect clashes_in(["leaf {points.join(" ")}"]).is_empty()
+}
