@@ -1,7 +1,8 @@
 import random
 import ./design { Settings, Shape }
-import ./geometry { Point }
+import ./geometry { Point, Segment }
 import ./legacy { Damaged, Track }
+import ./wood { Sheet }
 
 fn prepare_text(text: Str) -> List<MachineFile> { prepare(design.read(text)) }
 
@@ -104,4 +105,34 @@ test "a random panel is refused, or is cut inside out with its bridges" (seed: u
 
 test "most random panels aren't refused" {
   expect List.filled_by(40, seed => cuts_rightly(seed)).count(is_cut => is_cut) >= 25
+}
+
+// Cuts a model of the wood along the decoded paths. Returns false if the panel is refused.
+fn holds_together(seed: Int) -> Bool {
+  var rng = random.new(seed)
+  border = [Point(10, 10), Point(230, 10), Point(230, 230), Point(10, 230)]
+  var outlines: List<Shape> = [Shape { name: "a", corners: wood.tangle(edit rng, 25, 215) }]
+  if rng.below(2) == 0 { outlines.push(Shape { name: "frame", corners: border }) }
+  settings = Settings { bridges: 1 + rng.below(3), bridge_width: 4, cutter: 8 + rng.below(7) }
+  files = prepare([Panel { name: "p", settings, outlines }]) catch Refused(_) { return false }
+
+  var cuts = List<Segment>()
+  for track in Legacy.decode(files[0].bytes) {
+    var from = track.start
+    for stroke in track.strokes {
+      if stroke.is_cutting { cuts.push(Segment { from, to: stroke.to }) }
+      from = stroke.to
+    }
+  }
+
+  // The moves and the model's cells are both rounded to whole steps.
+  radius = F64(settings.cutter) / 2
+  expect Sheet(cuts, 240, 10, 1).pieces(radius - 1.5, radius + 1).size == 1
+  true
+}
+
+test "after a file is cut, the wood is still in one piece" (seed: u32) { _ = holds_together(seed) }
+
+test "many tangled panels are cut, and hold together" {
+  expect List.filled_by(60, seed => holds_together(seed)).count(is_cut => is_cut) >= 20
 }

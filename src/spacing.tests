@@ -1,4 +1,6 @@
-import ./design
+import random
+import ./design { Settings, Shape }
+import ./wood { Sheet }
 
 fn clashes_in(shapes: [Str]) -> List<Text> {
   panel = design.read("panel p\n{shapes.map(shape => "outline {shape}").join("\n")}")[0]
@@ -103,4 +105,43 @@ test "a slender, finely drawn leaf has no neck at its tips" {
   })
 
   expect clashes_in(["leaf {points.join(" ")}"]).is_empty()
+}
+
+// Whether two of the pieces are on the same side of the outline.
+fn is_parted(corners: [Point], pieces: [Point]) -> Bool {
+  inside = pieces.count(point => geometry.surrounds(corners, point))
+  inside > 1 or pieces.size - inside > 1
+}
+
+// Returns whether a random outline has a neck.
+fn judges_necks_rightly(seed: Int) -> Bool {
+  var rng = random.new(seed)
+  corners = wood.tangle(edit rng, 6, 46)
+  cutter = 4 + rng.below(5)
+  panel = Panel {
+    name: "p",
+    settings: Settings { cutter },
+    outlines: [Shape { name: "a", corners }],
+  }
+
+  found = clashes(panel, Edges(panel.outlines))
+
+  // Cells are a fifth of a step apart, so the model is given that much benefit of the doubt.
+  sheet = Sheet(wood.edges_of(corners), 52, 6, 5)
+  radius = F64(cutter) / 2
+  if found.is_empty() {
+    expect not is_parted(corners, sheet.pieces(radius - 0.2, radius + 0.3))
+  } else {
+    expect found is [:neck(_, _)] and is_parted(corners, sheet.pieces(radius + 0.1, radius + 0.1))
+  }
+
+  not found.is_empty()
+}
+
+test "a neck is reported just when a model of the wood falls apart" (seed: u32) {
+  _ = judges_necks_rightly(seed)
+}
+
+test "random outlines come both with necks and without" {
+  expect 8 <= List.filled_by(40, seed => judges_necks_rightly(seed)).count(has_one => has_one) <= 32
 }
