@@ -10,6 +10,14 @@ pub fn Bounds.at(point: Point) -> Bounds {
 
 pub fn Bounds.around(points: [Point]) -> Bounds {
   require points.size > 0
+  claim every point in points {
+    result.left <= point.x <= result.right and result.bottom <= point.y <= result.top
+  }
+
+  claim (any point in points { point.x == result.left })
+    and any point in points { point.x == result.right }
+  claim (any point in points { point.y == result.bottom })
+    and any point in points { point.y == result.top }
 
   var bounds = Bounds.at(points[0])
   for point in points { bounds = bounds.joined(Bounds.at(point)) }

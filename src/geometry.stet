@@ -1,4 +1,5 @@
 // Exact geometry on the machine's grid, whose step is 0.01 mm.
+import ./inside
 
 // A cutting file stores a position in 24 bits.
 pub const max_position = 0xff_ffff
@@ -102,9 +103,22 @@ pub fn edge(corners: [Point], at: Size) -> Segment {
 
 // Whether the polygon winds round the point. A point on an edge may count either way.
 pub fn surrounds(corners: [Point], point: Point) -> Bool {
+  claim if not inside.is_on_outline(corners, point) { result == inside.is_inside(corners, point) }
+
   var turns = 0
   for at in 0..corners.size {
+    invariant if corners.size > 0 and not inside.is_on_outline(corners, point) {
+      turns
+        == inside.passes_over(corners, at, point)
+          + inside.upper_right(inside.corner_at(corners, at), point)
+          - inside.upper_right(corners[0], point)
+    }
+
     segment = edge(corners, at)
+    proof if not inside.is_on_outline(corners, point) {
+      inside.enters_quarter(segment.from, segment.to, point, segment.side(point))
+    }
+
     if segment.from.y <= point.y < segment.to.y and segment.side(point) > 0 { turns += 1 }
     if segment.to.y <= point.y < segment.from.y and segment.side(point) < 0 { turns -= 1 }
   }

@@ -43,3 +43,24 @@ test "the largest distances don't overflow" {
   expect diagonal.is_near(Point(0, max_position), max_position)
   expect not diagonal.is_near(Point(0, max_position), max_position / 2)
 }
+
+// The proof ties `surrounds` to one definition of inside, and this to a wholly different one.
+test "a point is surrounded if it has to turn round to watch the outline" (
+  drawn: [(Small, Small); 6],
+) {
+  corners = drawn.map(((x, y)) => Point(x, y))
+  for x in 0..=12 {
+    for y in 0..=12 {
+      point = Point(x, y)
+      if [0, 1, 2, 3, 4, 5].any(at => edge(corners, at).is_near(point, 0)) { continue }
+      var angle = 0.0
+      for at in 0..6 {
+        sight = Segment { from: point, to: corners[at] }
+        next = corners[(at + 1) % 6]
+        angle += F64(sight.side(next)).atan2(F64(sight.progress(next)))
+      }
+
+      expect surrounds(corners, point) == (angle.abs() > 1)
+    }
+  }
+}

@@ -2,11 +2,22 @@
 import ./bounds { Bounds, Tree }
 import ./design { Shape }
 import ./geometry
+import ./inside
 
-// Outlines that don't touch are nested or apart, so one point of the inner one tells which.
 pub spec fn encloses(outer: Shape, inner: Shape) -> Bool {
-  is_within(Bounds.around(inner.corners), Bounds.around(outer.corners))
-    and geometry.surrounds(outer.corners, inner.corners[0])
+  every corner in inner.corners { inside.is_inside(outer.corners, corner) }
+}
+
+proof fn bounds_are_nested(outer: Shape, inner: Shape) {
+  require encloses(outer, inner)
+  claim is_within(Bounds.around(inner.corners), Bounds.around(outer.corners))
+
+  spec around = Bounds.around(outer.corners)
+  prove every corner in inner.corners {
+    around.left < corner.x < around.right and around.bottom < corner.y < around.top
+  } by {
+    inside.lies_between_corners(outer.corners, corner)
+  }
 }
 
 fn is_within(inner: Bounds, outer: Bounds) -> Bool {
@@ -16,6 +27,7 @@ fn is_within(inner: Bounds, outer: Bounds) -> Bool {
 
 // Returns the positions of the outlines around this one. The tree holds the outlines' bounds.
 fn enclosers(outlines: [Shape], tree: Tree, inner: Size) -> List<Size> {
+  proved require inner < outlines.size
   proved require tree.items == outlines.map(outline => Bounds.around(outline.corners))
   claim every outer in result {
     outer < outlines.size and tree.items[outer].left < tree.items[inner].left
@@ -25,6 +37,15 @@ fn enclosers(outlines: [Shape], tree: Tree, inner: Size) -> List<Size> {
     if encloses(outlines[outer], outlines[inner]) { result.has(outer) }
   }
 
+  prove every outer in 0..outlines.size {
+    if encloses(outlines[outer], outlines[inner]) {
+      is_within(tree.items[inner], tree.items[outer])
+    }
+  } by {
+    bounds_are_nested(outlines[outer], outlines[inner])
+  }
+
+  // Outlines that don't touch are nested or apart, so one point of the inner one tells which.
   tree.search(tree.items[inner]).filter(outer => {
     is_within(tree.items[inner], tree.items[outer])
       and geometry.surrounds(outlines[outer].corners, outlines[inner].corners[0])
