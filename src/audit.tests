@@ -20,7 +20,12 @@ fn track(path: Str) -> Track {
   Track { start: strokes[0].to, strokes: strokes[1..] }
 }
 
-fn check_square(path: Str) { check(Board(design.read(drawing)[0]), [0], [track(path)]) }
+const right_square = "0,0 10,0 ^16,0 100,0 100,100 0,100 0,0"
+const right_triangle = "70,2 80,2 80,10 ^80,16 80,30 70,2"
+
+fn check_square(path: Str) {
+  check(Board(design.read(drawing)[0]), [1, 0], [track(right_triangle), track(path)])
+}
 
 fn check_first_edge(path: Str) { check_square("0,0 {path} 100,0 100,100 0,100 0,0") }
 
@@ -42,11 +47,34 @@ test "a path has to close, and go once round its own outline" {
 
 test "an outline may not be missing or out of order" {
   board = Board(design.read(drawing)[0])
-  square = track("0,0 10,0 ^16,0 100,0 100,100 0,100 0,0")
-  triangle = track("70,2 80,2 80,10 ^80,16 80,30 70,2")
+  square = track(right_square)
+  triangle = track(right_triangle)
   check(board, [1, 0], [triangle, square])
   expect check(board, [1, 0], [square, triangle]) fails :off_outline
   expect check(board, [1, 0], [triangle]) fails :wrong_count
+}
+
+test "a wrong order is caught, even if the file follows it" {
+  board = Board(design.read(drawing)[0])
+  (square, triangle) = (track(right_square), track(right_triangle))
+  expect check(board, [0, 1], [square, triangle]) fails :too_late
+  expect check(board, [1, 1], [triangle, triangle]) fails :cut_twice
+  expect check(board, [0], [square]) fails :wrong_count
+}
+
+test "an outline in another's bay may be cut before it or after" {
+  board = Board(
+    design.read("""
+      panel p
+      bridges 1
+      outline cup 0,0 90,0 90,90 70,90 70,20 20,20 20,90 0,90
+      outline in-bay 30,30 60,30 60,60
+      """)[0]
+  )
+  cup = track("0,0 10,0 ^16,0 90,0 90,90 70,90 70,20 20,20 20,90 0,90 0,0")
+  in_bay = track("30,30 45,30 ^51,30 60,30 60,60 30,30")
+  check(board, [0, 1], [cup, in_bay])
+  check(board, [1, 0], [in_bay, cup])
 }
 
 test "each kind of bad bridge is caught" {
