@@ -1,4 +1,5 @@
 // Exact geometry on the machine's grid, whose step is 0.01 mm.
+import ./distance
 import ./inside
 
 // A cutting file stores a position in 24 bits.
@@ -6,6 +7,9 @@ pub const max_position = 0xff_ffff
 
 pub type Position = Int where 0 <= it <= max_position
 pub data Point { x: Position, y: Position }
+
+// A distance to look within: any length in a design, and some slack.
+pub type Reach = Int where 0 <= it <= 2 * max_position
 
 pub fn Point.new(x: Position, y: Position) -> Point { Point { x, y } }
 
@@ -38,8 +42,8 @@ pub fn Segment.length_squared(self) -> Int { @progress(@to) }
 pub fn Segment.length(self) -> F64 { F64(@length_squared()).sqrt() }
 
 // Returns the point of the grid that's nearest to the one this many steps along the segment.
-pub fn Segment.point_at(self, distance: Int) -> Point {
-  share = F64(distance) / @length()
+pub fn Segment.point_at(self, steps: Int) -> Point {
+  share = F64(steps) / @length()
   Point(position_between(@from.x, @to.x, share), position_between(@from.y, @to.y, share))
 }
 
@@ -49,7 +53,7 @@ fn position_between(from: Position, to: Position, share: F64) -> Position {
 }
 
 // Whether the point is at most `reach` from some part of the segment.
-pub fn Segment.is_near(self, point: Point, reach: Int) -> Bool {
+pub fn Segment.is_near(self, point: Point, reach: Reach) -> Bool {
   progress = @progress(point)
   if 0 < progress < @length_squared() {
     side = i128(@side(point))
@@ -60,12 +64,16 @@ pub fn Segment.is_near(self, point: Point, reach: Int) -> Bool {
   Segment { from: nearer_end, to: point }.length_squared() <= reach * reach
 }
 
-fn Segment.separates(self, other: Segment) -> Bool {
+pub fn Segment.separates(self, other: Segment) -> Bool {
   @side(other.from).sign() * @side(other.to).sign() < 0
 }
 
 // Whether the segments are at most `reach` apart. Unless they cross, they're closest at an end.
-pub fn Segment.comes_within(self, other: Segment, reach: Int) -> Bool {
+pub fn Segment.comes_within(self, other: Segment, reach: Reach) -> Bool {
+  claim result == distance.are_near(self, other, reach)
+
+  proof distance.ends_decide(self, other, reach)
+
   (@separates(other) and other.separates(self))
     or @is_near(other.from, reach)
     or @is_near(other.to, reach)
