@@ -3,11 +3,13 @@
 // exact.
 import ./bounds { Bounds, Tree }
 import ./design { Shape }
-import ./edges { Edge }
+import ./distance
+import ./edges { Edge, edge_of }
 import ./geometry { Point, Segment }
 import ./inside
 import ./legacy { Track }
 import ./room { Board }
+import ./rules
 
 pub table Fault | message: Str {
   wrong_count   | "it has the wrong number of outlines"
@@ -24,16 +26,76 @@ pub table Fault | message: Str {
 // A bridge's end is rounded to the grid, and so are the moves that lead to it.
 const tolerance = 2
 
-pub fn is_closed(track: Track) -> Bool {
+fn is_closed(track: Track) -> Bool {
   track.strokes.last() is some(stroke) and stroke.to == track.start
 }
 
+// Whether a gap lies along the edge that it's listed with, and that's an edge of this outline.
+spec fn is_placed(outlines: [Shape], outline: Size, edge: Edge, gap: Segment) -> Bool {
+  outline < outlines.size
+    and edge.corner < outlines[outline].corners.size
+    and edge == edge_of(outlines, outline, edge.corner)
+    and rules.lies_along(gap, edge.segment)
+}
+
+// Whether the gaps have every bridge that ends before the stroke at `limit`.
+spec fn lists_bridges(gaps: [(Edge, Segment)], track: Track, limit: Int) -> Bool {
+  require limit <= track.strokes.size + 1
+
+  every end in 0..limit {
+    every first in 0..end {
+      if rules.is_bridge(track, first, end) {
+        any found in gaps { found.1 == rules.stretch(track, first, end) }
+      }
+    }
+  }
+}
+
 // Follows a track round its outline, corner by corner. Returns where the cutter was raised.
-fn follow(track: Track, outline: Size, corners: [Point]) -> List<(Edge, Segment)> {
+fn follow(track: Track, outlines: [Shape], outline: Size) -> List<(Edge, Segment)> {
+  proved require outline < outlines.size
+  claim if succeeds { rules.follows(outlines, outline, track) }
+  claim if succeeds { result.size == rules.lifts(track, track.strokes.size) }
+  claim if succeeds { lists_bridges(result, track, track.strokes.size + 1) }
+  claim if succeeds {
+    every found in result { is_placed(outlines, outline, found.0, found.1) }
+  }
+
+  corners = outlines[outline].corners
   if track.start != corners[0] { fail Fault.off_outline }
 
-  var gaps = List<(Edge, Segment)>(), at = track.start, corner = 0, was_cutting = true
-  for stroke in track.strokes {
+  var gaps = List<(Edge, Segment)>(), at = track.start, corner = 0, lifted_at: Point? = none
+  spec var first = 0
+  proof starts_on_edge(edge_of(outlines, outline, 0).segment)
+  for done, stroke in track.strokes {
+    invariant 0 <= corner <= corners.size and at == rules.position(track, done)
+    invariant if corner < corners.size {
+      rules.is_at(at, edge_of(outlines, outline, corner).segment)
+    }
+
+    invariant every passed in 0..min(corner + 1, corners.size) {
+      corners[passed] == track.start
+        or any earlier in track.strokes { earlier.to == corners[passed] }
+    }
+
+    invariant every earlier in 0..done {
+      rules.keeps_to(outlines, outline, rules.stretch(track, earlier, earlier + 1))
+    }
+
+    invariant (lifted_at is not none) == rules.is_raised(track, done - 1)
+    invariant if lifted_at is some(from) {
+      0 <= first < done
+        and corner < corners.size
+        and from == rules.position(track, first)
+        and rules.is_at(from, edge_of(outlines, outline, corner).segment)
+        and not rules.is_raised(track, first - 1)
+        and every raised in first..done { rules.is_raised(track, raised) }
+    }
+
+    invariant gaps.size + (if lifted_at is none { 0 } else { 1 }) == rules.lifts(track, done)
+    invariant lists_bridges(gaps, track, done)
+    invariant every found in gaps { is_placed(outlines, outline, found.0, found.1) }
+
     if corner == corners.size { fail Fault.off_outline }
     segment = geometry.edge(corners, corner)
     if not segment.is_near(stroke.to, tolerance)
@@ -41,19 +103,25 @@ fn follow(track: Track, outline: Size, corners: [Point]) -> List<(Edge, Segment)
       fail Fault.off_outline
     }
 
-    if not stroke.is_cutting {
-      if was_cutting {
-        gaps.push((Edge { shape: outline, corner, segment }, Segment { from: at, to: stroke.to }))
-      } else {
-        gaps[gaps.size - 1].1.to = stroke.to
+    proof distance.point_is_near(segment, stroke.to, tolerance)
+    prove segment == edge_of(outlines, outline, corner).segment
+    prove rules.lies_along(rules.stretch(track, done, done + 1), segment)
+    if stroke.is_cutting {
+      if lifted_at is some(from) {
+        gaps.push((Edge { shape: outline, corner, segment }, Segment { from, to: at }))
       }
+
+      lifted_at = none
+    } else if lifted_at is none {
+      lifted_at = at
+      spec first = done
     }
 
     at = stroke.to
-    was_cutting = stroke.is_cutting
     if at == segment.to {
       if not stroke.is_cutting { fail Fault.near_cut }
       corner += 1
+      proof if corner < corners.size { starts_on_edge(edge_of(outlines, outline, corner).segment) }
     }
   }
 
@@ -61,12 +129,38 @@ fn follow(track: Track, outline: Size, corners: [Point]) -> List<(Edge, Segment)
   gaps
 }
 
+proof fn starts_on_edge(edge: Segment) {
+  claim rules.is_at(edge.from, edge)
+
+  distance.point_is_near(edge, edge.from, 2)
+}
+
 fn check_bridge(board: Board, edge: Edge, gap: Segment) {
+  claim if succeeds {
+    rules.is_long_enough(board.panel, gap)
+      and rules.is_clear_of_cuts(board.panel, gap, edge.shape, edge.corner)
+      and rules.is_clear_of_carving(board.panel, gap)
+  }
+
   settings = board.panel.settings
   if gap.length_squared() < settings.gap() * settings.gap() { fail Fault.short_bridge }
   if board.cuts.near(gap, settings.cutter).any(other => other != edge) { fail Fault.near_cut }
   if board.is_carved(gap.from) or not board.carving_edges.near(gap, settings.clearance).is_empty() {
     fail Fault.near_carving
+  }
+}
+
+fn check_track(board: Board, outline: Size, track: Track) {
+  proved require outline < board.panel.outlines.size
+  claim if succeeds { rules.cuts_outline(board.panel, outline, track) }
+
+  if not is_closed(track) { fail Fault.not_closed }
+  gaps = follow(track, board.panel.outlines, outline)
+  if gaps.size != board.panel.settings.bridges { fail Fault.bridge_count }
+  for at, (edge, gap) in gaps {
+    invariant every done in 0..at { rules.is_sound(board.panel, outline, gaps[done].1) }
+
+    check_bridge(board, edge, gap)
   }
 }
 
@@ -86,17 +180,8 @@ fn goes_round(corners: [Point], point: Point) -> Bool {
   passes != 0
 }
 
-// Every outline has one turn.
-pub spec fn has_each_once(outlines: [Shape], order: [Size]) -> Bool {
-  order.size == outlines.size
-    and (every id in order { id < outlines.size })
-    and every later in 0..order.size {
-      every earlier in 0..later { order[earlier] != order[later] }
-    }
-}
-
 fn check_each_once(outlines: [Shape], order: [Size]) {
-  claim if succeeds { has_each_once(outlines, order) }
+  claim if succeeds { rules.has_each_once(outlines, order) }
 
   if order.size != outlines.size { fail Fault.wrong_count }
   var is_cut = List.filled(outlines.size, false)
@@ -108,20 +193,9 @@ fn check_each_once(outlines: [Shape], order: [Size]) {
   }
 }
 
-// The cutter never starts inside an outline that it has already cut.
-pub spec fn goes_outwards(outlines: [Shape], order: [Size], tracks: [Track]) -> Bool {
-  require has_each_once(outlines, order) and tracks.size == order.size
-
-  every later in 0..order.size {
-    every earlier in 0..later {
-      not inside.is_inside(outlines[order[earlier]].corners, tracks[later].start)
-    }
-  }
-}
-
 fn check_outwards(outlines: [Shape], order: [Size], tracks: [Track]) {
-  proved require has_each_once(outlines, order) and tracks.size == order.size
-  claim if succeeds { goes_outwards(outlines, order, tracks) }
+  proved require rules.has_each_once(outlines, order) and tracks.size == order.size
+  claim if succeeds { rules.goes_outwards(outlines, order, tracks) }
 
   tree = Tree(order.map(id => Bounds.around(outlines[id].corners)))
   for later, track in tracks {
@@ -149,23 +223,10 @@ fn check_outwards(outlines: [Shape], order: [Size], tracks: [Track]) {
 // Fails unless the tracks cut every outline once, from the inside out, with its bridges. `order`
 // says which outline each track is meant to be, and isn't trusted.
 pub fn check(board: Board, order: [Size], tracks: [Track]) {
-  claim if succeeds {
-    tracks.size == order.size and every track in tracks { is_closed(track) }
-  }
-
-  claim if succeeds {
-    has_each_once(board.panel.outlines, order)
-      and goes_outwards(board.panel.outlines, order, tracks)
-  }
+  claim if succeeds { rules.is_right(board.panel, order, tracks) }
 
   if tracks.size != order.size { fail Fault.wrong_count }
   check_each_once(board.panel.outlines, order)
-  if not tracks.all(track => is_closed(track)) { fail Fault.not_closed }
-  for at, outline in order {
-    gaps = follow(tracks[at], outline, board.panel.outlines[outline].corners)
-    if gaps.size != board.panel.settings.bridges { fail Fault.bridge_count }
-    for (edge, gap) in gaps { check_bridge(board, edge, gap) }
-  }
-
+  for at, outline in order { check_track(board, outline, tracks[at]) }
   check_outwards(board.panel.outlines, order, tracks)
 }

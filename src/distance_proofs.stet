@@ -346,3 +346,11 @@ pub proof fn ends_decide(a: Segment, b: Segment, reach: Reach) {
   if are_near(a, b, reach) { near_is_found(a, b, reach) }
   if (a.separates(b) and b.separates(a)) or has_near_end(a, b, reach) { found_is_near(a, b, reach) }
 }
+
+pub proof fn point_is_near(segment: Segment, point: Point, reach: Reach) {
+  claim if segment.is_near(point, reach) {
+    are_near(segment, Segment { from: point, to: point }, reach)
+  }
+
+  if segment.is_near(point, reach) { closest_is_in_reach(segment, point, reach) }
+}

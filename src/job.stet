@@ -5,6 +5,7 @@ import ./design { Panel }
 import ./legacy { Legacy }
 import ./nesting
 import ./room { Board }
+import ./rules
 import ./spacing
 import ./writer
 
@@ -55,9 +56,7 @@ fn list_cuts(name: Str, panel: Panel, order: [Size], placed: [List<Bridge>]) -> 
 fn verify(board: Board, order: [Size], bytes: [u8]) {
   claim if succeeds {
     any Legacy.decode(file) returned tracks {
-      file == bytes
-        and tracks.size == order.size
-        and every track in tracks { audit.is_closed(track) }
+      file == bytes and rules.is_right(board.panel, order, tracks)
     }
   }
 

@@ -4,6 +4,7 @@ import ./bounds { Bounds, Tree }
 import ./design { Panel }
 import ./edges { Edge, Edges }
 import ./geometry { Point, Segment }
+import ./inside
 
 // A panel, made ready for searching.
 pub type Board {
@@ -12,6 +13,9 @@ pub type Board {
   pub readonly carving_edges: Edges,
   carving_bounds: Tree,
 }
+  claim edges.has_edges_of(@cuts.all, @panel.outlines)
+  claim edges.has_edges_of(@carving_edges.all, @panel.carvings)
+  claim @carving_bounds.items == @panel.carvings.map(carving => Bounds.around(carving.corners))
 
 pub fn Board.new(panel: Panel) -> Board {
   Board {
@@ -23,6 +27,18 @@ pub fn Board.new(panel: Panel) -> Board {
 }
 
 pub fn Board.is_carved(self, point: Point) -> Bool {
+  claim every carving in @panel.carvings {
+    if inside.is_inside(carving.corners, point) { result }
+  }
+
+  prove every id, carving in @panel.carvings {
+    if inside.is_inside(carving.corners, point) {
+      @carving_bounds.items[id].meets(Bounds.at(point))
+    }
+  } by {
+    inside.lies_between_corners(carving.corners, point)
+  }
+
   @carving_bounds.search(Bounds.at(point))
     .any(id => geometry.surrounds(@panel.carvings[id].corners, point))
 }

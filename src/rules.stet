@@ -1,0 +1,164 @@
+// What it means for the paths in a file to be right for a panel, by the rules in NOTES.md. These
+// are only for claims, and use none of the code that they judge.
+import ./design { Panel, Shape }
+import ./distance
+import ./edges { edge_of }
+import ./geometry { Point, Segment }
+import ./inside
+import ./legacy { Track }
+
+// `order` says which outline each track cuts.
+pub spec fn is_right(panel: Panel, order: [Size], tracks: [Track]) -> Bool {
+  has_each_once(panel.outlines, order)
+    and tracks.size == order.size
+    and goes_outwards(panel.outlines, order, tracks)
+    and every at in 0..order.size { cuts_outline(panel, order[at], tracks[at]) }
+}
+
+// Every outline has one turn.
+pub spec fn has_each_once(outlines: [Shape], order: [Size]) -> Bool {
+  order.size == outlines.size
+    and (every id in order { id < outlines.size })
+    and every later in 0..order.size {
+      every earlier in 0..later { order[earlier] != order[later] }
+    }
+}
+
+// The cutter never starts inside an outline that it has already cut.
+pub spec fn goes_outwards(outlines: [Shape], order: [Size], tracks: [Track]) -> Bool {
+  require has_each_once(outlines, order) and tracks.size == order.size
+
+  every later in 0..order.size {
+    every earlier in 0..later {
+      not inside.is_inside(outlines[order[earlier]].corners, tracks[later].start)
+    }
+  }
+}
+
+pub spec fn cuts_outline(panel: Panel, outline: Size, track: Track) -> Bool {
+  require outline < panel.outlines.size
+
+  position(track, track.strokes.size) == track.start
+    and follows(panel.outlines, outline, track)
+    and has_bridges(panel, outline, track)
+}
+
+// Where the cutter is after this many strokes.
+pub spec fn position(track: Track, count: Int) -> Point {
+  require 0 <= count <= track.strokes.size
+
+  if count == 0 { track.start } else { track.strokes[count - 1].to }
+}
+
+pub spec fn stretch(track: Track, first: Int, end: Int) -> Segment {
+  require 0 <= first <= end <= track.strokes.size
+
+  Segment { from: position(track, first), to: position(track, end) }
+}
+
+// To within 0.02 mm.
+pub spec fn is_at(point: Point, edge: Segment) -> Bool {
+  distance.are_near(edge, Segment { from: point, to: point }, 2)
+}
+
+pub spec fn lies_along(part: Segment, edge: Segment) -> Bool {
+  is_at(part.from, edge) and is_at(part.to, edge)
+}
+
+pub spec fn keeps_to(outlines: [Shape], outline: Size, part: Segment) -> Bool {
+  require outline < outlines.size
+
+  any corner in 0..outlines[outline].corners.size {
+    lies_along(part, edge_of(outlines, outline, corner).segment)
+  }
+}
+
+// The track reaches every corner, and each of its strokes lies along one edge.
+pub spec fn follows(outlines: [Shape], outline: Size, track: Track) -> Bool {
+  require outline < outlines.size
+
+  (every corner in outlines[outline].corners {
+    corner == track.start or any stroke in track.strokes { stroke.to == corner }
+  })
+    and every at in 0..track.strokes.size {
+      keeps_to(outlines, outline, stretch(track, at, at + 1))
+    }
+}
+
+pub spec fn is_raised(track: Track, at: Int) -> Bool {
+  0 <= at < track.strokes.size and not track.strokes[at].is_cutting
+}
+
+// How often the cutter is lifted in the first `count` strokes.
+pub spec fn lifts(track: Track, count: Int) -> Int {
+  range_list(0, count).count(at => is_raised(track, at) and not is_raised(track, at - 1))
+}
+
+// The cutter is raised for just the strokes from `first` up to `end`.
+pub spec fn is_bridge(track: Track, first: Int, end: Int) -> Bool {
+  not is_raised(track, first - 1)
+    and not is_raised(track, end)
+    and every at in first..end { is_raised(track, at) }
+}
+
+pub spec fn has_bridges(panel: Panel, outline: Size, track: Track) -> Bool {
+  require outline < panel.outlines.size
+
+  lifts(track, track.strokes.size) == panel.settings.bridges
+    and every end in 0..=track.strokes.size {
+      every first in 0..end {
+        if is_bridge(track, first, end) { is_sound(panel, outline, stretch(track, first, end)) }
+      }
+    }
+}
+
+// A bridge lies along one edge of its outline, and keeps clear of all the others and of carving.
+pub spec fn is_sound(panel: Panel, outline: Size, gap: Segment) -> Bool {
+  require outline < panel.outlines.size
+
+  is_long_enough(panel, gap)
+    and is_clear_of_carving(panel, gap)
+    and any corner in 0..panel.outlines[outline].corners.size {
+      lies_along(gap, edge_of(panel.outlines, outline, corner).segment)
+        and is_clear_of_cuts(panel, gap, outline, corner)
+    }
+}
+
+// The cutter takes half of its width from each end.
+pub spec fn is_long_enough(panel: Panel, gap: Segment) -> Bool {
+  (across, up) = (gap.to.x - gap.from.x, gap.to.y - gap.from.y)
+  least = panel.settings.bridge_width + panel.settings.cutter
+  across * across + up * up >= least * least
+}
+
+// It starts outside each carving, and never comes near its border.
+pub spec fn is_clear_of_carving(panel: Panel, gap: Segment) -> Bool {
+  every id in 0..panel.carvings.size {
+    not inside.is_inside(panel.carvings[id].corners, gap.from)
+      and every corner in 0..panel.carvings[id].corners.size {
+        not distance.are_near(
+          edge_of(panel.carvings, id, corner).segment,
+          gap,
+          panel.settings.clearance,
+        )
+      }
+  }
+}
+
+pub spec fn is_clear_of_cuts(
+  panel: Panel,
+  gap: Segment,
+  own_outline: Size,
+  own_corner: Size,
+) -> Bool {
+  every id in 0..panel.outlines.size {
+    every corner in 0..panel.outlines[id].corners.size {
+      (id == own_outline and corner == own_corner)
+        or not distance.are_near(
+          edge_of(panel.outlines, id, corner).segment,
+          gap,
+          panel.settings.cutter,
+        )
+    }
+  }
+}
