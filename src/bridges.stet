@@ -70,6 +70,9 @@ fn slots_on(board: Board, outline: Size) -> (List<Slot>, Int) {
 // Goes once round from the first slot, and takes each next slot that's `spacing` further on.
 // Returns none if that doesn't find enough, or leaves too little before the first.
 fn walk(slots: [Slot], perimeter: Int, count: Int, first: Size, spacing: Int) -> List<Size>? {
+  require count >= 1 and first < slots.size
+  claim if result is some(chosen) { chosen.size == count }
+
   var chosen: List<Size> = [first], around = slots[first].around
   while chosen.size < count {
     next = slots.partition_point(slot => slot.around < around + spacing)
@@ -84,13 +87,14 @@ fn walk(slots: [Slot], perimeter: Int, count: Int, first: Size, spacing: Int) ->
 // Where several choices are as good, it starts from the slot with the most margin.
 fn spread(slots: [Slot], perimeter: Int, count: BridgeCount) -> List<Size> {
   require count <= slots.size
+  claim result.size == count
 
   // No spacing is over `widest`. A choice that starts later than that could trade its last slot for
   // the very first, and be no worse.
   widest = perimeter / count
   start_count = slots.partition_point(slot => slot.around < slots[0].around + widest)
 
-  var best = List<Size>(), best_spacing = 0
+  var best: List<Size> = List.filled_by(count, at => at), best_spacing = 0
   for first in List.filled_by(start_count, at => at).sorted_by(at => -slots[at].margin) {
     // This searches by halves, after one try has shown that this start is an improvement.
     var spacing = best_spacing + 1, too_wide = widest + 1
@@ -111,6 +115,8 @@ fn spread(slots: [Slot], perimeter: Int, count: BridgeCount) -> List<Size> {
 
 // Returns the outline's bridges, in the order that the cutter reaches them.
 pub fn place(board: Board, outline: Size) -> List<Bridge> {
+  claim if succeeds { result.size == board.panel.settings.bridges }
+
   (slots, perimeter) = slots_on(board, outline)
   count = board.panel.settings.bridges
   if slots.size < count { fail NoRoom { room_for: slots.size } }

@@ -26,6 +26,9 @@ pub type MachineFile {
 fn place_bridges(board: Board) -> List<List<Bridge>> {
   claim if succeeds { bridges.place never failed }
   claim if succeeds { result.size == board.panel.outlines.size }
+  claim if succeeds {
+    every found in result { found.size == board.panel.settings.bridges }
+  }
 
   var placed = List<List<Bridge>>(), problems = List<Text>()
   for id, outline in board.panel.outlines {
@@ -77,6 +80,13 @@ fn prepare_panel(panel: Panel) -> MachineFile {
   claim if succeeds {
     any verify(board, order, bytes) returned _ {
       board.panel == panel and order == nesting.cut_order(panel.outlines) and bytes == result.bytes
+    }
+  }
+
+  // So the paths that the old decoder reads from those bytes keep the rules.
+  claim if succeeds {
+    any Legacy.decode(file) returned tracks {
+      file == result.bytes and rules.is_right(panel, nesting.cut_order(panel.outlines), tracks)
     }
   }
 

@@ -41,6 +41,14 @@ test "each panel gets a file that the old decoder reads" with scenarios {
   })
 }
 
+test "the saved bytes are the ones that were checked" with scenarios {
+  with_tool(() => {
+    expect run_command("in --out cuts").exit_code == 0
+    expect ["cuts/window.cut", "cuts/tile.cut"].filter_map(path => read_file_bytes(path))
+      == job.prepare(design.read(two_panels)).map(file => file.bytes)
+  })
+}
+
 test "without a folder, the cuts are only listed" with scenarios {
   with_tool(() => {
     expect run_command("in") == CommandResult { stdout: listing }
