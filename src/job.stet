@@ -2,6 +2,7 @@
 import ./audit
 import ./bridges { Bridge }
 import ./design { Panel }
+import ./edges
 import ./legacy { Legacy }
 import ./nesting
 import ./room { Board }
@@ -75,6 +76,13 @@ fn verify(board: Board, order: [Size], bytes: [u8]) {
 
 fn prepare_panel(panel: Panel) -> MachineFile {
   claim if succeeds { bridges.place never failed }
+
+  // No file is made for a panel in which a clash or a neck was found.
+  claim if succeeds {
+    any spacing.clashes(judged, cuts) returned found {
+      judged == panel and edges.has_edges_of(cuts.all, panel.outlines) and found.is_empty()
+    }
+  }
 
   // The file's very bytes were checked, against the order that puts inner outlines first.
   claim if succeeds {

@@ -68,6 +68,25 @@ test "a piece with no room in the last panel stops every file" with scenarios {
   })
 }
 
+test "a block that would come loose stops every file" with scenarios {
+  with_tool(() => {
+    write_file(
+      "in",
+      """
+        {two_panels}
+        panel spire
+          outline f 0,0 40,0 40,19 50,19 50,12 66,12 66,19.5 166,20 66,20.5 66,28 50,28 50,21 40,21 40,40 0,40
+        """,
+    )
+    expect run_command("in --out cuts") == CommandResult {
+      exit_code: 1,
+      stderr: "lattice: spire: the cutter would cut through a neck of f, at 40,19\nlattice: no file was written\n",
+    }
+
+    expect read_file_bytes("cuts/window.cut") is none
+  })
+}
+
 test "a design that can't be read is reported" with scenarios {
   with_tool(() => {
     write_file("in", "panel a\nhole")

@@ -1,6 +1,7 @@
 // Finds cuts that would run into each other. They have no inside and outside to order them by, and
 // could free wood that no bridge holds.
 import ./design { Panel }
+import ./distance
 import ./edges { Edge, Edges }
 import ./geometry { Point, Segment }
 import ./necks { Pinch }
@@ -29,13 +30,33 @@ fn clash_between(panel: Panel, earlier: Edge, later: Edge) -> Clash? {
   none
 }
 
+// The cutter leaves wood between this edge and those of all later outlines.
+pub spec fn is_apart(all: [Edge], edge: Edge, cutter: Int) -> Bool {
+  every other in all {
+    if other.shape > edge.shape { not distance.are_near(other.segment, edge.segment, cutter) }
+  }
+}
+
 // Returns at most one clash for each outline or pair of them. `cuts` has the outlines' edges.
 pub fn clashes(panel: Panel, cuts: Edges) -> List<Clash> {
+  claim if result.is_empty() {
+    every edge in cuts.all { is_apart(cuts.all, edge, panel.settings.cutter) }
+  }
+
   cutter = panel.settings.cutter
   var found = Map<(Size, Size), Clash>(), pinches = Map<Size, List<Pinch>>()
-  for edge in cuts.all {
+  for at, edge in cuts.all {
+    invariant if found.is_empty() {
+      every done in 0..at { is_apart(cuts.all, cuts.all[done], cutter) }
+    }
+
     near = cuts.near(edge.segment, cutter)
-    for other in near {
+    for seen, other in near {
+      invariant if found.is_empty() {
+        (every done in 0..at { is_apart(cuts.all, cuts.all[done], cutter) })
+          and every done in 0..seen { near[done].shape <= edge.shape }
+      }
+
       pair = (edge.shape, other.shape)
       if (other.shape, other.corner) <= (edge.shape, edge.corner) or found.has(pair) { continue }
       if clash_between(panel, edge, other) is some(clash) { found[pair] = clash }
