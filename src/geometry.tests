@@ -64,3 +64,18 @@ test "a point is surrounded if it has to turn round to watch the outline" (
     }
   }
 }
+
+fn length_round(corners: [Point]) -> F64 {
+  List.filled_by(corners.size, at => edge(corners, at).length()).sum()
+}
+
+// Skipping any real corner would be a shortcut. A grid of nine points has many in a line.
+test "leaving out the points that aren't corners doesn't change the path" {
+  count = each(3..=5)
+  for number in 0..9.pow(count) {
+    points = List.filled_by(count, at => Point(number / 9.pow(at) % 3, number / 9.pow(at) / 3 % 3))
+    corners = true_corners(points)
+    expect corners.all(corner => points.has(corner))
+    expect (length_round(corners) - length_round(points)).abs() < 0.001
+  }
+}

@@ -42,6 +42,13 @@ test "a file that the old decoder refuses or reads differently isn't returned" {
   }
 }
 
+test "bytes that the old decoder can't read fail the check" {
+  expect verify(Board(design.read(window)[0]), [1, 0], "JALI") fails FailedCheck {
+    panel: "window",
+    reason: "the file is cut short at byte 4",
+  }
+}
+
 // A polygon whose corners go round a point, each between half of the radius and all of it away.
 fn blob(edit rng: random.Rng, name: Text, x: Int, y: Int, radius: Int) -> Shape {
   count = 5 + rng.below(4)

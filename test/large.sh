@@ -23,3 +23,18 @@ far=167772.15
 printf 'panel wall\nbridges 20000\noutline frame 0,0 %s,0 %s,%s 0,%s\n' $far $far $far $far > wall
 timeout 30 "$PROGRAM" wall --out wall-cuts > listing
 test "$(tail -n 1 listing | tr ';' '\n' | wc -l)" -eq 20000
+
+# A comb with 20,000 slots that the cutter clears. Each is searched for wood, and only a bay at the
+# end of the last has any.
+comb() {
+  awk -v bud="$1" 'BEGIN {
+    print "panel comb\noutline comb 0,0"
+    for (x = 10; x < 200010; x += 10) print x / 2 ",0", x / 2 ",20", x / 2 + 1 ",20", x / 2 + 1 ",0.5"
+    print "100010,0 100010,20", bud, "100011,20 100011,0 100030,0 100030,60 0,60"
+  }'
+}
+comb '' > comb
+timeout 30 "$PROGRAM" comb > listing
+comb '100005,20 100005,30 100016,30 100016,20' > comb
+timeout 30 "$PROGRAM" comb 2> errors && exit 1
+grep -q 'a neck of comb, at 10001[01],' errors
