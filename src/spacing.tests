@@ -107,6 +107,16 @@ test "a slender, finely drawn leaf has no neck at its tips" {
   expect clashes_in(["leaf {points.join(" ")}"]).is_empty()
 }
 
+fn clashes_of(corners: geometry.Polygon, cutter: design.Length) -> List<Clash> {
+  panel = Panel {
+    name: "p",
+    settings: Settings { cutter },
+    outlines: [Shape { name: "a", corners }],
+  }
+
+  clashes(panel, Edges(panel.outlines))
+}
+
 // Whether two of the pieces are on the same side of the outline.
 fn is_parted(corners: [Point], pieces: [Point]) -> Bool {
   inside = pieces.count(point => geometry.surrounds(corners, point))
@@ -118,13 +128,7 @@ fn judges_necks_rightly(seed: Int) -> Bool {
   var rng = random.new(seed)
   corners = wood.tangle(edit rng, 6, 46)
   cutter = 4 + rng.below(5)
-  panel = Panel {
-    name: "p",
-    settings: Settings { cutter },
-    outlines: [Shape { name: "a", corners }],
-  }
-
-  found = clashes(panel, Edges(panel.outlines))
+  found = clashes_of(corners, cutter)
 
   // Cells are a fifth of a step apart, so the model is given that much benefit of the doubt.
   sheet = Sheet(wood.edges_of(corners), 52, 6, 5)
@@ -144,4 +148,20 @@ test "a neck is reported just when a model of the wood falls apart" (seed: u32) 
 
 test "random outlines come both with necks and without" {
   expect 8 <= List.filled_by(40, seed => judges_necks_rightly(seed)).count(has_one => has_one) <= 32
+}
+
+test "a neck is still found when the outline and the cutter are far larger" (seed: u32) {
+  var rng = random.new(seed)
+  corners = wood.tangle(edit rng, 6, 46)
+  if clashes_of(corners, 6).is_empty() { return }
+  for scale in [50, 3001, 300_000] {
+    expect clashes_of(corners.map(at => Point(at.x * scale, at.y * scale)), 6 * scale)
+      is [:neck(_, _)]
+  }
+}
+
+test "a neck between parallel edges is reported, though no two corners face each other" {
+  drawn = "0,19 50,19 50,0 90,0 90,TOP 45,TOP 45,40 0,40"
+  expect has_neck(drawn.replace("TOP", "22"))
+  expect clashes_in(["a {drawn.replace("TOP", "22.01")}"]).is_empty()
 }
