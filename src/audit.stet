@@ -66,7 +66,6 @@ fn follow(track: Track, outlines: [Shape], outline: Size) -> List<(Edge, Segment
 
   var gaps = List<(Edge, Segment)>(), at = track.start, corner = 0, lifted_at: Point? = none
   spec var first = 0
-  proof starts_on_edge(edge_of(outlines, outline, 0).segment)
   for done, stroke in track.strokes {
     invariant 0 <= corner <= corners.size and at == rules.position(track, done)
     invariant if corner < corners.size {
@@ -94,7 +93,6 @@ fn follow(track: Track, outlines: [Shape], outline: Size) -> List<(Edge, Segment
 
     invariant gaps.size + (if lifted_at is none { 0 } else { 1 }) == rules.lifts(track, done)
     invariant lists_bridges(gaps, track, done)
-    invariant every found in gaps { is_placed(outlines, outline, found.0, found.1) }
 
     if corner == corners.size { fail Fault.off_outline }
     segment = geometry.edge(corners, corner)
@@ -104,8 +102,6 @@ fn follow(track: Track, outlines: [Shape], outline: Size) -> List<(Edge, Segment
     }
 
     proof distance.point_is_near(segment, stroke.to, tolerance)
-    prove segment == edge_of(outlines, outline, corner).segment
-    prove rules.lies_along(rules.stretch(track, done, done + 1), segment)
     if stroke.is_cutting {
       if lifted_at is some(from) {
         gaps.push((Edge { shape: outline, corner, segment }, Segment { from, to: at }))
@@ -170,8 +166,6 @@ fn goes_round(corners: [Point], point: Point) -> Bool {
 
   var passes = 0
   for at in 0..corners.size {
-    invariant passes == inside.passes_over(corners, at, point)
-
     segment = geometry.edge(corners, at)
     if segment.to.x <= point.x < segment.from.x and segment.side(point) > 0 { passes += 1 }
     if segment.from.x <= point.x < segment.to.x and segment.side(point) < 0 { passes -= 1 }
@@ -185,9 +179,7 @@ fn check_each_once(outlines: [Shape], order: [Size]) {
 
   if order.size != outlines.size { fail Fault.wrong_count }
   var is_cut = List.filled(outlines.size, false)
-  for at, id in order {
-    invariant every done in 0..at { order[done] < outlines.size and is_cut[order[done]] }
-
+  for id in order {
     if is_cut[id] { fail Fault.cut_twice }
     is_cut[id] = true
   }

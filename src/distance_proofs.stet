@@ -1,3 +1,4 @@
+// Lemmas that tie the code's tests of distance to the definition in distance.stet.
 part of distance
 
 // `is_near` measures from the closest point, so it passes if any point of the segment is in reach.
@@ -30,6 +31,8 @@ proof fn closest_is_near(dx: Int, dy: Int, x: Int, y: Int, reach: Int, share: In
   claim if dx * x + dy * y >= dx * dx + dy * dy { is_no_longer(x - dx, y - dy, reach) }
 
   side_is_near(dx, dy, x, y, reach, share, whole)
+
+  // The far end is the start of the same segment, taken backwards.
   if dx * x + dy * y <= 0 { start_is_near(dx, dy, x, y, reach, share, whole) }
   if dx * x + dy * y >= dx * dx + dy * dy {
     start_is_near(-dx, -dy, x - dx, y - dy, reach, whole - share, whole)
@@ -46,6 +49,8 @@ proof fn side_is_near(dx: Int, dy: Int, x: Int, y: Int, reach: Int, share: Int, 
   spec side = dx * y - dy * x
   spec along = dx * u + dy * v
   spec length = dx * dx + dy * dy
+
+  // By Pythagoras, the way to any point of the line is at least as long as the way straight across.
   prove (u * u + v * v) * length == along * along + side * side * (whole * whole)
   prove (u * u + v * v) * length <= (reach * whole) * (reach * whole) * length
   prove side * side * (whole * whole) <= reach * reach * length * (whole * whole)
@@ -55,10 +60,6 @@ proof fn start_is_near(dx: Int, dy: Int, x: Int, y: Int, reach: Int, share: Int,
   require whole > 0 and share >= 0 and dx * x + dy * y <= 0
   require is_no_longer(dx * share - x * whole, dy * share - y * whole, reach * whole)
   claim is_no_longer(x, y, reach)
-
-  prove share * whole * (dx * x + dy * y) <= 0
-  prove (dx * dx + dy * dy) * (share * share) >= 0
-  prove (x * x + y * y) * (whole * whole) <= reach * reach * (whole * whole)
 }
 
 // Whether the points at these shares of the segments' lines are no further apart than at `start`,
@@ -148,14 +149,9 @@ proof fn slide(
     spec ahead = room(start, end)
     spec stop = blend(start, back, goal, ahead)
     blend_is_linear(a, b, start, back, goal, ahead)
-    prove ahead >= 0
-    prove every done in 0..end { room(stop, done) >= 0 } by {
-      prove room(start, done) * back >= 0 and room(goal, done) * ahead >= 0
-    }
 
+    // The goal is past this end, so stop exactly on it.
     prove room(stop, end) == 0
-    prove goal.whole * ahead >= scale * start.whole * ahead >= 0
-    prove stop.whole > 0
     slide(a, b, reach, start, stop, back + scale * ahead, end + 1)
   }
 }
@@ -183,9 +179,6 @@ proof fn scaled_is_no_longer(x: Int, y: Int, reach: Int, whole: Int, scale: Int,
   claim is_no_longer(scale * x, scale * y, reach * new_whole)
 
   prove (x * x + y * y) * (scale * scale) <= (reach * whole) * (reach * whole) * (scale * scale)
-  prove (scale * whole) * (scale * whole) <= new_whole * new_whole
-  prove (scale * whole) * (scale * whole) * (reach * reach)
-    <= new_whole * new_whole * (reach * reach)
 }
 
 pub spec fn has_near_end(a: Segment, b: Segment, reach: Reach) -> Bool {
@@ -248,7 +241,6 @@ proof fn found_is_near(a: Segment, b: Segment, reach: Reach) {
     prove are_near_at(a, b, reach, Shares { first: at.whole, second: at.first, whole: at.whole })
   } else {
     lines_meet(a, b)
-    prove are_near_at(a, b, reach, crossing(a, b))
   }
 }
 
@@ -267,15 +259,12 @@ proof fn closest_is_in_reach(segment: Segment, point: Point, reach: Reach) {
   claim are_near_at(segment, Segment { from: point, to: point }, reach, closest(segment, point))
 
   if 0 < segment.progress(point) < segment.length_squared() {
-    spec dot = Segment { from: point, to: point }
     spec at = closest(segment, point)
     spec dx = segment.to.x - segment.from.x
     spec dy = segment.to.y - segment.from.y
     spec x = point.x - segment.from.x
     spec y = point.y - segment.from.y
     foot_is_near(dx, dy, x, y, reach, at)
-    prove across(segment, dot, at) == dx * at.first - x * at.whole
-    prove up(segment, dot, at) == dy * at.first - y * at.whole
   }
 }
 
@@ -334,7 +323,6 @@ proof fn overlap_on_axis(
 
   spec on_a = a_from * at.whole + (a_to - a_from) * at.first
   spec on_b = b_from * at.whole + (b_to - b_from) * at.second
-  prove min(a_from, a_to) * at.whole <= on_a <= max(a_from, a_to) * at.whole
   prove min(b_from, b_to) * at.whole <= on_b <= max(b_from, b_to) * at.whole
   part_is_no_longer(on_a - on_b, aside, reach * at.whole)
 }

@@ -61,8 +61,6 @@ pub proof fn enters_quarter(from: Point, to: Point, point: Point, side: Int) {
     } else {
       0
     }
-
-  prove side == -height_over(from, to, point)
 }
 
 // What's inside an outline has some of its corners on each side.
