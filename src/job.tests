@@ -143,3 +143,23 @@ test "after a file is cut, the wood is still in one piece" (seed: u32) { _ = hol
 test "many tangled panels are cut, and hold together" {
   expect List.filled_by(60, seed => holds_together(seed)).count(is_cut => is_cut) >= 20
 }
+
+test "a neck that rounded moves would cut through is refused" {
+  // As drawn, the neck is 3.0001 mm wide. The carving leaves no room for a bridge beyond it.
+  expect prepare_text("""
+    panel p
+      outline f 0,0 90,12 90,40 70,12.36 0,40
+      carving c 70,0 99,0 99,50 70,50
+    """) fails Refused { problems: ["p: the cutter would cut through a neck of f, at 70,12.36"] }
+}
+
+test "a strip that rounded moves would cut through is refused" {
+  // As drawn, the outlines are 3.0015 mm apart.
+  expect prepare_text("""
+    panel p
+      outline a 10,10 100,20 100,0
+      outline b 10,13.02 91,22.02 10,80
+    """) fails Refused {
+    problems: ["p: the cutter would leave no wood between a and b, along 10,10 to 100,20"],
+  }
+}
