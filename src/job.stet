@@ -98,6 +98,13 @@ fn prepare_panel(panel: Panel) -> MachineFile {
     }
   }
 
+  // And wherever rounding has put them, the cutter leaves wood between any two of those paths.
+  claim if succeeds {
+    any Legacy.decode(file) returned tracks {
+      file == result.bytes and rules.leaves_wood_between(tracks, panel.settings.cutter)
+    }
+  }
+
   board = Board(panel)
   problems = spacing.clashes(panel, board.cuts).map(clash => clash.describe(panel))
   if not problems.is_empty() { fail Refused { problems } }

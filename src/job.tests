@@ -114,6 +114,19 @@ test "most random panels aren't refused" {
   expect List.filled_by(40, seed => cuts_rightly(seed)).count(is_cut => is_cut) >= 25
 }
 
+fn cuts_in(file: MachineFile) -> List<Segment> {
+  var cuts = List<Segment>()
+  for track in Legacy.decode(file.bytes) {
+    var from = track.start
+    for stroke in track.strokes {
+      if stroke.is_cutting { cuts.push(Segment { from, to: stroke.to }) }
+      from = stroke.to
+    }
+  }
+
+  cuts
+}
+
 // Cuts a model of the wood along the decoded paths. Returns false if the panel is refused.
 fn holds_together(seed: Int) -> Bool {
   var rng = random.new(seed)
@@ -123,18 +136,9 @@ fn holds_together(seed: Int) -> Bool {
   settings = Settings { bridges: 1 + rng.below(3), bridge_width: 4, cutter: 8 + rng.below(7) }
   files = prepare([Panel { name: "p", settings, outlines }]) catch Refused(_) { return false }
 
-  var cuts = List<Segment>()
-  for track in Legacy.decode(files[0].bytes) {
-    var from = track.start
-    for stroke in track.strokes {
-      if stroke.is_cutting { cuts.push(Segment { from, to: stroke.to }) }
-      from = stroke.to
-    }
-  }
-
   // The moves and the model's cells are both rounded to whole steps.
   radius = F64(settings.cutter) / 2
-  expect Sheet(cuts, 240, 10, 1).pieces(radius - 1.5, radius + 1).size == 1
+  expect Sheet(cuts_in(files[0]), 240, 10, 1).pieces(radius - 1.5, radius + 1).size == 1
   true
 }
 
@@ -162,4 +166,37 @@ test "a strip that rounded moves would cut through is refused" {
     """) fails Refused {
     problems: ["p: the cutter would leave no wood between a and b, along 10,10 to 100,20"],
   }
+}
+
+// Cuts a model of the wood with the widest cutter that a panel is accepted for, where there's least
+// to spare for rounding. Returns false if even a narrow one is refused.
+fn survives_widest_cutter(seed: Int) -> Bool {
+  var rng = random.new(seed)
+  var outlines: List<Shape> = [Shape { name: "a", corners: wood.tangle(edit rng, 35, 225) }]
+  if rng.below(2) == 0 {
+    top = 232 + rng.below(14)
+    border = [Point(15, 15), Point(245, 15), Point(245, top), Point(15, 245)]
+    outlines.push(Shape { name: "frame", corners: border })
+  }
+
+  bridges = 1 + rng.below(3)
+  for cutter in reverse 4..=20 {
+    settings = Settings { bridges, bridge_width: 4, cutter }
+    files = prepare([Panel { name: "p", settings, outlines }]) catch Refused(_) { continue }
+
+    // The cutter has its full width here. Shavings of under four steps from a cut don't count.
+    radius = F64(cutter) / 2
+    expect Sheet(cuts_in(files[0]), 262, 15, 2).pieces(radius, radius + 4).size == 1
+    return true
+  }
+
+  false
+}
+
+test "even the widest cutter that's accepted leaves the wood in one piece" (seed: u32) {
+  _ = survives_widest_cutter(seed)
+}
+
+test "most tangled panels are cut by some cutter, and survive the widest" {
+  expect List.filled_by(60, seed => survives_widest_cutter(seed)).count(is_cut => is_cut) >= 30
 }

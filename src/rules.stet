@@ -35,6 +35,21 @@ pub spec fn goes_outwards(outlines: [Shape], order: [Size], tracks: [Track]) -> 
   }
 }
 
+// No stroke comes within the cutter's width of a stroke of another track.
+pub spec fn leaves_wood_between(tracks: [Track], cutter: Int) -> Bool {
+  every later in 0..tracks.size {
+    every earlier in 0..later { are_apart(tracks[earlier], tracks[later], cutter) }
+  }
+}
+
+pub spec fn are_apart(one: Track, other: Track, cutter: Int) -> Bool {
+  every a in 0..one.strokes.size {
+    every b in 0..other.strokes.size {
+      not distance.are_near(stretch(one, a, a + 1), stretch(other, b, b + 1), cutter)
+    }
+  }
+}
+
 pub spec fn cuts_outline(panel: Panel, outline: Size, track: Track) -> Bool {
   require outline < panel.outlines.size
 
