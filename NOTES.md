@@ -6,7 +6,7 @@
 - **How many bridges are required, and how far from carving?** Each panel may say. The defaults are guesses: 2 bridges of 3 mm, a 3 mm cutter, and 5 mm from carving.
 - **May a small or round piece go without bridges?** Here it may not. Every outline needs at least one, so a hole with no straight stretch is reported.
 - **May a tiny chip come away?** Here it may not, so even a bend in a slot as wide as the cutter is refused for the chip that it leaves.
-- **How thin may the wood that holds a piece be?** Strength isn't judged. A neck, or a strip between two cuts, is accepted if it's wider than the cutter at all, though a sliver would snap. On a slope, rounding the moves to the grid can take 0.02 mm more from it.
+- **How thin may the wood that holds a piece be?** Strength isn't judged. A neck, or a strip between two cuts, is accepted if it's over 0.04 mm wider than the cutter, though a sliver would snap.
 
 ## Rules that must always hold
 1. Every inner outline is cut before the outline that surrounds it.
@@ -19,8 +19,8 @@
 ## Other rules
 - Outlines are cut deepest first, and those at one depth in the design's order. Each is cut in the direction that it's drawn, from its first corner.
 - Repeated points, and points exactly on the line between their neighbours, aren't corners. A point even 0.01 mm off that line is one, and ends a straight stretch.
-- A panel is refused if an outline touches itself, or if two outlines are no more than the cutter's width apart. Its bridges are only looked at once that's mended.
-- It's also refused if the cutter would cut through an outline's neck, or close the mouth of a bay, with wood left on both sides. Any chip or shaving over 0.005 mm thick counts as wood, and a slot that the cutter clears altogether doesn't.
+- A panel is refused if an outline touches itself, or if two outlines are no more than the cutter's width and 0.04 mm apart. Its bridges are only looked at once that's mended.
+- It's also refused if the cutter would cut through an outline's neck, or close the mouth of a bay, with wood left on both sides. Any chip or shaving over 0.005 mm thick counts as wood, and a slot that the cutter clears altogether doesn't. To allow for rounded moves, this is judged again for a cutter that's 0.04 mm wider.
 - Bridges are spread so that the closest two are as far apart along the outline as their possible places allow. Two on one edge have at least the cutter's width of cut between them.
 - Room for a bridge is judged with a few hundredths of a millimetre to spare, so an exact fit may be refused.
 - A panel's name uses only A to Z, a to z, digits, - and _, and differs from the others by more than case. Within a panel, no setting, outline's name or carving's name may be given twice.

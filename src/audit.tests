@@ -80,7 +80,9 @@ test "an outline in another's bay may be cut before it or after" {
 test "each kind of bad bridge is caught" {
   expect check_first_edge(each("", "10,0 ^16,0 20,0 ^26,0")) fails :bridge_count
   expect check_first_edge("10,0 ^15.99,0") fails :short_bridge
-  expect check_first_edge(each("^6,0", "3,0 ^9,0", "72,0 ^78,0", "94,0 ^100,0")) fails :near_cut
+  expect check_first_edge(
+    each("^6,0", "3,0 ^9,0", "3.04,0 ^9.04,0", "72,0 ^78,0", "94,0 ^100,0")
+  ) fails :near_cut
   expect check_first_edge("31,0 ^37,0") fails :near_carving
   expect check_square("0,0 100,0 100,60 ^100,66 100,100 0,100 0,0") fails :near_carving
 }

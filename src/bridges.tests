@@ -16,14 +16,14 @@ test "bridges are spread round the outline" {
 
 test "bridges keep to the edges that have no carving" {
   expect gaps("{square}\ncarving c 0,0 40,0 40,40 20,40 20,10 0,10")
-    == ["12,30 to 6,30", "0,24 to 0,18"]
+    == ["12.02,30 to 6.02,30", "0,23.98 to 0,17.98"]
 }
 
 test "a piece takes as many bridges as fit, and no more" {
   expect gaps("bridges 8\n{square}").size == 8
   expect gaps("bridges 9\n{square}") fails NoRoom { room_for: 8 }
-  expect gaps("outline a 0,0 12.02,0 12.02,9 0,9").size == 2
-  expect gaps("outline a 0,0 12.01,0 12.01,9 0,9") fails NoRoom { room_for: 0 }
+  expect gaps("outline a 0,0 12.1,0 12.1,9 0,9").size == 2
+  expect gaps("outline a 0,0 12.09,0 12.09,9 0,9") fails NoRoom { room_for: 0 }
 }
 
 test "a curve is no place for a bridge" {

@@ -1,5 +1,5 @@
 // Reads a design, which README.md describes.
-import ./geometry { Millimetres, Point, Polygon, Position, max_position, millimetres }
+import ./geometry { Millimetres, Point, Polygon, Position, Reach, max_position, millimetres }
 
 pub type Length = Int where 1 <= it <= max_position
 pub type BridgeCount = Int where it >= 1
@@ -14,6 +14,10 @@ pub data Settings {
 
 // How far the cutter stays raised for a bridge. It takes half of its own width from each end.
 pub fn Settings.gap(self) -> Int { @bridge_width + @cutter }
+
+// How wide a band the cutter may take along a drawn edge. Its moves are rounded to the grid, so it
+// can stray up to two steps to either side.
+pub fn Settings.swath(self) -> Reach { @cutter + 4 }
 
 pub data Shape { name: Text, corners: Polygon }
 

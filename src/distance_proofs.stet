@@ -342,3 +342,89 @@ pub proof fn point_is_near(segment: Segment, point: Point, reach: Reach) {
 
   if segment.is_near(point, reach) { closest_is_in_reach(segment, point, reach) }
 }
+
+proof fn product_is_no_more(a: Int, most_a: Int, b: Int, most_b: Int) {
+  require 0 <= a <= most_a and 0 <= b <= most_b
+  claim a * b <= most_a * most_b
+}
+
+// The triangle inequality, for two ways that are each scaled first.
+proof fn sum_is_no_longer(x: Int, y: Int, a: Int, m: Int, u: Int, v: Int, b: Int, n: Int) {
+  require is_no_longer(x, y, a) and is_no_longer(u, v, b)
+  require a >= 0 and b >= 0 and m >= 0 and n >= 0
+  claim is_no_longer(x * m + u * n, y * m + v * n, a * m + b * n)
+
+  spec along = x * u + y * v
+  spec side = x * v - y * u
+  prove along * along + side * side == (x * x + y * y) * (u * u + v * v)
+  product_is_no_more(x * x + y * y, a * a, u * u + v * v, b * b)
+  part_is_no_longer(along, side, a * b)
+  prove along * (m * n) <= a * b * (m * n)
+  prove (x * x + y * y) * (m * m) <= a * a * (m * m)
+  prove (u * u + v * v) * (n * n) <= b * b * (n * n)
+}
+
+pub spec fn dot(point: Point) -> Segment { Segment { from: point, to: point } }
+
+// `start` and `end` pick the points of the edge that the path's ends are near. The edge's point
+// that lies between those as `at` does on the path is no further from that than they are.
+proof fn edge_is_near_at(
+  edge: Segment,
+  path: Segment,
+  stray: Int,
+  other: Segment,
+  reach: Int,
+  start: Shares,
+  end: Shares,
+  at: Shares,
+) {
+  require stray >= 0 and reach >= 0 and are_near_at(path, other, reach, at)
+  require are_near_at(edge, dot(path.from), stray, start)
+  require are_near_at(edge, dot(path.to), stray, end)
+  claim are_near(other, edge, reach + stray)
+
+  spec start_weight = end.whole * (at.whole - at.first)
+  spec end_weight = start.whole * at.first
+  spec scale = start.whole * end.whole
+  spec between = Shares {
+    first: at.second * scale,
+    second: start.first * start_weight + end.first * end_weight,
+    whole: at.whole * scale,
+  }
+
+  (x1, y1) = (across(edge, dot(path.from), start), up(edge, dot(path.from), start))
+  (x2, y2) = (across(edge, dot(path.to), end), up(edge, dot(path.to), end))
+  sum_is_no_longer(x1, y1, stray * start.whole, start_weight, x2, y2, stray * end.whole, end_weight)
+
+  (x, y) = (x1 * start_weight + x2 * end_weight, y1 * start_weight + y2 * end_weight)
+  (u, v) = (across(path, other, at), up(path, other, at))
+  sum_is_no_longer(x, y, stray * between.whole, 1, u, v, reach * at.whole, scale)
+  prove across(other, edge, between) == -(x + u * scale)
+  prove up(other, edge, between) == -(y + v * scale)
+  prove 0 <= between.second <= between.whole
+  prove are_near_at(other, edge, reach + stray, between)
+}
+
+// What's near a path is nearly as near the edge that the path keeps to.
+pub proof fn edge_is_near(edge: Segment, path: Segment, stray: Int, other: Segment, reach: Int) {
+  require stray >= 0 and reach >= 0 and are_near(path, other, reach)
+  require are_near(edge, dot(path.from), stray) and are_near(edge, dot(path.to), stray)
+  claim are_near(other, edge, reach + stray)
+
+  prove every start: Shares, end: Shares, at: Shares {
+    if are_near_at(edge, dot(path.from), stray, start)
+        and are_near_at(edge, dot(path.to), stray, end)
+        and are_near_at(path, other, reach, at) {
+      are_near(other, edge, reach + stray)
+    }
+  } by {
+    edge_is_near_at(edge, path, stray, other, reach, start, end, at)
+  }
+}
+
+pub proof fn is_mutual(a: Segment, b: Segment, reach: Reach) {
+  claim are_near(a, b, reach) == are_near(b, a, reach)
+
+  ends_decide(a, b, reach)
+  ends_decide(b, a, reach)
+}

@@ -113,6 +113,13 @@ fn prepare_panel(panel: Panel) -> MachineFile {
   order = nesting.cut_order(panel.outlines)
   bytes = writer.encode(order.map(id => bridges.route(panel.outlines[id].corners, placed[id])))
   verify(board, order, bytes)
+  prove every tracks: List<legacy.Track> {
+    if rules.is_right(panel, order, tracks) {
+      rules.leaves_wood_between(tracks, panel.settings.cutter)
+    }
+  } by {
+    spacing.tracks_are_apart(panel, board.cuts.all, order, tracks)
+  }
 
   name = "{panel.name}.cut"
   listing = list_cuts(name, panel, order, placed)

@@ -130,15 +130,15 @@ fn cuts_in(file: MachineFile) -> List<Segment> {
 // Cuts a model of the wood along the decoded paths. Returns false if the panel is refused.
 fn holds_together(seed: Int) -> Bool {
   var rng = random.new(seed)
-  border = [Point(10, 10), Point(230, 10), Point(230, 230), Point(10, 230)]
-  var outlines: List<Shape> = [Shape { name: "a", corners: wood.tangle(edit rng, 25, 215) }]
+  border = [Point(10, 10), Point(238, 10), Point(238, 238), Point(10, 238)]
+  var outlines: List<Shape> = [Shape { name: "a", corners: wood.tangle(edit rng, 29, 219) }]
   if rng.below(2) == 0 { outlines.push(Shape { name: "frame", corners: border }) }
   settings = Settings { bridges: 1 + rng.below(3), bridge_width: 4, cutter: 8 + rng.below(7) }
   files = prepare([Panel { name: "p", settings, outlines }]) catch Refused(_) { return false }
 
   // The moves and the model's cells are both rounded to whole steps.
   radius = F64(settings.cutter) / 2
-  expect Sheet(cuts_in(files[0]), 240, 10, 1).pieces(radius - 1.5, radius + 1).size == 1
+  expect Sheet(cuts_in(files[0]), 248, 10, 1).pieces(radius - 1.5, radius + 1).size == 1
   true
 }
 

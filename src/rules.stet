@@ -160,6 +160,7 @@ pub spec fn is_clear_of_carving(panel: Panel, gap: Segment) -> Bool {
   }
 }
 
+// Wood is left for it to hold, even if the paths on both sides of that wood stray by 0.02 mm.
 pub spec fn is_clear_of_cuts(
   panel: Panel,
   gap: Segment,
@@ -172,7 +173,7 @@ pub spec fn is_clear_of_cuts(
         or not distance.are_near(
           edge_of(panel.outlines, id, corner).segment,
           gap,
-          panel.settings.cutter,
+          panel.settings.cutter + 4,
         )
     }
   }

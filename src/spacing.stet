@@ -1,10 +1,14 @@
 // Finds cuts that would run into each other. They have no inside and outside to order them by, and
 // could free wood that no bridge holds.
+part spacing_proofs
+
 import ./design { Panel }
 import ./distance
-import ./edges { Edge, Edges }
-import ./geometry { Point, Segment }
+import ./edges { Edge, Edges, edge_of }
+import ./geometry { Point, Reach, Segment }
+import ./legacy { Track }
 import ./necks { Pinch }
+import ./rules
 
 // Outlines are given by their positions in the panel.
 pub type Clash =
@@ -37,13 +41,12 @@ pub spec fn is_apart(all: [Edge], edge: Edge, cutter: Int) -> Bool {
   }
 }
 
-// Returns at most one clash for each outline or pair of them. `cuts` has the outlines' edges.
-pub fn clashes(panel: Panel, cuts: Edges) -> List<Clash> {
+// Returns a clash for each outline, or pair of them, where a cutter of this width would have one.
+fn clashes_with(panel: Panel, cuts: Edges, cutter: Reach) -> Map<(Size, Size), Clash> {
   claim if result.is_empty() {
-    every edge in cuts.all { is_apart(cuts.all, edge, panel.settings.cutter) }
+    every edge in cuts.all { is_apart(cuts.all, edge, cutter) }
   }
 
-  cutter = panel.settings.cutter
   var found = Map<(Size, Size), Clash>(), pinches = Map<Size, List<Pinch>>()
   for at, edge in cuts.all {
     invariant if found.is_empty() {
@@ -74,6 +77,18 @@ pub fn clashes(panel: Panel, cuts: Edges) -> List<Clash> {
     }
   }
 
+  found
+}
+
+// Returns at most one clash for each outline or pair of them. `cuts` has the outlines' edges.
+pub fn clashes(panel: Panel, cuts: Edges) -> List<Clash> {
+  claim if result.is_empty() {
+    every edge in cuts.all { is_apart(cuts.all, edge, panel.settings.swath()) }
+  }
+
+  // The whole swath may be cut, but it may not be, and then the chips that it covers are left.
+  var found = clashes_with(panel, cuts, panel.settings.swath())
+  for pair, clash in clashes_with(panel, cuts, panel.settings.cutter) { found[pair] = clash }
   found.entry_list().sorted_by(entry => entry.key).map(entry => entry.value)
 }
 

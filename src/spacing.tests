@@ -1,5 +1,5 @@
 import random
-import ./design { Settings, Shape }
+import ./design { Shape }
 import ./wood { Sheet }
 
 fn clashes_in(shapes: [Str]) -> List<Text> {
@@ -9,10 +9,17 @@ fn clashes_in(shapes: [Str]) -> List<Text> {
 
 const square = "square 0,0 50,0 50,50 0,50"
 
-test "outlines have to be further apart than the cutter is wide" {
-  expect clashes_in([square, "beside 53.01,20 80,10 80,30"]).is_empty()
-  expect clashes_in([square, "inside 46.99,20 20,10 20,30"]).is_empty()
-  expect clashes_in([square, each("b 53,20 80,10 80,30", "b 47,20 20,10 20,30")])
+test "outlines have to be further apart than the cutter is wide, with room for rounding" {
+  expect clashes_in([square, "beside 53.05,20 80,10 80,30"]).is_empty()
+  expect clashes_in([square, "inside 46.95,20 20,10 20,30"]).is_empty()
+  other = each(
+    "b 53,20 80,10 80,30",
+    "b 53.04,20 80,10 80,30",
+    "b 47,20 20,10 20,30",
+    "b 46.96,20 20,10 20,30",
+  )
+
+  expect clashes_in([square, other])
     == ["the cutter would leave no wood between square and b, along 50,0 to 50,50"]
 }
 
@@ -45,7 +52,8 @@ test "a waist that the cutter would cut through is reported, wherever the outlin
   start = each(0..5)
   drawn = "waist {(points[start..] + points[..start]).join(" ")}"
   expect clashes_in([drawn]) == ["the cutter would cut through a neck of waist, at 45,3"]
-  expect clashes_in([drawn.replace("45,3", "45,3.01")]).is_empty()
+  expect clashes_in([drawn.replace("45,3", "45,3.04")]).size == 1
+  expect clashes_in([drawn.replace("45,3", "45,3.05")]).is_empty()
 }
 
 test "a bay whose mouth the cutter would close is reported" {
@@ -108,13 +116,8 @@ test "a slender, finely drawn leaf has no neck at its tips" {
 }
 
 fn clashes_of(corners: geometry.Polygon, cutter: design.Length) -> List<Clash> {
-  panel = Panel {
-    name: "p",
-    settings: Settings { cutter },
-    outlines: [Shape { name: "a", corners }],
-  }
-
-  clashes(panel, Edges(panel.outlines))
+  panel = Panel { name: "p", outlines: [Shape { name: "a", corners }] }
+  clashes_with(panel, Edges(panel.outlines), cutter).values()
 }
 
 // Whether two of the pieces are on the same side of the outline.
@@ -162,6 +165,6 @@ test "a neck is still found when the outline and the cutter are far larger" (see
 
 test "a neck between parallel edges is reported, though no two corners face each other" {
   drawn = "0,19 50,19 50,0 90,0 90,TOP 45,TOP 45,40 0,40"
-  expect has_neck(drawn.replace("TOP", "22"))
-  expect clashes_in(["a {drawn.replace("TOP", "22.01")}"]).is_empty()
+  expect has_neck(drawn.replace("TOP", each("22", "22.04")))
+  expect clashes_in(["a {drawn.replace("TOP", "22.05")}"]).is_empty()
 }
