@@ -87,3 +87,27 @@ test "a damaged design is read or refused" (position: u16, new_byte: u8?) {
   if new_byte is some(byte) { input[index] = byte } else { input.truncate(index) }
   _ = mistake_in(input.utf8_lossy())
 }
+
+test "the points of an outline whose first line is commented out don't join the one above" {
+  text = """
+    panel a
+      outline frame 0,0 90,0 90,90 0,90
+      # outline hole 30,30 60,30
+        60,60 30,60
+    """
+
+  expect mistake_in(text) == "4: these points may belong to the shape in the comment on line 3"
+}
+
+test "a # in a name doesn't hide the points after it" {
+  expect read("panel a\noutline hole#1 3,3 6,3\n7,4 6,6 3,6")[0].outlines == [
+    Shape {
+      name: "hole#1",
+      corners: read("panel a\noutline t 3,3 6,3 7,4 6,6 3,6")[0].outlines[0].corners,
+    },
+  ]
+}
+
+test "a comment ends at a line break from an old Mac" {
+  expect read("panel a\n{triangle}\n# The vine\rcarving c 1,1 2,1 2,2")[0].carvings.size == 1
+}
