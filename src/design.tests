@@ -1,3 +1,5 @@
+import random
+
 const triangle = "outline t 0,0 9,0 0,9"
 
 test "a design has panels, each with its own settings and shapes" {
@@ -110,4 +112,52 @@ test "a # in a name doesn't hide the points after it" {
 
 test "a comment ends at a line break from an old Mac" {
   expect read("panel a\n{triangle}\n# The vine\rcarving c 1,1 2,1 2,2")[0].carvings.size == 1
+}
+
+// Writes a shape over one or more lines, some with a comment beside or below them.
+fn lines_for(edit rng: random.Rng, keyword: Str, shape: Shape) -> List<Text> {
+  var lines: List<Text> = ["{keyword} {shape.name}"]
+  for corner in shape.corners {
+    if rng.below(2) == 0 {
+      if rng.below(3) == 0 { lines[lines.size - 1].add(" # the outline is 1,2 #3") }
+      if rng.below(4) == 0 { lines.push(["", "# the arch", "#4,5"][rng.below(3)]) }
+      lines.push("")
+    }
+
+    lines[lines.size - 1].add(" {corner}")
+  }
+
+  lines
+}
+
+// Comments out some of a design's shapes, wholly or just by their first lines.
+fn reads_as_drawn(seed: Int) {
+  var rng = random.new(seed), panel = Panel { name: "a" }, lines: List<Text> = ["panel a"]
+  var has_stray_points = false
+  for at in 0..4 {
+    corners = List.filled_by(3 + rng.below(4), x => Point(100 * x, 100 * (x * x + at)))
+    shape = Shape { name: "s{["", "#", "-", "#1-"][rng.below(4)]}{at}", corners }
+    is_outline = at == 0 or rng.below(2) == 0
+    written = lines_for(edit rng, if is_outline { "outline" } else { "carving" }, shape)
+    hidden = if at == 0 { 0 } else { [0, 0, 1, written.size][rng.below(4)] }
+    mark = ["#", "# ", "  ## old: "][rng.below(3)]
+    for index, line in written {
+      lines.push(if index < hidden { "{mark}{line}" } else { line })
+    }
+
+    if hidden == 0 and is_outline { panel.outlines.push(shape) }
+    if hidden == 0 and not is_outline { panel.carvings.push(shape) }
+    if 0 < hidden < written.size { has_stray_points = true }
+  }
+
+  text = lines.map(line => "{line}{["\n", "\r\n", "\r"][rng.below(3)]}").join("")
+  if has_stray_points {
+    expect mistake_in(text).contains("in the comment on line")
+  } else {
+    expect read(text) == [panel]
+  }
+}
+
+test "whatever is commented out, a design is read as it was drawn or is refused" (seed: u32) {
+  reads_as_drawn(seed)
 }
