@@ -24,5 +24,6 @@
 - Bridges are spread so that the closest two are as far apart along the outline as their possible places allow. Two on one edge have at least the cutter's width of cut between them.
 - Room for a bridge is judged with a few hundredths of a millimetre to spare, so an exact fit may be refused.
 - A panel's name uses only A to Z, a to z, digits, - and _, and differs from the others by more than case. Within a panel, no setting, outline's name or carving's name may be given twice.
+- A comment runs from a word that begins with # to the end of its line, which may be LF, CR LF or CR. A shape's points can't go on below a comment line that says `outline` or `carving`, since they may have been left behind when a shape was commented out.
 - A number with more than two decimal places is refused, and never rounded.
 - Reading a design stops at its first mistake. Problems with cutting it are reported for all panels together.

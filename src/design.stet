@@ -37,17 +37,31 @@ data Statement { keyword: Word, arguments: List<Word> }
 
 fn Word.mistake(self, message: Str) -> Mistake { Mistake { line: @line, message } }
 
+// A comment starts with a word, so a # inside a name is part of that name.
+fn words_before_comment(line: Str) -> List<Str> {
+  words = line.words().list()
+  words[..(words.find_where(word => word.starts_with("#")) else words.size)]
+}
+
 fn statements(text: Str) -> List<Statement> {
-  var found = List<Statement>()
-  for index, line in text.trim_prefix("\u{feff}").lines() {
-    words = line.cut('#').0.words().map(word => Word { line: index + 1, text: word })
-    first = words.first() else continue
+  var found = List<Statement>(), hidden_shape_line: Int? = none
+  for index, line in text.lines() {
+    words = words_before_comment(line).map(word => Word { line: index + 1, text: word })
+    first = words.first() else {
+      if line.contains("outline") or line.contains("carving") { hidden_shape_line = index + 1 }
+      continue
+    }
 
     // Points that don't fit on one line may go on over the next ones.
     if first.text.has(',') and not found.is_empty() {
+      if hidden_shape_line is some(hidden) {
+        fail first.mistake("these points may belong to the shape in the comment on line {hidden}")
+      }
+
       found[found.size - 1].arguments.extend(words)
     } else {
       found.push(Statement { keyword: first, arguments: words[1..] })
+      hidden_shape_line = none
     }
   }
 
@@ -146,7 +160,8 @@ fn read_panel(heading: Statement, body: [Statement]) -> Panel {
 }
 
 pub fn read(text: Str) -> List<Panel> {
-  all = statements(text)
+  plain = text.trim_prefix("\u{feff}").replace("\r\n", "\n").replace("\r", "\n")
+  all = statements(plain)
   if all.is_empty() { fail Mistake { line: 1, message: "the design is empty" } }
 
   var panels = List<Panel>(), used = Set<Text>(), rest = all[..]
