@@ -84,6 +84,8 @@ fn prepare_panel(panel: Panel) -> MachineFile {
     }
   }
 
+  claim if succeeds { spacing.has_found_no_neck() }
+
   // The file's very bytes were checked, against the order that puts inner outlines first.
   claim if succeeds {
     any verify(board, order, bytes) returned _ {

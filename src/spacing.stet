@@ -41,11 +41,17 @@ pub spec fn is_apart(all: [Edge], edge: Edge, cutter: Int) -> Bool {
   }
 }
 
+pub spec fn has_found_no_neck() -> Bool {
+  every necks.find returned neck { neck is none }
+}
+
 // Returns a clash for each outline, or pair of them, where a cutter of this width would have one.
 fn clashes_with(panel: Panel, cuts: Edges, cutter: Reach) -> Map<(Size, Size), Clash> {
   claim if result.is_empty() {
     every edge in cuts.all { is_apart(cuts.all, edge, cutter) }
   }
+
+  claim if result.is_empty() { has_found_no_neck() }
 
   var found = Map<(Size, Size), Clash>(), pinches = Map<Size, List<Pinch>>()
   for at, edge in cuts.all {
@@ -86,9 +92,14 @@ pub fn clashes(panel: Panel, cuts: Edges) -> List<Clash> {
     every edge in cuts.all { is_apart(cuts.all, edge, panel.settings.swath()) }
   }
 
+  claim if result.is_empty() { has_found_no_neck() }
+
   // The whole swath may be cut, but it may not be, and then the chips that it covers are left.
   var found = clashes_with(panel, cuts, panel.settings.swath())
-  for pair, clash in clashes_with(panel, cuts, panel.settings.cutter) { found[pair] = clash }
+  unrounded = clashes_with(panel, cuts, panel.settings.cutter)
+  for pair, clash in unrounded { found[pair] = clash }
+  prove every pair, _ in unrounded { found.has(pair) }
+  prove if found.is_empty() { unrounded.is_empty() }
   found.entry_list().sorted_by(entry => entry.key).map(entry => entry.value)
 }
 
