@@ -33,10 +33,10 @@ For each bridge the cutter is raised over `bridge-width + cutter`, since it take
 ## What's checked on every run
 The old decoder reads each file back. It's proved that every panel's file goes through this check before it's passed on to be saved, and that the paths of a file which passes keep these rules (src/rules.stet):
 - There's one path for each outline, and none starts inside an outline that was cut before it. The check works that out for itself.
-- Each returns exactly to its start, reaches every corner of its outline, and keeps within 0.02 mm of its edges.
+- Each returns exactly to its start, and keeps within 0.02 mm of its outline. It goes along every edge in turn, just once, and never turns back over a bridge.
 - Each has just the required number of bridges. A bridge is long enough, lies along one edge, is more than `cutter` + 0.04 mm from every other edge, starts outside all carving and stays more than `clearance` from any carving's border.
 
-These proofs take the C decoder's answer, and the design as it was read, on trust. They don't say that a right file passes, which is tested. The check also refuses a path that turns back or goes round twice, and that's only tested.
+These proofs take the C decoder's answer, and the design as it was read, on trust. They don't say that a right file passes, which is tested.
 
 ## What's only tested
 - **That no piece comes loose.** The bridges are checked as above, but they only hold a piece that the cutter doesn't part at a neck. Tests cut a model of the wood along the decoded paths of random panels, and see that it's still in one piece, even with the widest cutter that a panel is accepted for. The search for necks is compared with the same model. Neither judges how strong the remaining wood is.

@@ -55,6 +55,7 @@ spec fn lists_bridges(gaps: [(Edge, Segment)], track: Track, limit: Int) -> Bool
 fn follow(track: Track, outlines: [Shape], outline: Size) -> List<(Edge, Segment)> {
   proved require outline < outlines.size
   claim if succeeds { rules.follows(outlines, outline, track) }
+  claim if succeeds { rules.goes_round_once(outlines, outline, track) }
   claim if succeeds { result.size == rules.lifts(track, track.strokes.size) }
   claim if succeeds { lists_bridges(result, track, track.strokes.size + 1) }
   claim if succeeds {
@@ -80,6 +81,9 @@ fn follow(track: Track, outlines: [Shape], outline: Size) -> List<(Edge, Segment
     invariant every earlier in 0..done {
       rules.keeps_to(outlines, outline, rules.stretch(track, earlier, earlier + 1))
     }
+
+    invariant corner == rules.edges_done(corners, track, done)
+    invariant every earlier in 0..done { rules.goes_on(outlines, outline, track, earlier) }
 
     invariant (lifted_at is not none) == rules.is_raised(track, done - 1)
     invariant if lifted_at is some(from) {

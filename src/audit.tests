@@ -36,6 +36,7 @@ test "a path has to close, and go once round its own outline" {
   expect check_square("0,0") fails :not_closed
   path = each(
     "0,0 10,0 ^16,0 50,0.03 100,0 100,100 0,100 0,0",
+    "0,0 10,0 ^16,0 10,0 100,0 100,100 0,100 0,0",
     "0,0 20,0 10,0 ^16,0 100,0 100,100 0,100 0,0",
     "0,0 10,0 ^16,0 100,0 100,100 0,0",
     "0,0 10,0 ^16,0 100,0 100,100 0,100 0,0 100,0 0,0",

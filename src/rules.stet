@@ -55,6 +55,7 @@ pub spec fn cuts_outline(panel: Panel, outline: Size, track: Track) -> Bool {
 
   position(track, track.strokes.size) == track.start
     and follows(panel.outlines, outline, track)
+    and goes_round_once(panel.outlines, outline, track)
     and has_bridges(panel, outline, track)
 }
 
@@ -98,6 +99,45 @@ pub spec fn follows(outlines: [Shape], outline: Size, track: Track) -> Bool {
     and every at in 0..track.strokes.size {
       keeps_to(outlines, outline, stretch(track, at, at + 1))
     }
+}
+
+// How many edges are finished after this many strokes, taking them in the order that they're drawn.
+pub spec fn edges_done(corners: [Point], track: Track, count: Int) -> Size {
+  require 0 <= count <= track.strokes.size
+
+  if count == 0 { return 0 }
+  before = edges_done(corners, track, count - 1)
+  if before < corners.size and position(track, count) == inside.corner_at(corners, before + 1) {
+    return before + 1
+  }
+
+  before
+}
+
+pub spec fn heads_along(part: Segment, edge: Segment) -> Bool {
+  lies_along(part, edge)
+    and (part.to.x - part.from.x) * (edge.to.x - edge.from.x)
+        + (part.to.y - part.from.y) * (edge.to.y - edge.from.y)
+      > 0
+}
+
+pub spec fn goes_on(outlines: [Shape], outline: Size, track: Track, at: Int) -> Bool {
+  require outline < outlines.size and 0 <= at < track.strokes.size
+
+  corner = edges_done(outlines[outline].corners, track, at)
+  corner < outlines[outline].corners.size
+    and heads_along(stretch(track, at, at + 1), edge_of(outlines, outline, corner).segment)
+}
+
+// Each stroke goes forwards on the first edge that isn't finished, so no edge is left out, and the
+// cutter never comes back to cut a bridge that it has passed over.
+pub spec fn goes_round_once(outlines: [Shape], outline: Size, track: Track) -> Bool {
+  require outline < outlines.size
+
+  corners = outlines[outline].corners
+  track.start == corners[0]
+    and edges_done(corners, track, track.strokes.size) == corners.size
+    and every at in 0..track.strokes.size { goes_on(outlines, outline, track, at) }
 }
 
 pub spec fn is_raised(track: Track, at: Int) -> Bool {
