@@ -6,7 +6,10 @@
 - **How many bridges are required, and how far from carving?** Each panel may say. The defaults are guesses: 2 bridges of 3 mm, a 3 mm cutter, and 5 mm from carving.
 - **May a small or round piece go without bridges?** Here it may not. Every outline needs at least one, so a hole with no straight stretch is reported.
 - **May a tiny chip come away?** Here it may not, so even a bend in a slot as wide as the cutter is refused for the chip that it leaves.
-- **How thin may the wood that holds a piece be?** Strength isn't judged. A neck, or a strip between two cuts, is accepted if it's over 0.04 mm wider than the cutter, though a sliver would snap.
+- **How thin may the wood that holds a piece be?** Strength isn't judged. A neck, or a strip between two cuts, is accepted if it's over 0.04 mm wider than the cutter, though a sliver would snap. Bridges don't avoid thin wood either: with `bridges 1`, a 30 mm block with a long arm 3.1 mm wide gets its bridge on the arm, and hangs by a fin of 0.1 mm.
+- **Where does the board end?** A design doesn't say, so there's taken to be wood all round every outline. If the board's corner is at 0,0, a bridge on an edge along x = 0 or y = 0 holds on to nothing.
+- **Is `clearance` measured from the middle of a bridge or from its side?** Here it's from the middle, which is the cutter's path. A bridge reaches half of the cutter's width to each side, so with a 12 mm cutter and the default 5 mm it can overlap carving by 1 mm.
+- **May all of a piece's bridges be side by side?** Here they may, if there's no other room. A 500 mm frame with carving nearly all round is accepted with its two bridges 3 mm apart, where they'd act as a hinge.
 
 ## Rules that must always hold
 1. Every inner outline is cut before the outline that surrounds it.

@@ -5,7 +5,7 @@ Writes the cutting files that rough out a pierced wooden screen, in place of the
     tmp/main examples/window.txt               # lists the cuts and their bridges
     tmp/main examples/window.txt --out cuts    # also writes cuts/window.cut and cuts/tile.cut
 
-The folder has to be new or empty. The exit code is 1 if the design has a mistake or can't be cut, 2 for a wrong command or an unreadable design, 3 if the files can't be saved, and 4 if a file fails its check, which would be a bug.
+The folder has to be new or empty, and its parent has to exist. An empty one is replaced, so it can't be `.` or a link. For a memory card, name a new folder on it. The exit code is 1 if the design has a mistake or can't be cut, 2 for a wrong command or an unreadable design, 3 if the files can't be saved, and 4 if a file fails its check, which would be a bug.
 
 ## A design
     # Each panel becomes a file. Its four settings may be left out, and these are the defaults.
