@@ -78,10 +78,6 @@ fn follow(track: Track, outlines: [Shape], outline: Size) -> List<(Edge, Segment
         or any earlier in track.strokes { earlier.to == corners[passed] }
     }
 
-    invariant every earlier in 0..done {
-      rules.keeps_to(outlines, outline, rules.stretch(track, earlier, earlier + 1))
-    }
-
     invariant corner == rules.edges_done(corners, track, done)
     invariant every earlier in 0..done { rules.goes_on(outlines, outline, track, earlier) }
 

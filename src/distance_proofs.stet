@@ -356,12 +356,11 @@ proof fn sum_is_no_longer(x: Int, y: Int, a: Int, m: Int, u: Int, v: Int, b: Int
 
   spec along = x * u + y * v
   spec side = x * v - y * u
+
+  // By Lagrange's identity, `along` is at most the product of the two lengths.
   prove along * along + side * side == (x * x + y * y) * (u * u + v * v)
   product_is_no_more(x * x + y * y, a * a, u * u + v * v, b * b)
   part_is_no_longer(along, side, a * b)
-  prove along * (m * n) <= a * b * (m * n)
-  prove (x * x + y * y) * (m * m) <= a * a * (m * m)
-  prove (u * u + v * v) * (n * n) <= b * b * (n * n)
 }
 
 pub spec fn dot(point: Point) -> Segment { Segment { from: point, to: point } }

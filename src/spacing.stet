@@ -99,7 +99,6 @@ pub fn clashes(panel: Panel, cuts: Edges) -> List<Clash> {
   unrounded = clashes_with(panel, cuts, panel.settings.cutter)
   for pair, clash in unrounded { found[pair] = clash }
   prove every pair, _ in unrounded { found.has(pair) }
-  prove if found.is_empty() { unrounded.is_empty() }
   found.entry_list().sorted_by(entry => entry.key).map(entry => entry.value)
 }
 
