@@ -200,3 +200,35 @@ test "even the widest cutter that's accepted leaves the wood in one piece" (seed
 test "most tangled panels are cut by some cutter, and survive the widest" {
   expect List.filled_by(60, seed => survives_widest_cutter(seed)).count(is_cut => is_cut) >= 30
 }
+
+test "a bridge doesn't go on an arm that's too thin to hold the piece" {
+  [file] = prepare_text("""
+    panel a
+      bridges 1
+      outline f 10,17 17,10 30,10 37,17 37,23.45 140,23.45 140,26.55 37,26.55 37,33 30,40 17,40 10,33
+    """)
+    else panic("expected one file")
+
+  expect file.listing == "a.cut\n  1. f, raised from 10,28 to 10,22\n"
+}
+
+test "a piece may not hang by a thin neck" {
+  expect prepare_text("""
+    panel a
+      bridges 1
+      outline f 10,10 50,10 50,28.25 60,28.25 60,10 100,10 100,50 60,50 60,31.75 50,31.75 50,50 10,50
+    """) fails Refused {
+    problems: ["a: there would be too little wood at a neck of f, at 50,28.25"],
+  }
+}
+
+test "a thin strip between two outlines is refused" {
+  expect prepare_text("""
+    panel a
+      bridges 1
+      outline left 20,20 36,20 36,36 20,36
+      outline right 40.04,20 56.04,20 56.04,36 40.04,36
+    """) fails Refused {
+    problems: ["a: there would be too little wood between left and right, along 20,20 to 36,20"],
+  }
+}
