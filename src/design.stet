@@ -10,6 +10,7 @@ pub data Settings {
   bridge_width: Length = 300,
   cutter: Length = 300,
   clearance: Length = 500,
+  least_wood: Length = 100,
 }
 
 // How far the cutter stays raised for a bridge. It takes half of its own width from each end.

@@ -100,10 +100,10 @@ fn prepare_panel(panel: Panel) -> MachineFile {
     }
   }
 
-  // And wherever rounding has put them, the cutter leaves wood between any two of those paths.
+  // And wherever rounding has put them, more than the least wood is left between any two paths.
   claim if succeeds {
     any Legacy.decode(file) returned tracks {
-      file == result.bytes and rules.leaves_wood_between(tracks, panel.settings.cutter)
+      file == result.bytes and rules.leaves_wood_between(tracks, panel.settings)
     }
   }
 
@@ -116,9 +116,7 @@ fn prepare_panel(panel: Panel) -> MachineFile {
   bytes = writer.encode(order.map(id => bridges.route(panel.outlines[id].corners, placed[id])))
   verify(board, order, bytes)
   prove every tracks: List<legacy.Track> {
-    if rules.is_right(panel, order, tracks) {
-      rules.leaves_wood_between(tracks, panel.settings.cutter)
-    }
+    if rules.is_right(panel, order, tracks) { rules.leaves_wood_between(tracks, panel.settings) }
   } by {
     spacing.tracks_are_apart(panel, board.cuts.all, order, tracks)
   }

@@ -168,10 +168,8 @@ test "a strip that rounded moves would cut through is refused" {
   }
 }
 
-// Cuts a model of the wood with the widest cutter that a panel is accepted for, where there's least
-// to spare for rounding. Returns false if even a narrow one is refused.
-fn survives_widest_cutter(seed: Int) -> Bool {
-  var rng = random.new(seed)
+// A tangle, and perhaps a frame that passes close to it.
+fn tight_outlines(edit rng: random.Rng) -> List<Shape> {
   var outlines: List<Shape> = [Shape { name: "a", corners: wood.tangle(edit rng, 35, 225) }]
   if rng.below(2) == 0 {
     top = 232 + rng.below(14)
@@ -179,6 +177,14 @@ fn survives_widest_cutter(seed: Int) -> Bool {
     outlines.push(Shape { name: "frame", corners: border })
   }
 
+  outlines
+}
+
+// Cuts a model of the wood with the widest cutter that a panel is accepted for, where there's least
+// to spare for rounding. Returns false if even a narrow one is refused.
+fn survives_widest_cutter(seed: Int) -> Bool {
+  var rng = random.new(seed)
+  outlines = tight_outlines(edit rng)
   bridges = 1 + rng.below(3)
   for cutter in reverse 4..=20 {
     settings = Settings { bridges, bridge_width: 4, cutter }
@@ -231,4 +237,28 @@ test "a thin strip between two outlines is refused" {
     """) fails Refused {
     problems: ["a: there would be too little wood between left and right, along 20,20 to 36,20"],
   }
+}
+
+// Asks for the most wood that a panel is accepted for, and then snaps any in a model that's
+// thinner, by paring half of that from each side. Returns false if the panel is always refused.
+fn survives_snapping(seed: Int) -> Bool {
+  var rng = random.new(seed)
+  outlines = tight_outlines(edit rng)
+  (bridges, cutter) = (1 + rng.below(3), 2 + rng.below(5))
+  for least_wood in reverse 4..=14 {
+    // The bridges are wide enough to outlast the paring.
+    settings = Settings { bridges, bridge_width: least_wood + 4, cutter, least_wood }
+    files = prepare([Panel { name: "p", settings, outlines }]) catch Refused(_) { continue }
+    radius = F64(cutter + least_wood) / 2
+    expect Sheet(cuts_in(files[0]), 262, 15, 2).pieces(radius, radius + 4).size == 1
+    return true
+  }
+
+  false
+}
+
+test "no piece hangs by less than the least wood" (seed: u32) { _ = survives_snapping(seed) }
+
+test "most tangled panels are cut for some least wood, and hang by no less" {
+  expect List.filled_by(60, seed => survives_snapping(seed)).count(is_cut => is_cut) >= 30
 }

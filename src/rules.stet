@@ -1,6 +1,6 @@
 // What it means for the paths in a file to be right for a panel, by the rules in NOTES.md. These
 // are only for claims, and use none of the code that they judge.
-import ./design { Panel, Shape }
+import ./design { Panel, Settings, Shape }
 import ./distance
 import ./edges { edge_of }
 import ./geometry { Point, Segment }
@@ -35,17 +35,19 @@ pub spec fn goes_outwards(outlines: [Shape], order: [Size], tracks: [Track]) -> 
   }
 }
 
-// No stroke comes within the cutter's width of a stroke of another track.
-pub spec fn leaves_wood_between(tracks: [Track], cutter: Int) -> Bool {
+// Between any two tracks there's room for the cutter, and for more than the least wood.
+pub spec fn leaves_wood_between(tracks: [Track], settings: Settings) -> Bool {
   every later in 0..tracks.size {
-    every earlier in 0..later { are_apart(tracks[earlier], tracks[later], cutter) }
+    every earlier in 0..later {
+      are_apart(tracks[earlier], tracks[later], settings.cutter + settings.least_wood)
+    }
   }
 }
 
-pub spec fn are_apart(one: Track, other: Track, cutter: Int) -> Bool {
+pub spec fn are_apart(one: Track, other: Track, reach: Int) -> Bool {
   every a in 0..one.strokes.size {
     every b in 0..other.strokes.size {
-      not distance.are_near(stretch(one, a, a + 1), stretch(other, b, b + 1), cutter)
+      not distance.are_near(stretch(one, a, a + 1), stretch(other, b, b + 1), reach)
     }
   }
 }
@@ -200,7 +202,7 @@ pub spec fn is_clear_of_carving(panel: Panel, gap: Segment) -> Bool {
   }
 }
 
-// Wood is left for it to hold, even if the paths on both sides of that wood stray by 0.02 mm.
+// It has the least wood to hold, even if the paths on both sides of that wood stray by 0.02 mm.
 pub spec fn is_clear_of_cuts(
   panel: Panel,
   gap: Segment,
@@ -213,7 +215,7 @@ pub spec fn is_clear_of_cuts(
         or not distance.are_near(
           edge_of(panel.outlines, id, corner).segment,
           gap,
-          panel.settings.cutter + 4,
+          panel.settings.cutter + panel.settings.least_wood + 4,
         )
     }
   }

@@ -5,7 +5,7 @@ part of spacing
 pub proof fn tracks_are_apart(panel: Panel, all: [Edge], order: [Size], tracks: [Track]) {
   require edges.has_edges_of(all, panel.outlines) and rules.is_right(panel, order, tracks)
   require every edge in all { is_apart(all, edge, panel.settings.swath()) }
-  claim rules.leaves_wood_between(tracks, panel.settings.cutter)
+  claim rules.leaves_wood_between(tracks, panel.settings)
 
   prove every later in 0..tracks.size {
     every earlier in 0..later {
