@@ -6,7 +6,6 @@
 - **How many bridges are required, and how far from carving?** Each panel may say. The defaults are guesses: 2 bridges of 3 mm, a 3 mm cutter, and 5 mm from carving.
 - **May a small or round piece go without bridges?** Here it may not. Every outline needs at least one, so a hole with no straight stretch is reported.
 - **May a tiny chip come away?** Here it may not, so even a bend in a slot as wide as the cutter is refused for the chip that it leaves.
-- **How thin may the wood that holds a piece be?** Strength isn't judged. A neck, or a strip between two cuts, is accepted if it's over 0.04 mm wider than the cutter, though a sliver would snap. Bridges don't avoid thin wood either: with `bridges 1`, a 30 mm block with a long arm 3.1 mm wide gets its bridge on the arm, and hangs by a fin of 0.1 mm.
 - **Where does the board end?** A design doesn't say, so there's taken to be wood all round every outline. If the board's corner is at 0,0, a bridge on an edge along x = 0 or y = 0 holds on to nothing.
 - **Is `clearance` measured from the middle of a bridge or from its side?** Here it's from the middle, which is the cutter's path. A bridge reaches half of the cutter's width to each side, so with a 12 mm cutter and the default 5 mm it can overlap carving by 1 mm.
 - **May all of a piece's bridges be side by side?** Here they may, if there's no other room. A 500 mm frame with carving nearly all round is accepted with its two bridges 3 mm apart, where they'd act as a hinge.
@@ -18,12 +17,15 @@
 4. The machine cuts what I drew: every outline once, and nothing else.
 5. No piece comes loose: each keeps its bridges, on straight stretches and away from marked carving.
 6. I get all of a design's files or none of them, and nothing that I had is overwritten.
+7. Apart from its bridges, no piece hangs by wood thinner than `least-wood`.
 
 ## Other rules
 - Outlines are cut deepest first, and those at one depth in the design's order. Each is cut in the direction that it's drawn, from its first corner.
 - Repeated points, and points exactly on the line between their neighbours, aren't corners. A point even 0.01 mm off that line is one, and ends a straight stretch.
-- A panel is refused if an outline touches itself, or if two outlines are no more than the cutter's width and 0.04 mm apart. Its bridges are only looked at once that's mended.
-- It's also refused if the cutter would cut through an outline's neck, or close the mouth of a bay, with wood left on both sides. Any chip or shaving over 0.005 mm thick counts as wood, and a slot that the cutter clears altogether doesn't. To allow for rounded moves, this is judged again for a cutter that's 0.04 mm wider.
+- A panel is refused if an outline touches itself, or if two outlines are no more than the safe distance apart (README.md). Its bridges are only looked at once that's mended.
+- It's also refused if the cutter would cut through an outline's neck, or close the mouth of a bay, with wood left on both sides. Any chip or shaving over 0.005 mm thick counts as wood, and a slot that the cutter clears altogether doesn't. To allow for rounded moves, this is judged again for a cutter that's 0.04 mm wider, and for `least-wood`, again for one as wide as the safe distance.
+- A strip or a neck that's refused only for `least-wood` is reported as "too little wood". Each outline, or pair of them, gets one message, and a place with no wood comes before one with too little.
+- `bridge-width` may be less than `least-wood`.
 - Bridges are spread so that the closest two are as far apart along the outline as their possible places allow. Two on one edge have at least the cutter's width of cut between them.
 - Room for a bridge is judged with a few hundredths of a millimetre to spare, so an exact fit may be refused.
 - A panel's name uses only A to Z, a to z, digits, - and _, and differs from the others by more than case. Within a panel, no setting, outline's name or carving's name may be given twice.

@@ -8,12 +8,13 @@ Writes the cutting files that rough out a pierced wooden screen, in place of the
 The folder has to be new or empty, and its parent has to exist. An empty one is replaced, so it can't be `.` or a link. For a memory card, name a new folder on it. The exit code is 1 if the design has a mistake or can't be cut, 2 for a wrong command or an unreadable design, 3 if the files can't be saved, and 4 if a file fails its check, which would be a bug.
 
 ## A design
-    # Each panel becomes a file. Its four settings may be left out, and these are the defaults.
+    # Each panel becomes a file. Its five settings may be left out, and these are the defaults.
     panel tile
       bridges 2         # for each outline
       bridge-width 3    # the wood that's left
       cutter 3          # its diameter
       clearance 5       # between a bridge and carving
+      least-wood 1      # the thinnest wood that a piece may hang by, apart from its bridges
       outline frame 0,0 90,0 90,90 0,90
       outline hole 30,30 60,30
         60,60 30,60     # points may go on over more lines
@@ -21,11 +22,13 @@ The folder has to be new or empty, and its parent has to exist. An empty one is 
 
 Lengths are in millimetres with up to two decimals, from 0 to 167772.15. An outline is the path of the cutter's centre, and closes by itself. Draw a curve as many short edges. A carving marks an area that bridges have to avoid, and isn't cut.
 
-For each bridge the cutter is raised over `bridge-width + cutter`, since it takes half of its width from each end. That stretch lies on one edge, more than `cutter` + 0.04 mm from corners and other cuts, and more than `clearance` from carving. With the defaults, that needs an edge of about 12.1 mm. The 0.04 mm is there because the cutter's moves are rounded, so each cut may stray by 0.02 mm.
+The *safe distance* is `cutter` + `least-wood` + 0.04 mm. The 0.04 mm is there because the cutter's moves are rounded, so each cut may stray by 0.02 mm. Outlines have to be more than the safe distance apart, and so do the two sides of a neck or of a bay's mouth. A tip or an arm may be thinner, if it's so all the way to its end.
+
+For each bridge the cutter is raised over `bridge-width + cutter`, since it takes half of its width from each end. That stretch lies on one edge, more than the safe distance from corners and other cuts, and more than `clearance` from carving. With the defaults, that needs an edge of about 14.1 mm.
 
 ## What's proved
 - The order of cuts has every outline once, and none after an outline that has all of its corners inside it. Inside has a definition of its own, in src/inside.stet, and the code's test is proved to agree with that.
-- A panel only gets a file if its outlines are all more than `cutter` + 0.04 mm apart, so that the paths in the file leave wood between every two. Near is defined over all the points of two edges, in src/distance.stet.
+- A panel only gets a file if its outlines are all more than the safe distance apart, so that the paths in the file leave more than `least-wood` between every two. Near is defined over all the points of two edges, in src/distance.stet.
 - The short moves that are worked out for an outline add up to zero, and each fits in its two bytes. Turning them into bytes is checked on every run, as below.
 - The search for bridges gives each outline just the required number, or fails. If it fails on any piece, in any panel, nothing is written. That it finds room where there is some is only tested.
 - A panel gets no file if the search for necks reports one. Finding them is only tested.
@@ -34,12 +37,12 @@ For each bridge the cutter is raised over `bridge-width + cutter`, since it take
 The old decoder reads each file back. It's proved that every panel's file goes through this check before it's passed on to be saved, and that the paths of a file which passes keep these rules (src/rules.stet):
 - There's one path for each outline, and none starts inside an outline that was cut before it. The check works that out for itself.
 - Each returns exactly to its start, and keeps within 0.02 mm of its outline. It goes along every edge in turn, just once, and never turns back over a bridge.
-- Each has just the required number of bridges. A bridge is long enough, lies along one edge, is more than `cutter` + 0.04 mm from every other edge, starts outside all carving and stays more than `clearance` from any carving's border.
+- Each has just the required number of bridges. A bridge is long enough, lies along one edge, is more than the safe distance from every other edge, starts outside all carving and stays more than `clearance` from any carving's border.
 
 These proofs take the C decoder's answer, and the design as it was read, on trust. They don't say that a right file passes, which is tested.
 
 ## What's only tested
-- **That no piece comes loose.** The bridges are checked as above, but they only hold a piece that the cutter doesn't part at a neck. Tests cut a model of the wood along the decoded paths of random panels, and see that it's still in one piece, even with the widest cutter that a panel is accepted for. The search for necks is compared with the same model. Neither judges how strong the remaining wood is.
+- **That no piece comes loose, or hangs by less than `least-wood`.** The bridges are checked as above, but they only hold a piece that the cutter doesn't part at a neck. Tests cut a model of the wood along the decoded paths of random panels, and see that it's still in one piece, even with the widest cutter that a panel is accepted for, and even once all wood that's thinner than `least-wood` is taken away. The search for necks is compared with the same model. Whether `least-wood` is strong enough is for you to judge.
 - The C module; reading designs; refusing an outline that touches itself; finding room for bridges and spreading them out; and that without bridges the bytes are the old writer's.
 - That the saved bytes are the checked ones, that nothing is overwritten, and that a kill, a power cut or a second run leaves all of a design's files or none.
 

@@ -140,7 +140,10 @@ fn check_bridge(board: Board, edge: Edge, gap: Segment) {
 
   settings = board.panel.settings
   if gap.length_squared() < settings.gap() * settings.gap() { fail Fault.short_bridge }
-  if board.cuts.near(gap, settings.swath()).any(other => other != edge) { fail Fault.near_cut }
+  if board.cuts.near(gap, settings.safe_distance()).any(other => other != edge) {
+    fail Fault.near_cut
+  }
+
   if board.is_carved(gap.from) or not board.carving_edges.near(gap, settings.clearance).is_empty() {
     fail Fault.near_carving
   }

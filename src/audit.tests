@@ -29,7 +29,9 @@ fn check_square(path: Str) {
 
 fn check_first_edge(path: Str) { check_square("0,0 {path} 100,0 100,100 0,100 0,0") }
 
-test "a right path passes" { check_first_edge("10,0 ^13,0 ^16,0 50,0.02") }
+test "a right path passes" {
+  check_first_edge(each("10,0 ^13,0 ^16,0 50,0.02", "4.05,0 ^10.05,0"))
+}
 
 test "a path has to close, and go once round its own outline" {
   expect check_square("0,0 10,0 ^16,0 100,0 100,100 0,100 0,0.01") fails :not_closed
@@ -82,7 +84,7 @@ test "each kind of bad bridge is caught" {
   expect check_first_edge(each("", "10,0 ^16,0 20,0 ^26,0")) fails :bridge_count
   expect check_first_edge("10,0 ^15.99,0") fails :short_bridge
   expect check_first_edge(
-    each("^6,0", "3,0 ^9,0", "3.04,0 ^9.04,0", "72,0 ^78,0", "94,0 ^100,0")
+    each("^6,0", "3,0 ^9,0", "3.04,0 ^9.04,0", "4.04,0 ^10.04,0", "72,0 ^78,0", "94,0 ^100,0")
   ) fails :near_cut
   expect check_first_edge("31,0 ^37,0") fails :near_carving
   expect check_square("0,0 100,0 100,60 ^100,66 100,100 0,100 0,0") fails :near_carving

@@ -16,14 +16,19 @@ test "bridges are spread round the outline" {
 
 test "bridges keep to the edges that have no carving" {
   expect gaps("{square}\ncarving c 0,0 40,0 40,40 20,40 20,10 0,10")
-    == ["12.02,30 to 6.02,30", "0,23.98 to 0,17.98"]
+    == ["12.52,30 to 6.52,30", "0,23.48 to 0,17.48"]
 }
 
 test "a piece takes as many bridges as fit, and no more" {
   expect gaps("bridges 8\n{square}").size == 8
   expect gaps("bridges 9\n{square}") fails NoRoom { room_for: 8 }
-  expect gaps("outline a 0,0 12.1,0 12.1,9 0,9").size == 2
-  expect gaps("outline a 0,0 12.09,0 12.09,9 0,9") fails NoRoom { room_for: 0 }
+  expect gaps("outline a 0,0 14.1,0 14.1,9 0,9").size == 2
+  expect gaps("outline a 0,0 14.09,0 14.09,9 0,9") fails NoRoom { room_for: 0 }
+}
+
+test "a bridge may be narrower than the least wood, and so may the cut between two" {
+  expect gaps("bridges 4\nleast-wood 5\nbridge-width 0.5\noutline a 0,0 26.1,0 26.1,18 0,18")
+    == ["8.05,0 to 11.55,0", "14.55,0 to 18.05,0", "18.05,18 to 14.55,18", "11.55,18 to 8.05,18"]
 }
 
 test "a curve is no place for a bridge" {

@@ -20,6 +20,9 @@ pub fn Settings.gap(self) -> Int { @bridge_width + @cutter }
 // can stray up to two steps to either side.
 pub fn Settings.swath(self) -> Reach { @cutter + 4 }
 
+// Drawn edges that are further apart than this have at least the least wood left between them.
+pub fn Settings.safe_distance(self) -> Reach { @swath() + @least_wood }
+
 pub data Shape { name: Text, corners: Polygon }
 
 pub data Panel {
@@ -150,6 +153,7 @@ fn read_panel(heading: Statement, body: [Statement]) -> Panel {
       "bridge-width" => panel.settings.bridge_width = statement.length()
       "cutter" => panel.settings.cutter = statement.length()
       "clearance" => panel.settings.clearance = statement.length()
+      "least-wood" => panel.settings.least_wood = statement.length()
       else => fail keyword.mistake("{keyword.text} isn't a keyword")
     }
 

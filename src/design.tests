@@ -10,6 +10,7 @@ test "a design has panels, each with its own settings and shapes" {
       bridge-width 2.5
       cutter 6
       clearance 10
+      least-wood 0.75
       outline frame 0,0 100.25,0  # The points go on below.
         100.25,50.5
       carving कमल 1,1 2,1 2,2
@@ -21,7 +22,13 @@ test "a design has panels, each with its own settings and shapes" {
   expect read(text) == [
     Panel {
       name: "door",
-      settings: Settings { bridges: 3, bridge_width: 250, cutter: 600, clearance: 1000 },
+      settings: Settings {
+        bridges: 3,
+        bridge_width: 250,
+        cutter: 600,
+        clearance: 1000,
+        least_wood: 75,
+      },
       outlines: [
         Shape { name: "frame", corners: [Point(0, 0), Point(10025, 0), Point(10025, 5050)] },
       ],
@@ -73,7 +80,7 @@ test "a number that the machine can't use is refused" {
   point =
     each("1", "1,", "-1,0", "0,167772.16", "0.001,0", "1,2,3", "x,y", "99999999999999999999,0")
   expect mistake_in("panel a\noutline t\n0,0 {point}").starts_with("3: {point} isn't a point")
-  expect mistake_in("panel a\ncutter 0").starts_with("2: 0 isn't a length")
+  expect mistake_in("panel a\n{each("cutter", "least-wood")} 0").starts_with("2: 0 isn't a length")
   expect mistake_in("panel a\nbridges 0") == "2: 0 isn't a whole number of bridges, from 1 up"
 }
 

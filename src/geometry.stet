@@ -8,8 +8,8 @@ pub const max_position = 0xff_ffff
 pub type Position = Int where 0 <= it <= max_position
 pub data Point { x: Position, y: Position }
 
-// A distance to look within: any length in a design, and some slack.
-pub type Reach = Int where 0 <= it <= 2 * max_position
+// A distance to look within: any two lengths in a design, and some slack.
+pub type Reach = Int where 0 <= it <= 3 * max_position
 
 pub fn Point.new(x: Position, y: Position) -> Point { Point { x, y } }
 

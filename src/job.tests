@@ -26,7 +26,7 @@ test "every panel's problems are reported together" {
     panel a
       {frame}
       outline eye 10,10 15,10 15,15
-      outline drop 30,30 50,30 40,36
+      outline drop 30,30 53,30 41.5,37
     {window}
     panel b
       {frame}
@@ -77,6 +77,7 @@ fn random_panel(edit rng: random.Rng) -> Panel {
     bridge_width: [1, 3, 127, 300][rng.below(4)],
     cutter: [1, 2, 50, 300][rng.below(4)],
     clearance: 1 + rng.below(500),
+    least_wood: [1, 2, 100, 200][rng.below(4)],
   }
 
   Panel { name: "p", settings, outlines, carvings }
@@ -133,7 +134,13 @@ fn holds_together(seed: Int) -> Bool {
   border = [Point(10, 10), Point(238, 10), Point(238, 238), Point(10, 238)]
   var outlines: List<Shape> = [Shape { name: "a", corners: wood.tangle(edit rng, 29, 219) }]
   if rng.below(2) == 0 { outlines.push(Shape { name: "frame", corners: border }) }
-  settings = Settings { bridges: 1 + rng.below(3), bridge_width: 4, cutter: 8 + rng.below(7) }
+  settings = Settings {
+    bridges: 1 + rng.below(3),
+    bridge_width: 4,
+    cutter: 8 + rng.below(7),
+    least_wood: 1,
+  }
+
   files = prepare([Panel { name: "p", settings, outlines }]) catch Refused(_) { return false }
 
   // The moves and the model's cells are both rounded to whole steps.
@@ -187,7 +194,7 @@ fn survives_widest_cutter(seed: Int) -> Bool {
   outlines = tight_outlines(edit rng)
   bridges = 1 + rng.below(3)
   for cutter in reverse 4..=20 {
-    settings = Settings { bridges, bridge_width: 4, cutter }
+    settings = Settings { bridges, bridge_width: 4, cutter, least_wood: 1 }
     files = prepare([Panel { name: "p", settings, outlines }]) catch Refused(_) { continue }
 
     // The cutter has its full width here. Shavings of under four steps from a cut don't count.
@@ -239,6 +246,30 @@ test "a thin strip between two outlines is refused" {
   }
 }
 
+test "each panel has its own least wood, and a strip that's just over it takes bridges" {
+  files = prepare_text("""
+    panel fine
+      bridges 4
+      least-wood 0.5
+      outline left 20,20 36,20 36,36 20,36
+      outline right 39.6,20 55.6,20 55.6,36 39.6,36
+    panel plain
+      bridges 4
+      outline left 20,20 36,20 36,36 20,36
+      outline right 40.1,20 56.1,20 56.1,36 40.1,36
+    """)
+
+  expect files.map(file => file.listing).join("") == """
+    fine.cut
+      1. left, raised from 25,20 to 31,20; 36,25 to 36,31; 31,36 to 25,36; 20,31 to 20,25
+      2. right, raised from 44.6,20 to 50.6,20; 55.6,25 to 55.6,31; 50.6,36 to 44.6,36; 39.6,31 to 39.6,25
+    plain.cut
+      1. left, raised from 25,20 to 31,20; 36,25 to 36,31; 31,36 to 25,36; 20,31 to 20,25
+      2. right, raised from 45.1,20 to 51.1,20; 56.1,25 to 56.1,31; 51.1,36 to 45.1,36; 40.1,31 to 40.1,25
+
+    """
+}
+
 // Asks for the most wood that a panel is accepted for, and then snaps any in a model that's
 // thinner, by paring half of that from each side. Returns false if the panel is always refused.
 fn survives_snapping(seed: Int) -> Bool {
@@ -261,4 +292,11 @@ test "no piece hangs by less than the least wood" (seed: u32) { _ = survives_sna
 
 test "most tangled panels are cut for some least wood, and hang by no less" {
   expect List.filled_by(60, seed => survives_snapping(seed)).count(is_cut => is_cut) >= 30
+}
+
+test "the largest settings are refused, and don't overflow" {
+  largest = ["bridge-width", "cutter", "clearance", "least-wood"].map(name => "{name} 167772.15")
+  expect prepare_text(
+    "panel p\n{largest.join("\n")}\noutline f 0,0 167772.15,0 167772.15,167772.15\ncarving c 0,0 1,0 1,1"
+  ) fails Refused { problems: ["p: f has room for 0 bridges, and needs 2"] }
 }

@@ -78,11 +78,11 @@ fn whole(steps: F64) -> Int { steps.to_int() else panic("distances on a panel ar
 const slack = 1
 
 fn Board.shadows(self, edge: Edge) -> List<Span> {
-  swath = @panel.settings.swath() + slack
+  from_cuts = @panel.settings.safe_distance() + slack
   clearance = @panel.settings.clearance + slack
-  other_cuts = @cuts.near(edge.segment, swath).filter(other => other != edge)
+  other_cuts = @cuts.near(edge.segment, from_cuts).filter(other => other != edge)
   carvings = @carving_edges.near(edge.segment, clearance)
-  other_cuts.filter_map(other => shadow(edge.segment, other.segment, F64(swath)))
+  other_cuts.filter_map(other => shadow(edge.segment, other.segment, F64(from_cuts)))
     + carvings.filter_map(other => shadow(edge.segment, other.segment, F64(clearance)))
 }
 

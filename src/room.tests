@@ -6,13 +6,13 @@ fn spans_beside(others: Str) -> List<(Int, Int)> {
   board.free_spans(board.cuts.all[0]).map(span => (span.start, span.end))
 }
 
-test "a bare edge is free, apart from its corners" { expect spans_beside("") == [(305, 9695)] }
+test "a bare edge is free, apart from its corners" { expect spans_beside("") == [(405, 9595)] }
 
 test "carving shades the part of an edge that's within the clearance" {
-  expect spans_beside("carving c 40,10 60,10 60,30 40,30") == [(305, 3499), (6501, 9695)]
-  expect spans_beside("carving c 40,10 60,10 60,17 40,17") == [(305, 3598), (6402, 9695)]
+  expect spans_beside("carving c 40,10 60,10 60,30 40,30") == [(405, 3499), (6501, 9595)]
+  expect spans_beside("carving c 40,10 60,10 60,17 40,17") == [(405, 3598), (6402, 9595)]
   expect spans_beside("carving c 0,0 100,0 100,15 0,15") == []
-  expect spans_beside("carving c 0,0 100,0 100,14.99 0,14.99") == [(305, 9695)]
+  expect spans_beside("carving c 0,0 100,0 100,14.99 0,14.99") == [(405, 9595)]
 }
 
 test "an edge that's deep inside carving has no room" {
@@ -32,7 +32,7 @@ test "the free spans agree with a look at each step" (
   clearance = 1 + reach / 10
   board = Board(Panel {
     name: "p",
-    settings: Settings { cutter: 3, clearance },
+    settings: Settings { cutter: 3, clearance, least_wood: 2 },
     outlines: [Shape { name: "a", corners: outline }],
     carvings: [Shape { name: "c", corners: carving }],
   })
@@ -43,12 +43,12 @@ test "the free spans agree with a look at each step" (
     point = edge.segment.point_at(distance)
 
     // A free step has to be clear, and one that's clear by three more steps has to be free. The
-    // cutter's swath is seven steps.
+    // safe distance is nine steps.
     is_free = spans.any(span => span.start <= distance <= span.end)
     margin = if is_free { 0 } else { 3 }
     is_clear = not geometry.surrounds(carving, point)
       and [0, 1, 2].all(at => not geometry.edge(carving, at).is_near(point, clearance + margin))
-      and [1, 2].all(at => not geometry.edge(outline, at).is_near(point, 7 + margin))
+      and [1, 2].all(at => not geometry.edge(outline, at).is_near(point, 9 + margin))
 
     expect is_free == is_clear
   }

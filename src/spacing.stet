@@ -1,5 +1,6 @@
 // Finds cuts that would run into each other. They have no inside and outside to order them by, and
-// could free wood that no bridge holds.
+// could free wood that no bridge holds. It also finds those that leave too little wood between
+// them.
 part spacing_proofs
 
 import ./design { Panel }
@@ -15,6 +16,8 @@ pub type Clash =
   | too_close(first: Size, second: Size, along: Segment)
   | touches_itself(outline: Size, along: Segment)
   | neck(outline: Size, at: Point)
+  | thin_strip(first: Size, second: Size, along: Segment)
+  | thin_neck(outline: Size, at: Point)
 
 fn are_neighbours(earlier: Edge, later: Edge, corner_count: Size) -> Bool {
   later.corner - earlier.corner == 1 or later.corner - earlier.corner == corner_count - 1
@@ -86,19 +89,34 @@ fn clashes_with(panel: Panel, cuts: Edges, cutter: Reach) -> Map<(Size, Size), C
   found
 }
 
+// What a clash comes to if only a cutter as wide as the safe distance would have it.
+fn Clash.as_thin_wood(self) -> Clash {
+  match self {
+    :too_close(first, second, along) => :thin_strip(first, second, along)
+    :neck(outline, at) => :thin_neck(outline, at)
+    :touches_itself(_, _) | :thin_strip(_, _, _) | :thin_neck(_, _) => self
+  }
+}
+
 // Returns at most one clash for each outline or pair of them. `cuts` has the outlines' edges.
 pub fn clashes(panel: Panel, cuts: Edges) -> List<Clash> {
   claim if result.is_empty() {
-    every edge in cuts.all { is_apart(cuts.all, edge, panel.settings.swath()) }
+    every edge in cuts.all { is_apart(cuts.all, edge, panel.settings.safe_distance()) }
   }
 
   claim if result.is_empty() { has_found_no_neck() }
 
-  // The whole swath may be cut, but it may not be, and then the chips that it covers are left.
-  var found = clashes_with(panel, cuts, panel.settings.swath())
-  unrounded = clashes_with(panel, cuts, panel.settings.cutter)
-  for pair, clash in unrounded { found[pair] = clash }
-  prove every pair, _ in unrounded { found.has(pair) }
+  var found = clashes_with(panel, cuts, panel.settings.safe_distance())
+  for _, edit clash in found { clash = clash.as_thin_wood() }
+
+  // Each narrower cutter leaves chips that a wider one would clear, and its clashes are the worse.
+  // The whole swath may be cut, but it may not be.
+  for cutter in [panel.settings.swath(), panel.settings.cutter] {
+    narrower = clashes_with(panel, cuts, cutter)
+    for pair, clash in narrower { found[pair] = clash }
+    prove every pair, _ in narrower { found.has(pair) }
+  }
+
   found.entry_list().sorted_by(entry => entry.key).map(entry => entry.value)
 }
 
@@ -109,5 +127,8 @@ pub fn Clash.describe(self, panel: Panel) -> Text {
       "{panel.outlines[outline].name} touches itself, along {along}"
     :neck(outline, at) =>
       "the cutter would cut through a neck of {panel.outlines[outline].name}, at {at}"
+    :thin_strip(first, second, along) => "there would be too little wood between {panel.outlines[first].name} and {panel.outlines[second].name}, along {along}"
+    :thin_neck(outline, at) =>
+      "there would be too little wood at a neck of {panel.outlines[outline].name}, at {at}"
   }
 }

@@ -10,8 +10,6 @@ fn clashes_in(shapes: [Str]) -> List<Text> {
 const square = "square 0,0 50,0 50,50 0,50"
 
 test "outlines have to be further apart than the cutter is wide, with room for rounding" {
-  expect clashes_in([square, "beside 53.05,20 80,10 80,30"]).is_empty()
-  expect clashes_in([square, "inside 46.95,20 20,10 20,30"]).is_empty()
   other = each(
     "b 53,20 80,10 80,30",
     "b 53.04,20 80,10 80,30",
@@ -21,6 +19,27 @@ test "outlines have to be further apart than the cutter is wide, with room for r
 
   expect clashes_in([square, other])
     == ["the cutter would leave no wood between square and b, along 50,0 to 50,50"]
+}
+
+test "outlines have to leave the least wood between them too" {
+  expect clashes_in([square, "beside 54.05,20 80,10 80,30"]).is_empty()
+  expect clashes_in([square, "inside 45.95,20 20,10 20,30"]).is_empty()
+  other = each(
+    "b 53.05,20 80,10 80,30",
+    "b 54.04,20 80,10 80,30",
+    "b 46.95,20 20,10 20,30",
+    "b 45.96,20 20,10 20,30",
+  )
+
+  expect clashes_in([square, other])
+    == ["there would be too little wood between square and b, along 50,0 to 50,50"]
+}
+
+test "where there's both too little wood and none, the place with none is reported" {
+  expect clashes_in([square, "b 53.5,0 80,0 80,80 20,80 20,53 60,60"])
+    == ["the cutter would leave no wood between square and b, along 50,50 to 0,50"]
+  expect clashes_in(["a 0,0 90,0 90,40 60,3.5 45,40 30,3 0,40"])
+    == ["the cutter would cut through a neck of a, at 30,3"]
 }
 
 test "outlines that cross or repeat are reported once" {
@@ -52,22 +71,39 @@ test "a waist that the cutter would cut through is reported, wherever the outlin
   start = each(0..5)
   drawn = "waist {(points[start..] + points[..start]).join(" ")}"
   expect clashes_in([drawn]) == ["the cutter would cut through a neck of waist, at 45,3"]
-  expect clashes_in([drawn.replace("45,3", "45,3.04")]).size == 1
-  expect clashes_in([drawn.replace("45,3", "45,3.05")]).is_empty()
+  expect clashes_in([drawn.replace("45,3", "45,3.04")])
+    == ["the cutter would cut through a neck of waist, at 45,3.04"]
+  for thin in ["45,3.05", "45,4.04"] {
+    expect clashes_in([drawn.replace("45,3", thin)])
+      == ["there would be too little wood at a neck of waist, at {thin}"]
+  }
+
+  expect clashes_in([drawn.replace("45,3", "45,4.05")]).is_empty()
 }
 
 test "a bay whose mouth the cutter would close is reported" {
   drawn = "bay 0,0 90,0 90,90 46,90 70,30 20,30 44,90 0,90"
-  expect clashes_in([drawn]) is [message] and message.contains("a neck of bay")
-  expect clashes_in([drawn.replace("46,90", "48,90")]).is_empty()
+  expect clashes_in([drawn]) is [message] and message.contains("through a neck of bay")
+  expect clashes_in([drawn.replace("46,90", "48,90")]) is [thin]
+    and thin.contains("too little wood at a neck of bay")
+  expect clashes_in([drawn.replace("46,90", "49,90")]).is_empty()
 }
 
 test "a slot that the cutter clears altogether is no neck" {
   expect clashes_in(["keyway 0,0 40,0 40,20 120,20 120,23 40,23 40,40 0,40"]).is_empty()
 }
 
+test "an arm that's too thin all the way to its end is no neck, unless it has a knob" {
+  arm = "a 0,0 40,0 40,20 END 40,23.1 40,40 0,40"
+  expect clashes_in([
+    arm.replace("END", each("120,20 120,23.1", "120,20 120,50 116.9,50 116.9,23.1")),
+  ]).is_empty()
+  expect clashes_in([arm.replace("END", "120,20 120,25 115,25 115,23.1")]) is [message]
+    and message.contains("too little wood at a neck of a")
+}
+
 fn has_neck(points: Str) -> Bool {
-  clashes_in(["a {points}"]) is [message] and message.contains("a neck of a")
+  clashes_in(["a {points}"]) is [message] and message.contains("through a neck of a")
 }
 
 test "a severed bud is reported, however long a spire it has" {
@@ -166,5 +202,7 @@ test "a neck is still found when the outline and the cutter are far larger" (see
 test "a neck between parallel edges is reported, though no two corners face each other" {
   drawn = "0,19 50,19 50,0 90,0 90,TOP 45,TOP 45,40 0,40"
   expect has_neck(drawn.replace("TOP", each("22", "22.04")))
-  expect clashes_in(["a {drawn.replace("TOP", "22.05")}"]).is_empty()
+  expect clashes_in(["a {drawn.replace("TOP", each("22.05", "23.04"))}"]) is [message]
+    and message.contains("too little wood at a neck of a")
+  expect clashes_in(["a {drawn.replace("TOP", "23.05")}"]).is_empty()
 }

@@ -1,15 +1,20 @@
 // Lemmas that carry the space between drawn outlines over to the paths in a file.
 part of spacing
 
-// Outlines that are a swath apart keep the cutter's width between the tracks that follow them.
+// Outlines that are the safe distance apart keep the least wood between the tracks that follow
+// them.
 pub proof fn tracks_are_apart(panel: Panel, all: [Edge], order: [Size], tracks: [Track]) {
   require edges.has_edges_of(all, panel.outlines) and rules.is_right(panel, order, tracks)
-  require every edge in all { is_apart(all, edge, panel.settings.swath()) }
+  require every edge in all { is_apart(all, edge, panel.settings.safe_distance()) }
   claim rules.leaves_wood_between(tracks, panel.settings)
 
   prove every later in 0..tracks.size {
     every earlier in 0..later {
-      rules.are_apart(tracks[earlier], tracks[later], panel.settings.cutter)
+      rules.are_apart(
+        tracks[earlier],
+        tracks[later],
+        panel.settings.cutter + panel.settings.least_wood,
+      )
     }
   } by {
     two_are_apart(panel, all, order[earlier], tracks[earlier], order[later], tracks[later])
@@ -26,16 +31,16 @@ proof fn two_are_apart(
 ) {
   require first != second and first < panel.outlines.size and second < panel.outlines.size
   require edges.has_edges_of(all, panel.outlines)
-  require every edge in all { is_apart(all, edge, panel.settings.swath()) }
+  require every edge in all { is_apart(all, edge, panel.settings.safe_distance()) }
   require rules.follows(panel.outlines, first, one) and rules.follows(panel.outlines, second, other)
-  claim rules.are_apart(one, other, panel.settings.cutter)
+  claim rules.are_apart(one, other, panel.settings.cutter + panel.settings.least_wood)
 
   prove every a in 0..one.strokes.size {
     every b in 0..other.strokes.size {
       not distance.are_near(
         rules.stretch(one, a, a + 1),
         rules.stretch(other, b, b + 1),
-        panel.settings.cutter,
+        panel.settings.cutter + panel.settings.least_wood,
       )
     }
   } by {
@@ -60,26 +65,26 @@ proof fn strokes_are_apart(
 ) {
   require first != second and first < panel.outlines.size and second < panel.outlines.size
   require edges.has_edges_of(all, panel.outlines)
-  require every edge in all { is_apart(all, edge, panel.settings.swath()) }
+  require every edge in all { is_apart(all, edge, panel.settings.safe_distance()) }
   require rules.keeps_to(panel.outlines, first, a) and rules.keeps_to(panel.outlines, second, b)
-  claim not distance.are_near(a, b, panel.settings.cutter)
+  claim not distance.are_near(a, b, panel.settings.cutter + panel.settings.least_wood)
 
   spec outlines = panel.outlines
-  spec cutter = panel.settings.cutter
+  spec reach = panel.settings.cutter + panel.settings.least_wood
   prove every i in 0..outlines[first].corners.size {
     every j in 0..outlines[second].corners.size {
       if rules.lies_along(a, edge_of(outlines, first, i).segment)
           and rules.lies_along(b, edge_of(outlines, second, j).segment) {
-        not distance.are_near(a, b, cutter)
+        not distance.are_near(a, b, reach)
       }
     }
   } by {
     spec under_a = edge_of(outlines, first, i)
     spec under_b = edge_of(outlines, second, j)
-    if distance.are_near(a, b, cutter) {
-      distance.edge_is_near(under_a.segment, a, 2, b, cutter)
-      distance.edge_is_near(under_b.segment, b, 2, under_a.segment, cutter + 2)
-      distance.is_mutual(under_a.segment, under_b.segment, cutter + 4)
+    if distance.are_near(a, b, reach) {
+      distance.edge_is_near(under_a.segment, a, 2, b, reach)
+      distance.edge_is_near(under_b.segment, b, 2, under_a.segment, reach + 2)
+      distance.is_mutual(under_a.segment, under_b.segment, reach + 4)
       prove all.has(under_a) and all.has(under_b)
     }
   }
