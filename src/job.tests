@@ -300,3 +300,25 @@ test "the largest settings are refused, and don't overflow" {
     "panel p\n{largest.join("\n")}\noutline f 0,0 167772.15,0 167772.15,167772.15\ncarving c 0,0 1,0 1,1"
   ) fails Refused { problems: ["p: f has room for 0 bridges, and needs 2"] }
 }
+
+test "a wide cutter's bridge may not reach into carving" {
+  expect prepare_text("""
+    panel a
+      cutter 12
+      bridges 1
+      outline f 20,20 120,20 120,120 20,120
+      carving c 25.1,25.1 114.9,25.1 114.9,114.9 25.1,114.9
+    """) fails Refused { problems: ["a: f has room for 0 bridges, and needs 1"] }
+}
+
+test "a bridge goes on the edge where its side is clear of carving" {
+  [file] = prepare_text("""
+    panel a
+      bridges 1
+      outline f 20,20 36,20 36,36 20,36
+      carving c 10,26.4 46,26.4 46,29.4 10,29.4
+    """)
+    else panic("expected one file")
+
+  expect file.listing == "a.cut\n  1. f, raised from 31,36 to 25,36\n"
+}
