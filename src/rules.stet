@@ -188,7 +188,10 @@ pub spec fn is_long_enough(panel: Panel, gap: Segment) -> Bool {
   across * across + up * up >= least * least
 }
 
-// It starts outside each carving, and never comes near its border.
+// A bridge reaches this far to each side of the cutter's path, to the next whole step.
+pub spec fn half_width(panel: Panel) -> Int { (panel.settings.cutter + 1) / 2 }
+
+// It starts outside each carving, and its sides never come near that carving's border.
 pub spec fn is_clear_of_carving(panel: Panel, gap: Segment) -> Bool {
   every id in 0..panel.carvings.size {
     not inside.is_inside(panel.carvings[id].corners, gap.from)
@@ -196,9 +199,36 @@ pub spec fn is_clear_of_carving(panel: Panel, gap: Segment) -> Bool {
         not distance.are_near(
           edge_of(panel.carvings, id, corner).segment,
           gap,
-          panel.settings.clearance,
+          panel.settings.clearance + half_width(panel),
         )
       }
+  }
+}
+
+// So none of the wood that the raised cutter passes over, which a carver has to chisel out, is
+// within the clearance of a carving's border.
+pub proof fn chisel_spares_carving(
+  panel: Panel,
+  gap: Segment,
+  wood: Point,
+  id: Size,
+  corner: Size,
+) {
+  spec spot = Segment { from: wood, to: wood }
+
+  require is_clear_of_carving(panel, gap)
+  require distance.are_near(gap, spot, half_width(panel))
+  require id < panel.carvings.size and corner < panel.carvings[id].corners.size
+
+  claim not distance.are_near(
+    spot,
+    edge_of(panel.carvings, id, corner).segment,
+    panel.settings.clearance,
+  )
+
+  spec border = edge_of(panel.carvings, id, corner).segment
+  if distance.are_near(spot, border, panel.settings.clearance) {
+    distance.edge_is_near(gap, spot, half_width(panel), border, panel.settings.clearance)
   }
 }
 
