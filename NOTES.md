@@ -7,7 +7,6 @@
 - **May a small or round piece go without bridges?** Here it may not. Every outline needs at least one, so a hole with no straight stretch is reported.
 - **May a tiny chip come away?** Here it may not, so even a bend in a slot as wide as the cutter is refused for the chip that it leaves.
 - **Where does the board end?** A design doesn't say, so there's taken to be wood all round every outline. If the board's corner is at 0,0, a bridge on an edge along x = 0 or y = 0 holds on to nothing.
-- **Is `clearance` measured from the middle of a bridge or from its side?** Here it's from the middle, which is the cutter's path. A bridge reaches half of the cutter's width to each side, so with a 12 mm cutter and the default 5 mm it can overlap carving by 1 mm.
 - **May all of a piece's bridges be side by side?** Here they may, if there's no other room. A 500 mm frame with carving nearly all round is accepted with its two bridges 3 mm apart, where they'd act as a hinge.
 
 ## Rules that must always hold
@@ -18,6 +17,7 @@
 5. No piece comes loose: each keeps its bridges, on straight stretches and away from marked carving.
 6. I get all of a design's files or none of them, and nothing that I had is overwritten.
 7. Apart from its bridges, no piece hangs by wood thinner than `least-wood`.
+8. No part of a bridge comes within `clearance` of marked carving.
 
 ## Other rules
 - Outlines are cut deepest first, and those at one depth in the design's order. Each is cut in the direction that it's drawn, from its first corner.

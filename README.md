@@ -13,7 +13,7 @@ The folder has to be new or empty, and its parent has to exist. An empty one is 
       bridges 2         # for each outline
       bridge-width 3    # the wood that's left
       cutter 3          # its diameter
-      clearance 5       # between a bridge and carving
+      clearance 5       # between a bridge's side and carving
       least-wood 1      # the thinnest wood that a piece may hang by, apart from its bridges
       outline frame 0,0 90,0 90,90 0,90
       outline hole 30,30 60,30
@@ -24,7 +24,7 @@ Lengths are in millimetres with up to two decimals, from 0 to 167772.15. An outl
 
 The *safe distance* is `cutter` + `least-wood` + 0.04 mm. The 0.04 mm is there because the cutter's moves are rounded, so each cut may stray by 0.02 mm. Outlines have to be more than the safe distance apart, and so do the two sides of a neck or of a bay's mouth. A tip or an arm may be thinner, if it's so all the way to its end.
 
-For each bridge the cutter is raised over `bridge-width + cutter`, since it takes half of its width from each end. That stretch lies on one edge, more than the safe distance from corners and other cuts, and more than `clearance` from carving. With the defaults, that needs an edge of about 14.1 mm.
+For each bridge the cutter is raised over `bridge-width + cutter`, since it takes half of its width from each end. That stretch lies on one edge, more than the safe distance from corners and other cuts, which with the defaults needs an edge of about 14.1 mm. A bridge is as wide as the cutter, so the stretch is also more than `clearance` and half of `cutter` from carving, which is 6.5 mm with the defaults.
 
 ## What's proved
 - The order of cuts has every outline once, and none after an outline that has all of its corners inside it. Inside has a definition of its own, in src/inside.stet, and the code's test is proved to agree with that.
@@ -37,7 +37,7 @@ For each bridge the cutter is raised over `bridge-width + cutter`, since it take
 The old decoder reads each file back. It's proved that every panel's file goes through this check before it's passed on to be saved, and that the paths of a file which passes keep these rules (src/rules.stet):
 - There's one path for each outline, and none starts inside an outline that was cut before it. The check works that out for itself.
 - Each returns exactly to its start, and keeps within 0.02 mm of its outline. It goes along every edge in turn, just once, and never turns back over a bridge.
-- Each has just the required number of bridges. A bridge is long enough, lies along one edge, is more than the safe distance from every other edge, starts outside all carving and stays more than `clearance` from any carving's border.
+- Each has just the required number of bridges. A bridge is long enough, lies along one edge, is more than the safe distance from every other edge, starts outside all carving and stays more than `clearance` from any carving's border, measured from its sides.
 
 These proofs take the C decoder's answer, and the design as it was read, on trust. They don't say that a right file passes, which is tested.
 

@@ -144,7 +144,13 @@ fn check_bridge(board: Board, edge: Edge, gap: Segment) {
     fail Fault.near_cut
   }
 
-  if board.is_carved(gap.from) or not board.carving_edges.near(gap, settings.clearance).is_empty() {
+  prove every other in board.cuts.all {
+    other == edge
+      or not distance.are_near(other.segment, gap, settings.cutter + settings.least_wood + 4)
+  }
+
+  if board.is_carved(gap.from)
+      or not board.carving_edges.near(gap, settings.carving_distance()).is_empty() {
     fail Fault.near_carving
   }
 }

@@ -30,7 +30,7 @@ fn check_square(path: Str) {
 fn check_first_edge(path: Str) { check_square("0,0 {path} 100,0 100,100 0,100 0,0") }
 
 test "a right path passes" {
-  check_first_edge(each("10,0 ^13,0 ^16,0 50,0.02", "4.05,0 ^10.05,0"))
+  check_first_edge(each("10,0 ^13,0 ^16,0 50,0.02", "4.05,0 ^10.05,0", "28.87,0 ^34.87,0"))
 }
 
 test "a path has to close, and go once round its own outline" {
@@ -86,6 +86,6 @@ test "each kind of bad bridge is caught" {
   expect check_first_edge(
     each("^6,0", "3,0 ^9,0", "3.04,0 ^9.04,0", "4.04,0 ^10.04,0", "72,0 ^78,0", "94,0 ^100,0")
   ) fails :near_cut
-  expect check_first_edge("31,0 ^37,0") fails :near_carving
+  expect check_first_edge(each("31,0 ^37,0", "28.88,0 ^34.88,0")) fails :near_carving
   expect check_square("0,0 100,0 100,60 ^100,66 100,100 0,100 0,0") fails :near_carving
 }

@@ -16,7 +16,7 @@ test "bridges are spread round the outline" {
 
 test "bridges keep to the edges that have no carving" {
   expect gaps("{square}\ncarving c 0,0 40,0 40,40 20,40 20,10 0,10")
-    == ["12.52,30 to 6.52,30", "0,23.48 to 0,17.48"]
+    == ["11.77,30 to 5.77,30", "0,24.23 to 0,18.23"]
 }
 
 test "a piece takes as many bridges as fit, and no more" {

@@ -23,6 +23,9 @@ pub fn Settings.swath(self) -> Reach { @cutter + 4 }
 // Drawn edges that are further apart than this have at least the least wood left between them.
 pub fn Settings.safe_distance(self) -> Reach { @swath() + @least_wood }
 
+// How far the raised cutter's path keeps from carving. A bridge is as wide as the cutter.
+pub fn Settings.carving_distance(self) -> Reach { @clearance + @cutter.ceil_div(2) }
+
 pub data Shape { name: Text, corners: Polygon }
 
 pub data Panel {

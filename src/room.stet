@@ -79,11 +79,11 @@ const slack = 1
 
 fn Board.shadows(self, edge: Edge) -> List<Span> {
   from_cuts = @panel.settings.safe_distance() + slack
-  clearance = @panel.settings.clearance + slack
+  from_carving = @panel.settings.carving_distance() + slack
   other_cuts = @cuts.near(edge.segment, from_cuts).filter(other => other != edge)
-  carvings = @carving_edges.near(edge.segment, clearance)
+  carvings = @carving_edges.near(edge.segment, from_carving)
   other_cuts.filter_map(other => shadow(edge.segment, other.segment, F64(from_cuts)))
-    + carvings.filter_map(other => shadow(edge.segment, other.segment, F64(clearance)))
+    + carvings.filter_map(other => shadow(edge.segment, other.segment, F64(from_carving)))
 }
 
 // Returns the parts of an edge where the cutter may be raised, in order.

@@ -8,11 +8,11 @@ fn spans_beside(others: Str) -> List<(Int, Int)> {
 
 test "a bare edge is free, apart from its corners" { expect spans_beside("") == [(405, 9595)] }
 
-test "carving shades the part of an edge that's within the clearance" {
-  expect spans_beside("carving c 40,10 60,10 60,30 40,30") == [(405, 3499), (6501, 9595)]
-  expect spans_beside("carving c 40,10 60,10 60,17 40,17") == [(405, 3598), (6402, 9595)]
-  expect spans_beside("carving c 0,0 100,0 100,15 0,15") == []
-  expect spans_beside("carving c 0,0 100,0 100,14.99 0,14.99") == [(405, 9595)]
+test "carving shades the part of an edge where a bridge's side would be within the clearance" {
+  expect spans_beside("carving c 40,10 60,10 60,30 40,30") == [(405, 3349), (6651, 9595)]
+  expect spans_beside("carving c 40,10 60,10 60,17 40,17") == [(405, 3422), (6578, 9595)]
+  expect spans_beside("carving c 0,0 100,0 100,13.5 0,13.5") == []
+  expect spans_beside("carving c 0,0 100,0 100,13.49 0,13.49") == [(405, 9595)]
 }
 
 test "an edge that's deep inside carving has no room" {
@@ -43,11 +43,11 @@ test "the free spans agree with a look at each step" (
     point = edge.segment.point_at(distance)
 
     // A free step has to be clear, and one that's clear by three more steps has to be free. The
-    // safe distance is nine steps.
+    // safe distance is nine steps, and half of the cutter rounds up to two.
     is_free = spans.any(span => span.start <= distance <= span.end)
     margin = if is_free { 0 } else { 3 }
     is_clear = not geometry.surrounds(carving, point)
-      and [0, 1, 2].all(at => not geometry.edge(carving, at).is_near(point, clearance + margin))
+      and [0, 1, 2].all(at => not geometry.edge(carving, at).is_near(point, clearance + 2 + margin))
       and [1, 2].all(at => not geometry.edge(outline, at).is_near(point, 9 + margin))
 
     expect is_free == is_clear
