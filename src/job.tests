@@ -322,3 +322,23 @@ test "a bridge goes on the edge where its side is clear of carving" {
 
   expect file.listing == "a.cut\n  1. f, raised from 31,36 to 25,36\n"
 }
+
+// A 500 mm frame that's carved all round, apart from two gaps along its first edge.
+fn carved_frame(second_gap: Int) -> Text {
+  (left, right) = (second_gap, second_gap + 22)
+  """
+    panel a
+      outline f 10,10 510,10 510,510 10,510
+      carving c 5,5 139,5 139,30 161,30 161,5 {left},5 {left},30 {right},30 {right},5 515,5 515,515 5,515
+    """
+}
+
+test "bridges may not all fit within a tenth of their outline" {
+  expect prepare_text(carved_frame(each(329, 333))) fails Refused {
+    problems: ["a: the bridges of f would be too close together"],
+  }
+
+  expect prepare_text(carved_frame(334)).size == 1
+  expect prepare_text(carved_frame(339))[0].listing
+    == "a.cut\n  1. f, raised from 147,10 to 153,10; 347,10 to 353,10\n"
+}
