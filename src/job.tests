@@ -342,3 +342,56 @@ test "bridges may not all fit within a tenth of their outline" {
   expect prepare_text(carved_frame(339))[0].listing
     == "a.cut\n  1. f, raised from 147,10 to 153,10; 347,10 to 353,10\n"
 }
+
+// A round piece in 120 sectors of 15.7 mm. Only those that are flat have room, for one bridge each.
+fn wheel(flats: [Int]) -> List<Point> {
+  var corners = List<Point>()
+  for degrees in 0..360 {
+    if degrees % 3 != 0 and flats.has(degrees / 3) { continue }
+    angle = F64(degrees).to_radians()
+    place =
+      [angle.cos(), angle.sin()].map(share => (31_000 + 30_000 * share).to_int_clamped(0, 62_000))
+    corners.push(Point(place[0], place[1]))
+  }
+
+  corners
+}
+
+// Returns whether a wheel with a bridge on each of its random flats is refused.
+fn judges_bunches_rightly(seed: Int) -> Bool {
+  var rng = random.new(seed)
+  (base, width) = ([rng.below(120), 114][rng.below(2)], [12, 14, 24, 120][rng.below(4)])
+  flats = Set.of(List.filled_by(1 + rng.below(5), _ => (base + rng.below(width)) % 120)).keys()
+  var corners = wheel(flats)
+  if rng.below(2) == 0 { corners.reverse() }
+  panel = Panel {
+    name: "p",
+    settings: Settings { bridges: flats.size },
+    outlines: [Shape { name: "w", corners }],
+  }
+
+  // Twelve sectors are a tenth of the wheel, and a bridge is in the middle of its sector.
+  is_hinge =
+    flats.size > 1 and flats.any(first => flats.all(flat => (flat - first).floor_mod(120) < 12))
+  if is_hinge {
+    expect prepare([panel]) fails Refused {
+      problems: ["p: the bridges of w would be too close together"],
+    }
+  } else {
+    expect prepare([panel]).size == 1
+  }
+
+  is_hinge
+}
+
+test "a piece is refused just when its bridges would be a hinge, wherever its outline starts" (
+  seed: u32,
+) {
+  _ = judges_bunches_rightly(seed)
+}
+
+test "random wheels come both with hinges and without" {
+  expect 15
+    <= List.filled_by(60, seed => judges_bunches_rightly(seed)).count(is_hinge => is_hinge)
+    <= 45
+}
