@@ -7,7 +7,6 @@
 - **May a small or round piece go without bridges?** Here it may not. Every outline needs at least one, so a hole with no straight stretch is reported.
 - **May a tiny chip come away?** Here it may not, so even a bend in a slot as wide as the cutter is refused for the chip that it leaves.
 - **Where does the board end?** A design doesn't say, so there's taken to be wood all round every outline. If the board's corner is at 0,0, a bridge on an edge along x = 0 or y = 0 holds on to nothing.
-- **May all of a piece's bridges be side by side?** Here they may, if there's no other room. A 500 mm frame with carving nearly all round is accepted with its two bridges 3 mm apart, where they'd act as a hinge.
 
 ## Rules that must always hold
 1. Every inner outline is cut before the outline that surrounds it.
@@ -18,6 +17,7 @@
 6. I get all of a design's files or none of them, and nothing that I had is overwritten.
 7. Apart from its bridges, no piece hangs by wood thinner than `least-wood`.
 8. No part of a bridge comes within `clearance` of marked carving.
+9. A piece that can't be held in these ways is reported before any file is written.
 
 ## Other rules
 - Outlines are cut deepest first, and those at one depth in the design's order. Each is cut in the direction that it's drawn, from its first corner.
@@ -27,6 +27,7 @@
 - A strip or a neck that's refused only for `least-wood` is reported as "too little wood". Each outline, or pair of them, gets one message, and a place with no wood comes before one with too little.
 - `bridge-width` may be less than `least-wood`.
 - Bridges are spread so that the closest two are as far apart along the outline as their possible places allow. Two on one edge have at least the cutter's width of cut between them.
+- A bunch is judged on the raised stretches that the spreading chooses, from the start of the first to the end of the last, along the outline and across its starting point too. Exactly a tenth is refused, as "too close together". It's reported along with the outlines that lack room, in the design's order, and an outline that lacks room is only reported for that.
 - Room for a bridge is judged with a few hundredths of a millimetre to spare, so an exact fit may be refused.
 - A panel's name uses only A to Z, a to z, digits, - and _, and differs from the others by more than case. Within a panel, no setting, outline's name or carving's name may be given twice.
 - A comment runs from a word that begins with # to the end of its line, which may be LF, CR LF or CR. A shape's points can't go on below a comment line that says `outline` or `carving`, since they may have been left behind when a shape was commented out.

@@ -26,6 +26,8 @@ The *safe distance* is `cutter` + `least-wood` + 0.04 mm. The 0.04 mm is there b
 
 For each bridge the cutter is raised over `bridge-width + cutter`, since it takes half of its width from each end. That stretch lies on one edge, more than the safe distance from corners and other cuts, which with the defaults needs an edge of about 14.1 mm. A bridge is as wide as the cutter, so the stretch is also more than `clearance` and half of `cutter` from carving, which is 6.5 mm with the defaults.
 
+Bridges in a bunch act as a hinge. So where a panel asks for two or more, it's refused if those of an outline would all fit within a tenth of that outline's length.
+
 ## What's proved
 - The order of cuts has every outline once, and none after an outline that has all of its corners inside it. Inside has a definition of its own, in src/inside.stet, and the code's test is proved to agree with that.
 - A panel only gets a file if its outlines are all more than the safe distance apart, so that the paths in the file leave more than `least-wood` between every two. Near is defined over all the points of two edges, in src/distance.stet.
@@ -43,7 +45,7 @@ These proofs take the C decoder's answer, and the design as it was read, on trus
 
 ## What's only tested
 - **That no piece comes loose, or hangs by less than `least-wood`.** The bridges are checked as above, but they only hold a piece that the cutter doesn't part at a neck. Tests cut a model of the wood along the decoded paths of random panels, and see that it's still in one piece, even with the widest cutter that a panel is accepted for, and even once all wood that's thinner than `least-wood` is taken away. The search for necks is compared with the same model. Whether `least-wood` is strong enough is for you to judge.
-- The C module; reading designs; refusing an outline that touches itself; finding room for bridges and spreading them out; and that without bridges the bytes are the old writer's.
+- The C module; reading designs; refusing an outline that touches itself; finding room for bridges, spreading them out and refusing a bunch; and that without bridges the bytes are the old writer's.
 - That the saved bytes are the checked ones, that nothing is overwritten, and that a kill, a power cut or a second run leaves all of a design's files or none.
 
 Nothing has been tried on a real machine.

@@ -11,6 +11,9 @@ pub data Bridge { corner: Size, gap: Segment }
 
 pub data NoRoom { room_for: Size }
 
+// The bridges would all be in one bunch.
+pub data Hinge {}
+
 // A place for a bridge. `around` is its distance along the outline, and `margin` its distance from
 // the nearer end of its free span.
 data Slot { bridge: Bridge, around: Int, margin: Int }
@@ -113,6 +116,31 @@ fn spread(slots: [Slot], perimeter: Int, count: BridgeCount) -> List<Size> {
   best
 }
 
+// Whether two or more bridges all fit within a tenth of their outline. They have to be in order. It
+// doesn't use a slot's `around`, whose rounding adds up over the many edges of a curve.
+fn is_hinge(corners: Polygon, bridges: [Bridge]) -> Bool {
+  if bridges.size < 2 { return false }
+  var to_corner = List<F64>(), perimeter = 0.0
+  for corner in 0..corners.size {
+    to_corner.push(perimeter)
+    perimeter += geometry.edge(corners, corner).length()
+  }
+
+  starts = bridges.map(
+    bridge => to_corner[bridge.corner]
+      + Segment { from: corners[bridge.corner], to: bridge.gap.from }.length()
+  )
+  ends = List.filled_by(bridges.size, at => starts[at] + bridges[at].gap.length())
+
+  // The bunch may begin at any bridge, and go on past the outline's start to the one before it.
+  var shortest = ends[bridges.size - 1] - starts[0]
+  for at in 1..bridges.size {
+    shortest = min(shortest, perimeter + ends[at - 1] - starts[at])
+  }
+
+  10 * shortest <= perimeter
+}
+
 // Returns the outline's bridges, in the order that the cutter reaches them.
 pub fn place(board: Board, outline: Size) -> List<Bridge> {
   claim if succeeds { result.size == board.panel.settings.bridges }
@@ -120,7 +148,9 @@ pub fn place(board: Board, outline: Size) -> List<Bridge> {
   (slots, perimeter) = slots_on(board, outline)
   count = board.panel.settings.bridges
   if slots.size < count { fail NoRoom { room_for: slots.size } }
-  spread(slots, perimeter, count).map(at => slots[at].bridge)
+  chosen = spread(slots, perimeter, count).map(at => slots[at].bridge)
+  if is_hinge(board.panel.outlines[outline].corners, chosen) { fail Hinge {} }
+  chosen
 }
 
 // The way round an outline from its first corner. The bridges have to be in order.

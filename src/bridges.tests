@@ -40,6 +40,16 @@ test "a curve is no place for a bridge" {
   expect gaps("outline round {points.join(" ")}") fails NoRoom { room_for: 0 }
 }
 
+test "a tenth of an outline is of its true length, however finely it's drawn" {
+  // Each tooth's edges are 1.41 steps long, so the outline is 4,414 steps round, and not 4,000.
+  teeth = List.filled_by(1001, at => Point(1000 - at, 1000 + at % 2))
+  corners = [Point(0, 0), Point(1000, 0)] + teeth
+  first = Bridge { corner: 0, gap: Segment { from: Point(100, 0), to: Point(200, 0) } }
+  end = each(541, 542)
+  second = Bridge { corner: 0, gap: Segment { from: Point(400, 0), to: Point(end, 0) } }
+  expect is_hinge(corners, [first, second]) == (end == 541)
+}
+
 type Step = Int where 1 <= it <= 20
 
 test "packing fits as many as trying each step does" (

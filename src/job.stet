@@ -34,9 +34,11 @@ fn place_bridges(board: Board) -> List<List<Bridge>> {
   var placed = List<List<Bridge>>(), problems = List<Text>()
   for id, outline in board.panel.outlines {
     found = bridges.place(board, id) catch e {
-      problems.push(
-        "{outline.name} has room for {e.room_for.with_noun("bridge", "bridges")}, and needs {board.panel.settings.bridges}"
-      )
+      problems.push(match e {
+        bridges.NoRoom(lack) => "{outline.name} has room for {lack.room_for.with_noun("bridge", "bridges")}, and needs {board.panel.settings.bridges}"
+        bridges.Hinge(_) => "the bridges of {outline.name} would be too close together"
+      })
+
       continue
     }
 

@@ -16,7 +16,7 @@ data Options {
 
 Options is cli.Cli { design as "DESIGN", out as "-o --out FOLDER" }
 
-// Nothing is written unless the whole design was prepared, and no piece in it lacked room.
+// Nothing is written unless the whole design was prepared, and every piece in it got its bridges.
 claim before file_trees.save_tree_with(_, _, _) {
   job.prepare returned _ and bridges.place never failed
 }

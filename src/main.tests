@@ -132,3 +132,26 @@ test "the example is cut from the inside out" with scenarios {
     expect starts_in("cuts/window.cut").size == 8 and starts_in("cuts/tile.cut").size == 2
   })
 }
+
+test "bridges in a bunch stop every file, and are reported with the pieces that lack room"
+    with scenarios {
+  with_tool(() => {
+    write_file(
+      "in",
+      """
+        {two_panels}
+        panel door
+          bridges 3
+          outline frame 10,10 510,10 510,510 10,510
+          outline pane 600,10 900,10 900,300 600,300
+          carving vine 5,5 139,5 139,30 178,30 178,5 700,5 700,30 730,30 730,5 905,5 905,515 5,515
+        """,
+    )
+    expect run_command("in --out cuts") == CommandResult {
+      exit_code: 1,
+      stderr: "lattice: door: the bridges of frame would be too close together\nlattice: door: pane has room for 2 bridges, and needs 3\nlattice: no file was written\n",
+    }
+
+    expect read_file_bytes("cuts/window.cut") is none
+  })
+}
