@@ -15,12 +15,16 @@ The folder has to be new or empty, and its parent has to exist. An empty one is 
       cutter 3          # its diameter
       clearance 5       # between a bridge's side and carving
       least-wood 1      # the thinnest wood that a piece may hang by, apart from its bridges
-      outline frame 0,0 90,0 90,90 0,90
-      outline hole 30,30 60,30
-        60,60 30,60     # points may go on over more lines
-      carving vine 0,0 90,0 90,12 0,12
+      outline frame 10,10 100,10 100,100 10,100
+      outline hole 40,40 70,40
+        70,70 40,70     # points may go on over more lines
+      carving vine 10,10 100,10 100,22 10,22
 
 Lengths are in millimetres with up to two decimals, from 0 to 167772.15. An outline is the path of the cutter's centre, and closes by itself. Draw a curve as many short edges. A carving marks an area that bridges have to avoid, and isn't cut.
+
+A design doesn't say where the board ends, so there's taken to be wood all round every outline. Draw yours well in from the board's sides, as above, since a bridge on the very edge holds on to nothing.
+
+A word that begins with # starts a comment, which runs to the end of its line. That's so even in `outline hole #1`, where any points after it on that line are ignored. Write `hole#1` or `hole-1` for such a name.
 
 The *safe distance* is `cutter` + `least-wood` + 0.04 mm. The 0.04 mm is there because the cutter's moves are rounded, so each cut may stray by 0.02 mm. Outlines have to be more than the safe distance apart, and so do the two sides of a neck or of a bay's mouth. A tip or an arm may be thinner, if it's so all the way to its end.
 
@@ -48,4 +52,4 @@ These proofs take the C decoder's answer, and the design as it was read, on trus
 - The C module; reading designs; refusing an outline that touches itself; finding room for bridges, spreading them out and refusing a bunch; and that without bridges the bytes are the old writer's.
 - That the saved bytes are the checked ones, that nothing is overwritten, and that a kill, a power cut or a second run leaves all of a design's files or none.
 
-Nothing has been tried on a real machine.
+Nothing has been tried on a real machine, so try a file on scrap wood first.

@@ -117,6 +117,10 @@ test "a # in a name doesn't hide the points after it" {
   ]
 }
 
+test "a word that begins with # starts a comment, even after a name" {
+  expect read("panel a\noutline t #1 5,5\n0,0 9,0 0,9") == read("panel a\n{triangle}")
+}
+
 test "a comment ends at a line break from an old Mac" {
   expect read("panel a\n{triangle}\n# The vine\rcarving c 1,1 2,1 2,2")[0].carvings.size == 1
 }
