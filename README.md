@@ -30,7 +30,7 @@ The *safe distance* is `cutter` + `least-wood` + 0.04 mm. The 0.04 mm is there b
 
 For each bridge the cutter is raised over `bridge-width + cutter`, since it takes half of its width from each end. That stretch lies on one edge, more than the safe distance from corners and other cuts, which with the defaults needs an edge of about 14.1 mm. A bridge is as wide as the cutter, so the stretch is also more than `clearance` and half of `cutter` from carving, which is 6.5 mm with the defaults.
 
-Bridges in a bunch act as a hinge. So where a panel asks for two or more, it's refused if those of an outline would all fit within a tenth of that outline's length.
+Bridges in a bunch act as a hinge. So where a panel asks for two or more, it's refused if those of an outline would all fit within a tenth of that outline's length. That's judged on the bridges as they're spread, so another number of bridges may be accepted.
 
 ## What's proved
 - The order of cuts has every outline once, and none after an outline that has all of its corners inside it. Inside has a definition of its own, in src/inside.stet, and the code's test is proved to agree with that.
