@@ -156,11 +156,11 @@ fn check_bridge(board: Board, edge: Edge, gap: Segment) {
 }
 
 fn check_track(board: Board, outline: Size, track: Track) {
-  proved require outline < board.panel.outlines.size
+  proved require outline < board.panel.cuts.size
   claim if succeeds { rules.cuts_outline(board.panel, outline, track) }
 
   if not is_closed(track) { fail Fault.not_closed }
-  gaps = follow(track, board.panel.outlines, outline)
+  gaps = follow(track, board.panel.cuts, outline)
   if gaps.size != board.panel.settings.bridges { fail Fault.bridge_count }
   for at, (edge, gap) in gaps {
     invariant every done in 0..at { rules.is_sound(board.panel, outline, gaps[done].1) }
@@ -227,7 +227,7 @@ pub fn check(board: Board, order: [Size], tracks: [Track]) {
   claim if succeeds { rules.is_right(board.panel, order, tracks) }
 
   if tracks.size != order.size { fail Fault.wrong_count }
-  check_each_once(board.panel.outlines, order)
+  check_each_once(board.panel.cuts, order)
   for at, outline in order { check_track(board, outline, tracks[at]) }
-  check_outwards(board.panel.outlines, order, tracks)
+  check_outwards(board.panel.cuts, order, tracks)
 }

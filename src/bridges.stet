@@ -48,7 +48,7 @@ fn pack(spans: [Span], length: Int, spacing: Int) -> List<(Int, Int)> {
 // Returns the slots in order, and the outline's length.
 fn slots_on(board: Board, outline: Size) -> (List<Slot>, Int) {
   settings = board.panel.settings
-  corners = board.panel.outlines[outline].corners
+  corners = board.panel.cuts[outline].corners
   var slots = List<Slot>(), around = 0
   for corner in 0..corners.size {
     segment = geometry.edge(corners, corner)
@@ -149,7 +149,7 @@ pub fn place(board: Board, outline: Size) -> List<Bridge> {
   count = board.panel.settings.bridges
   if slots.size < count { fail NoRoom { room_for: slots.size } }
   chosen = spread(slots, perimeter, count).map(at => slots[at].bridge)
-  if is_hinge(board.panel.outlines[outline].corners, chosen) { fail Hinge {} }
+  if is_hinge(board.panel.cuts[outline].corners, chosen) { fail Hinge {} }
   chosen
 }
 

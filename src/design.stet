@@ -31,7 +31,7 @@ pub data Shape { name: Text, corners: Polygon }
 pub data Panel {
   name: Text,
   settings: Settings = Settings {},
-  outlines: List<Shape> = [],
+  cuts: List<Shape> = [],
   carvings: List<Shape> = [],
 }
 
@@ -144,11 +144,7 @@ fn read_panel(heading: Statement, body: [Statement]) -> Panel {
       "outline" | "carving" => {
         shape = statement.shape()
         keyword.use_once(edit used, "{keyword.text} {shape.name}")
-        if keyword.text == "outline" {
-          panel.outlines.push(shape)
-        } else {
-          panel.carvings.push(shape)
-        }
+        if keyword.text == "outline" { panel.cuts.push(shape) } else { panel.carvings.push(shape) }
 
         continue
       }
@@ -163,7 +159,7 @@ fn read_panel(heading: Statement, body: [Statement]) -> Panel {
     keyword.use_once(edit used, keyword.text)
   }
 
-  if panel.outlines.is_empty() { fail heading.keyword.mistake("{panel.name} has no outline") }
+  if panel.cuts.is_empty() { fail heading.keyword.mistake("{panel.name} has no outline") }
   panel
 }
 

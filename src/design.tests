@@ -29,18 +29,14 @@ test "a design has panels, each with its own settings and shapes" {
         clearance: 1000,
         least_wood: 75,
       },
-      outlines: [
-        Shape { name: "frame", corners: [Point(0, 0), Point(10025, 0), Point(10025, 5050)] },
-      ],
+      cuts: [Shape { name: "frame", corners: [Point(0, 0), Point(10025, 0), Point(10025, 5050)] }],
       carvings: [
         Shape { name: "कमल", corners: [Point(100, 100), Point(200, 100), Point(200, 200)] },
       ],
     },
     Panel {
       name: "side",
-      outlines: [
-        Shape { name: "frame", corners: [Point(0, 0), Point(max_position, 0), Point(0, 1)] },
-      ],
+      cuts: [Shape { name: "frame", corners: [Point(0, 0), Point(max_position, 0), Point(0, 1)] }],
     },
   ]
 }
@@ -109,10 +105,10 @@ test "the points of an outline whose first line is commented out don't join the 
 }
 
 test "a # in a name doesn't hide the points after it" {
-  expect read("panel a\noutline hole#1 3,3 6,3\n7,4 6,6 3,6")[0].outlines == [
+  expect read("panel a\noutline hole#1 3,3 6,3\n7,4 6,6 3,6")[0].cuts == [
     Shape {
       name: "hole#1",
-      corners: read("panel a\noutline t 3,3 6,3 7,4 6,6 3,6")[0].outlines[0].corners,
+      corners: read("panel a\noutline t 3,3 6,3 7,4 6,6 3,6")[0].cuts[0].corners,
     },
   ]
 }
@@ -156,7 +152,7 @@ fn reads_as_drawn(seed: Int) {
       lines.push(if index < hidden { "{mark}{line}" } else { line })
     }
 
-    if hidden == 0 and is_outline { panel.outlines.push(shape) }
+    if hidden == 0 and is_outline { panel.cuts.push(shape) }
     if hidden == 0 and not is_outline { panel.carvings.push(shape) }
     if 0 < hidden < written.size { has_stray_points = true }
   }

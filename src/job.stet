@@ -26,13 +26,13 @@ pub type MachineFile {
 // Returns the bridges of each outline.
 fn place_bridges(board: Board) -> List<List<Bridge>> {
   claim if succeeds { bridges.place never failed }
-  claim if succeeds { result.size == board.panel.outlines.size }
+  claim if succeeds { result.size == board.panel.cuts.size }
   claim if succeeds {
     every found in result { found.size == board.panel.settings.bridges }
   }
 
   var placed = List<List<Bridge>>(), problems = List<Text>()
-  for id, outline in board.panel.outlines {
+  for id, outline in board.panel.cuts {
     found = bridges.place(board, id) catch e {
       problems.push(match e {
         bridges.NoRoom(lack) => "{outline.name} has room for {lack.room_for.with_noun("bridge", "bridges")}, and needs {board.panel.settings.bridges}"
@@ -53,7 +53,7 @@ fn list_cuts(name: Str, panel: Panel, order: [Size], placed: [List<Bridge>]) -> 
   var listing = "{name}\n"
   for at, id in order {
     gaps = placed[id].map(bridge => "{bridge.gap}").join("; ")
-    listing.add("  {at + 1}. {panel.outlines[id].name}, raised from {gaps}\n")
+    listing.add("  {at + 1}. {panel.cuts[id].name}, raised from {gaps}\n")
   }
 
   listing
@@ -82,7 +82,7 @@ fn prepare_panel(panel: Panel) -> MachineFile {
   // No file is made for a panel in which a clash or a neck was found.
   claim if succeeds {
     any spacing.clashes(judged, cuts) returned found {
-      judged == panel and edges.has_edges_of(cuts.all, panel.outlines) and found.is_empty()
+      judged == panel and edges.has_edges_of(cuts.all, panel.cuts) and found.is_empty()
     }
   }
 
@@ -91,14 +91,14 @@ fn prepare_panel(panel: Panel) -> MachineFile {
   // The file's very bytes were checked, against the order that puts inner outlines first.
   claim if succeeds {
     any verify(board, order, bytes) returned _ {
-      board.panel == panel and order == nesting.cut_order(panel.outlines) and bytes == result.bytes
+      board.panel == panel and order == nesting.cut_order(panel.cuts) and bytes == result.bytes
     }
   }
 
   // So the paths that the old decoder reads from those bytes keep the rules.
   claim if succeeds {
     any Legacy.decode(file) returned tracks {
-      file == result.bytes and rules.is_right(panel, nesting.cut_order(panel.outlines), tracks)
+      file == result.bytes and rules.is_right(panel, nesting.cut_order(panel.cuts), tracks)
     }
   }
 
@@ -114,8 +114,8 @@ fn prepare_panel(panel: Panel) -> MachineFile {
   if not problems.is_empty() { fail Refused { problems } }
 
   placed = place_bridges(board)
-  order = nesting.cut_order(panel.outlines)
-  bytes = writer.encode(order.map(id => bridges.route(panel.outlines[id].corners, placed[id])))
+  order = nesting.cut_order(panel.cuts)
+  bytes = writer.encode(order.map(id => bridges.route(panel.cuts[id].corners, placed[id])))
   verify(board, order, bytes)
   prove every tracks: List<legacy.Track> {
     if rules.is_right(panel, order, tracks) { rules.leaves_wood_between(tracks, panel.settings) }

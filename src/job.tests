@@ -80,7 +80,7 @@ fn random_panel(edit rng: random.Rng) -> Panel {
     least_wood: [1, 2, 100, 200][rng.below(4)],
   }
 
-  Panel { name: "p", settings, outlines, carvings }
+  Panel { name: "p", settings, cuts: outlines, carvings }
 }
 
 fn count_bridges(track: Track) -> Int {
@@ -98,7 +98,7 @@ fn cuts_rightly(seed: Int) -> Bool {
   panel = random_panel(edit rng)
   files = prepare([panel]) catch Refused(_) { return false }
   tracks = Legacy.decode(files[0].bytes)
-  expect tracks.map(track => track.start) == [2, 0, 1].map(at => panel.outlines[at].corners[0])
+  expect tracks.map(track => track.start) == [2, 0, 1].map(at => panel.cuts[at].corners[0])
   for track in tracks {
     expect track.strokes.last()?.to == track.start
     expect count_bridges(track) == panel.settings.bridges
@@ -141,7 +141,7 @@ fn holds_together(seed: Int) -> Bool {
     least_wood: 1,
   }
 
-  files = prepare([Panel { name: "p", settings, outlines }]) catch Refused(_) { return false }
+  files = prepare([Panel { name: "p", settings, cuts: outlines }]) catch Refused(_) { return false }
 
   // The moves and the model's cells are both rounded to whole steps.
   radius = F64(settings.cutter) / 2
@@ -195,7 +195,7 @@ fn survives_widest_cutter(seed: Int) -> Bool {
   bridges = 1 + rng.below(3)
   for cutter in reverse 4..=20 {
     settings = Settings { bridges, bridge_width: 4, cutter, least_wood: 1 }
-    files = prepare([Panel { name: "p", settings, outlines }]) catch Refused(_) { continue }
+    files = prepare([Panel { name: "p", settings, cuts: outlines }]) catch Refused(_) { continue }
 
     // The cutter has its full width here. Shavings of under four steps from a cut don't count.
     radius = F64(cutter) / 2
@@ -279,7 +279,7 @@ fn survives_snapping(seed: Int) -> Bool {
   for least_wood in reverse 4..=14 {
     // The bridges are wide enough to outlast the paring.
     settings = Settings { bridges, bridge_width: least_wood + 4, cutter, least_wood }
-    files = prepare([Panel { name: "p", settings, outlines }]) catch Refused(_) { continue }
+    files = prepare([Panel { name: "p", settings, cuts: outlines }]) catch Refused(_) { continue }
     radius = F64(cutter + least_wood) / 2
     expect Sheet(cuts_in(files[0]), 262, 15, 2).pieces(radius, radius + 4).size == 1
     return true
@@ -367,7 +367,7 @@ fn judges_bunches_rightly(seed: Int) -> Bool {
   panel = Panel {
     name: "p",
     settings: Settings { bridges: flats.size },
-    outlines: [Shape { name: "w", corners }],
+    cuts: [Shape { name: "w", corners }],
   }
 
   // Twelve sectors are a tenth of the wheel, and a bridge is in the middle of its sector.

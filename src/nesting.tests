@@ -3,7 +3,7 @@ import ./design
 import ./geometry { Point }
 
 fn names_in_order(shapes: Str) -> Text {
-  outlines = design.read("panel p\n{shapes}")[0].outlines
+  outlines = design.read("panel p\n{shapes}")[0].cuts
   cut_order(outlines).map(id => outlines[id].name).join(" ")
 }
 

@@ -13,14 +13,14 @@ pub type Board {
   pub readonly carving_edges: Edges,
   carving_bounds: Tree,
 }
-  claim edges.has_edges_of(@cuts.all, @panel.outlines)
+  claim edges.has_edges_of(@cuts.all, @panel.cuts)
   claim edges.has_edges_of(@carving_edges.all, @panel.carvings)
   claim @carving_bounds.items == @panel.carvings.map(carving => Bounds.around(carving.corners))
 
 pub fn Board.new(panel: Panel) -> Board {
   Board {
     panel,
-    cuts: Edges(panel.outlines),
+    cuts: Edges(panel.cuts),
     carving_edges: Edges(panel.carvings),
     carving_bounds: Tree(panel.carvings.map(carving => Bounds.around(carving.corners))),
   }

@@ -33,7 +33,7 @@ test "the free spans agree with a look at each step" (
   board = Board(Panel {
     name: "p",
     settings: Settings { cutter: 3, clearance, least_wood: 2 },
-    outlines: [Shape { name: "a", corners: outline }],
+    cuts: [Shape { name: "a", corners: outline }],
     carvings: [Shape { name: "c", corners: carving }],
   })
 

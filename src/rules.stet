@@ -9,9 +9,9 @@ import ./legacy { Track }
 
 // `order` says which outline each track cuts.
 pub spec fn is_right(panel: Panel, order: [Size], tracks: [Track]) -> Bool {
-  has_each_once(panel.outlines, order)
+  has_each_once(panel.cuts, order)
     and tracks.size == order.size
-    and goes_outwards(panel.outlines, order, tracks)
+    and goes_outwards(panel.cuts, order, tracks)
     and every at in 0..order.size { cuts_outline(panel, order[at], tracks[at]) }
 }
 
@@ -53,11 +53,11 @@ pub spec fn are_apart(one: Track, other: Track, reach: Int) -> Bool {
 }
 
 pub spec fn cuts_outline(panel: Panel, outline: Size, track: Track) -> Bool {
-  require outline < panel.outlines.size
+  require outline < panel.cuts.size
 
   position(track, track.strokes.size) == track.start
-    and follows(panel.outlines, outline, track)
-    and goes_round_once(panel.outlines, outline, track)
+    and follows(panel.cuts, outline, track)
+    and goes_round_once(panel.cuts, outline, track)
     and has_bridges(panel, outline, track)
 }
 
@@ -159,7 +159,7 @@ pub spec fn is_bridge(track: Track, first: Int, end: Int) -> Bool {
 }
 
 pub spec fn has_bridges(panel: Panel, outline: Size, track: Track) -> Bool {
-  require outline < panel.outlines.size
+  require outline < panel.cuts.size
 
   lifts(track, track.strokes.size) == panel.settings.bridges
     and every end in 0..=track.strokes.size {
@@ -171,12 +171,12 @@ pub spec fn has_bridges(panel: Panel, outline: Size, track: Track) -> Bool {
 
 // A bridge lies along one edge of its outline, and keeps clear of all the others and of carving.
 pub spec fn is_sound(panel: Panel, outline: Size, gap: Segment) -> Bool {
-  require outline < panel.outlines.size
+  require outline < panel.cuts.size
 
   is_long_enough(panel, gap)
     and is_clear_of_carving(panel, gap)
-    and any corner in 0..panel.outlines[outline].corners.size {
-      lies_along(gap, edge_of(panel.outlines, outline, corner).segment)
+    and any corner in 0..panel.cuts[outline].corners.size {
+      lies_along(gap, edge_of(panel.cuts, outline, corner).segment)
         and is_clear_of_cuts(panel, gap, outline, corner)
     }
 }
@@ -239,11 +239,11 @@ pub spec fn is_clear_of_cuts(
   own_outline: Size,
   own_corner: Size,
 ) -> Bool {
-  every id in 0..panel.outlines.size {
-    every corner in 0..panel.outlines[id].corners.size {
+  every id in 0..panel.cuts.size {
+    every corner in 0..panel.cuts[id].corners.size {
       (id == own_outline and corner == own_corner)
         or not distance.are_near(
-          edge_of(panel.outlines, id, corner).segment,
+          edge_of(panel.cuts, id, corner).segment,
           gap,
           panel.settings.cutter + panel.settings.least_wood + 4,
         )

@@ -29,7 +29,7 @@ fn clash_between(panel: Panel, earlier: Edge, later: Edge) -> Clash? {
     return :too_close(earlier.shape, later.shape, earlier.segment)
   }
 
-  if not are_neighbours(earlier, later, panel.outlines[earlier.shape].corners.size)
+  if not are_neighbours(earlier, later, panel.cuts[earlier.shape].corners.size)
       and earlier.segment.comes_within(later.segment, 0) {
     return :touches_itself(earlier.shape, earlier.segment)
   }
@@ -74,14 +74,14 @@ fn clashes_with(panel: Panel, cuts: Edges, cutter: Reach) -> Map<(Size, Size), C
       if clash_between(panel, edge, other) is some(clash) { found[pair] = clash }
     }
 
-    for pinch in necks.pinches_at(panel.outlines[edge.shape].corners, edge, near, cutter) {
+    for pinch in necks.pinches_at(panel.cuts[edge.shape].corners, edge, near, cutter) {
       pinches.get_or_insert(edge.shape, []).push(pinch)
     }
   }
 
   for id, pinched in pinches {
     if found.has((id, id)) { continue }
-    if necks.find(panel.outlines[id].corners, id, pinched, cuts, cutter) is some(corner) {
+    if necks.find(panel.cuts[id].corners, id, pinched, cuts, cutter) is some(corner) {
       found[(id, id)] = :neck(id, corner)
     }
   }
@@ -122,13 +122,12 @@ pub fn clashes(panel: Panel, cuts: Edges) -> List<Clash> {
 
 pub fn Clash.describe(self, panel: Panel) -> Text {
   match self {
-    :too_close(first, second, along) => "the cutter would leave no wood between {panel.outlines[first].name} and {panel.outlines[second].name}, along {along}"
-    :touches_itself(outline, along) =>
-      "{panel.outlines[outline].name} touches itself, along {along}"
+    :too_close(first, second, along) => "the cutter would leave no wood between {panel.cuts[first].name} and {panel.cuts[second].name}, along {along}"
+    :touches_itself(outline, along) => "{panel.cuts[outline].name} touches itself, along {along}"
     :neck(outline, at) =>
-      "the cutter would cut through a neck of {panel.outlines[outline].name}, at {at}"
-    :thin_strip(first, second, along) => "there would be too little wood between {panel.outlines[first].name} and {panel.outlines[second].name}, along {along}"
+      "the cutter would cut through a neck of {panel.cuts[outline].name}, at {at}"
+    :thin_strip(first, second, along) => "there would be too little wood between {panel.cuts[first].name} and {panel.cuts[second].name}, along {along}"
     :thin_neck(outline, at) =>
-      "there would be too little wood at a neck of {panel.outlines[outline].name}, at {at}"
+      "there would be too little wood at a neck of {panel.cuts[outline].name}, at {at}"
   }
 }

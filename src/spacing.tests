@@ -4,7 +4,7 @@ import ./wood { Sheet }
 
 fn clashes_in(shapes: [Str]) -> List<Text> {
   panel = design.read("panel p\n{shapes.map(shape => "outline {shape}").join("\n")}")[0]
-  clashes(panel, Edges(panel.outlines)).map(clash => clash.describe(panel))
+  clashes(panel, Edges(panel.cuts)).map(clash => clash.describe(panel))
 }
 
 const square = "square 0,0 50,0 50,50 0,50"
@@ -152,8 +152,8 @@ test "a slender, finely drawn leaf has no neck at its tips" {
 }
 
 fn clashes_of(corners: geometry.Polygon, cutter: design.Length) -> List<Clash> {
-  panel = Panel { name: "p", outlines: [Shape { name: "a", corners }] }
-  clashes_with(panel, Edges(panel.outlines), cutter).values()
+  panel = Panel { name: "p", cuts: [Shape { name: "a", corners }] }
+  clashes_with(panel, Edges(panel.cuts), cutter).values()
 }
 
 // Whether two of the pieces are on the same side of the outline.

@@ -4,7 +4,7 @@ part of spacing
 // Outlines that are the safe distance apart keep the least wood between the tracks that follow
 // them.
 pub proof fn tracks_are_apart(panel: Panel, all: [Edge], order: [Size], tracks: [Track]) {
-  require edges.has_edges_of(all, panel.outlines) and rules.is_right(panel, order, tracks)
+  require edges.has_edges_of(all, panel.cuts) and rules.is_right(panel, order, tracks)
   require every edge in all { is_apart(all, edge, panel.settings.safe_distance()) }
   claim rules.leaves_wood_between(tracks, panel.settings)
 
@@ -29,10 +29,10 @@ proof fn two_are_apart(
   second: Size,
   other: Track,
 ) {
-  require first != second and first < panel.outlines.size and second < panel.outlines.size
-  require edges.has_edges_of(all, panel.outlines)
+  require first != second and first < panel.cuts.size and second < panel.cuts.size
+  require edges.has_edges_of(all, panel.cuts)
   require every edge in all { is_apart(all, edge, panel.settings.safe_distance()) }
-  require rules.follows(panel.outlines, first, one) and rules.follows(panel.outlines, second, other)
+  require rules.follows(panel.cuts, first, one) and rules.follows(panel.cuts, second, other)
   claim rules.are_apart(one, other, panel.settings.cutter + panel.settings.least_wood)
 
   prove every a in 0..one.strokes.size {
@@ -63,13 +63,13 @@ proof fn strokes_are_apart(
   second: Size,
   b: Segment,
 ) {
-  require first != second and first < panel.outlines.size and second < panel.outlines.size
-  require edges.has_edges_of(all, panel.outlines)
+  require first != second and first < panel.cuts.size and second < panel.cuts.size
+  require edges.has_edges_of(all, panel.cuts)
   require every edge in all { is_apart(all, edge, panel.settings.safe_distance()) }
-  require rules.keeps_to(panel.outlines, first, a) and rules.keeps_to(panel.outlines, second, b)
+  require rules.keeps_to(panel.cuts, first, a) and rules.keeps_to(panel.cuts, second, b)
   claim not distance.are_near(a, b, panel.settings.cutter + panel.settings.least_wood)
 
-  spec outlines = panel.outlines
+  spec outlines = panel.cuts
   spec reach = panel.settings.cutter + panel.settings.least_wood
   prove every i in 0..outlines[first].corners.size {
     every j in 0..outlines[second].corners.size {
