@@ -2,7 +2,7 @@
 // beside each edge and curves round the outside of each corner, wherever no other edge's cut
 // takes it away.
 import vectors { Vec2, vec2 }
-import ./geometry { Point, Segment }
+import ./geometry { Point, Polygon, Segment }
 
 pub type Vector = Vec2<F64>
 
@@ -15,6 +15,12 @@ pub table Hand | sign: F64 {
 // The side on which the outline bends away at this corner.
 pub fn outer_hand(arriving: Segment, leaving: Segment) -> Hand {
   if arriving.side(leaving.to) > 0 { :right } else { :left }
+}
+
+// The hand that the outside of a shape is on. The shape may not touch itself.
+pub fn outside_hand(corners: Polygon) -> Hand {
+  leftmost = corners.find_min_by(corner => (corner.x, corner.y)) else panic("it has corners")
+  outer_hand(geometry.edge_before(corners, leftmost), geometry.edge(corners, leftmost))
 }
 
 // Positions are taken from a nearby origin, so that floats are as precise all over a panel.

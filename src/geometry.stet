@@ -109,6 +109,11 @@ pub fn edge(corners: [Point], at: Size) -> Segment {
   Segment { from: corners[at], to: corners[if at + 1 == corners.size { 0 } else { at + 1 }] }
 }
 
+// The edge that arrives at the corner at this position.
+pub fn edge_before(corners: [Point], at: Size) -> Segment {
+  edge(corners, (at + corners.size - 1) % corners.size)
+}
+
 // Whether the polygon winds round the point. A point on an edge may count either way.
 pub fn surrounds(corners: [Point], point: Point) -> Bool {
   claim if not inside.is_on_outline(corners, point) { result == inside.is_inside(corners, point) }

@@ -35,7 +35,7 @@ fn points_at(arriving: Segment, leaving: Segment, facing: Segment) -> Bool {
 // width of that edge.
 pub fn pinches_at(corners: [Point], edge: Edge, near: [Edge], cutter: Int) -> List<Pinch> {
   point = edge.segment.from
-  arriving = geometry.edge(corners, previous(corners, edge.corner))
+  arriving = geometry.edge_before(corners, edge.corner)
   near.filter_map(other => {
     facing = other.segment
     progress = facing.progress(point)

@@ -5,6 +5,7 @@ import ./design { Panel }
 import ./edges { Edge, Edges }
 import ./geometry { Point, Segment }
 import ./inside
+import ./shadows
 
 // A panel, made ready for searching.
 pub type Board {
@@ -46,30 +47,9 @@ pub fn Board.is_carved(self, point: Point) -> Bool {
 // Part of an edge, in steps from the edge's start.
 pub data Span { start: Int, end: Int }
 
-// Returns the part of the edge's line that's less than `reach` from the obstacle. That zone is a
-// disc at each of the obstacle's ends and a straight side between them on each hand, so the line
-// enters and leaves it by those.
 fn shadow(edge: Segment, obstacle: Segment, reach: F64) -> Span? {
-  // These are measured along the edge and across it.
-  length = edge.length()
-  (x1, y1) = (F64(edge.progress(obstacle.from)) / length, F64(edge.side(obstacle.from)) / length)
-  (x2, y2) = (F64(edge.progress(obstacle.to)) / length, F64(edge.side(obstacle.to)) / length)
-
-  var crossings = List<F64>()
-  for (x, y) in [(x1, y1), (x2, y2)] {
-    if y.abs() < reach {
-      half_chord = (reach * reach - y * y).sqrt()
-      crossings.extend([x - half_chord, x + half_chord])
-    }
-  }
-
-  for offset in [-reach / obstacle.length(), reach / obstacle.length()] {
-    share = (y1 + offset * (x2 - x1)) / (y1 - y2)
-    if y1 != y2 and 0 <= share <= 1 { crossings.push(x1 + share * (x2 - x1) + offset * (y1 - y2)) }
-  }
-
-  crossings.sort_by(x => x)
-  Span { start: whole((try crossings.first()).floor()), end: whole((try crossings.last()).ceil()) }
+  shaded = try shadows.on_line(edge, 0, obstacle, reach)
+  Span { start: whole(shaded.start.floor()), end: whole(shaded.end.ceil()) }
 }
 
 fn whole(steps: F64) -> Int { steps.to_int() else panic("distances on a panel are finite") }

@@ -6,10 +6,15 @@ import ./geometry { Point, Polygon, Segment }
 // `clearance` has each cell's distance from the nearest cut, in steps, wherever that's small.
 pub type Sheet { side: Size, cells_per_step: Size, clearance: List<F64> }
 
-fn distance(cut: Segment, x: F64, y: F64) -> F64 {
+pub fn distance(cut: Segment, x: F64, y: F64) -> F64 {
   (dx, dy) = (F64(cut.to.x - cut.from.x), F64(cut.to.y - cut.from.y))
   (px, py) = (x - F64(cut.from.x), y - F64(cut.from.y))
-  share = ((px * dx + py * dy) / (dx * dx + dy * dy)).clamp(0, 1)
+  share = if cut.from == cut.to {
+    0.0
+  } else {
+    ((px * dx + py * dy) / (dx * dx + dy * dy)).clamp(0, 1)
+  }
+
   ((px - share * dx).powi(2) + (py - share * dy).powi(2)).sqrt()
 }
 
