@@ -11,6 +11,7 @@ pub data Settings {
   cutter: Length = 300,
   clearance: Length = 500,
   least_wood: Length = 100,
+  allowance: Position = 50,
 }
 
 // How far the cutter stays raised for a bridge. It takes half of its own width from each end.
@@ -25,6 +26,9 @@ pub fn Settings.safe_distance(self) -> Reach { @swath() + @least_wood }
 
 // How far the raised cutter's path keeps from carving. A bridge is as wide as the cutter.
 pub fn Settings.carving_distance(self) -> Reach { @clearance + @cutter.ceil_div(2) }
+
+// How far the lowered cutter's path keeps inside a piercing's edge.
+pub fn Settings.inset(self) -> Reach { @allowance + @cutter.ceil_div(2) }
 
 pub data Shape { name: Text, corners: Polygon }
 

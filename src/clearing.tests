@@ -1,0 +1,121 @@
+import random
+import ./geometry { Polygon }
+import ./legacy { Legacy }
+import ./waste { Waste }
+import ./wood
+
+fn area(corners: [Point]) -> F64 {
+  F64(wood.edges_of(corners).sum(side => side.side(corners[0])).abs()) / 2
+}
+
+fn gap_between(a: Segment, b: Segment) -> F64 {
+  [(a, b.from), (a, b.to), (b, a.from), (b, a.to)]
+      .map(((segment, end)) => wood.distance(segment, F64(end.x), F64(end.y)))
+      .min_by(gap => gap)
+    else panic("they have ends")
+}
+
+// Judges the decoded path by each of the ticket's rules, on a sheet of `size` steps. Returns false
+// if the piercing is too narrow.
+fn clears_rightly(corners: Polygon, settings: Settings, size: Int) -> Bool {
+  least = F64(settings.cutter) / 2 + F64(settings.allowance)
+  found = route(Shape { name: "a", corners }, settings) else {
+    expect Waste([], settings.cutter, size, 200).missed(corners, least + 6) is none
+    return false
+  }
+
+  [track] = Legacy.decode(writer.encode([found])) else panic("expected one track")
+  expect track.strokes.last()?.to == track.start
+
+  (cuts, sides) = (waste.cuts_in(track), wood.edges_of(corners))
+  for cut in cuts {
+    expect geometry.surrounds(corners, cut.to)
+    expect sides.all(side => gap_between(side, cut) >= least and not side.comes_within(cut, 0))
+  }
+
+  model = Waste(cuts, settings.cutter, size, 200)
+  expect model.missed(corners, least + 10) is none
+  expect model.largest_loose() <= F64(settings.cutter)
+  expect cuts.sum(cut => cut.length())
+    <= 2 * area(corners) / F64(settings.cutter) + 3 * sides.sum(side => side.length())
+
+  true
+}
+
+// A wavy ring with many corners, which the grid and some noise make rough.
+fn flower(edit rng: random.Rng, size: Int) -> Polygon {
+  (count, petals, swell) = (20 + rng.below(130), 2 + rng.below(7), 0.45 * rng.float())
+  noise = [0.0, 0.01, 0.2][rng.below(3)]
+  geometry.true_corners(List.filled_by(count, at => {
+    angle = (360 * F64(at) / F64(count)).to_radians()
+    reach = 0.48 * (1 - swell * (1 + (angle * F64(petals)).sin()) / 1.5) * (1 - noise * rng.float())
+    [x, y] = [angle.cos(), angle.sin()].map(
+      share => (F64(size) * (0.5 + reach * share)).to_int_clamped(0, size)
+    ) else panic("expected two")
+
+    Point(x, y)
+  }))
+}
+
+fn clears_random_piercing(seed: Int) -> Bool {
+  var rng = random.new(seed)
+  size = [190, 400, 5000, 60_000][rng.below(4)]
+  corners = if size > 190 and rng.below(2) == 0 {
+    flower(edit rng, size)
+  } else {
+    wood.tangle(edit rng, size / 20, size - size / 20)
+  }
+
+  cutter = (size + rng.below(size)) / [10, 20, 40, 150][rng.below(4)]
+  allowance = [0, 0, rng.below(cutter), rng.below(size / 10)][rng.below(4)]
+  clears_rightly(corners, Settings { cutter, allowance }, size)
+}
+
+test "a random piercing is cleared by all the rules, or has no room for the cutter" (seed: u32) {
+  set_time_limit(120s)
+  _ = clears_random_piercing(seed)
+}
+
+test "most random piercings have room for the cutter" {
+  set_time_limit(120s)
+  expect List.filled_by(30, seed => clears_random_piercing(seed)).count(is_cut => is_cut) >= 22
+}
+
+fn corners_of(points: Str) -> Polygon {
+  design.read("panel p\noutline a {points}")[0].cuts[0].corners
+}
+
+test "a square is cleared in rows and then round its rim" {
+  piercing = Shape { name: "a", corners: corners_of("0,0 9,0 9,9 0,9") }
+  var strokes = route(piercing, Settings {}) else panic("expected a route")
+  strokes.dedup()
+  expect strokes.map(stroke => "{if stroke.is_cutting { "" } else { "^" }}{stroke.to}").join(" ")
+    == "6.98,3.5 6.98,5 2.02,5 2.02,6.5 6.98,6.5 ^2.05,2.05 6.95,2.05 6.95,6.95 2.05,6.95 2.05,2.05 ^2.02,3.5"
+}
+
+test "a slot is cleared if there's 0.1 mm to spare, and not if the cutter doesn't fit" {
+  expect clears_rightly(
+    corners_of(
+      each("1,1 5.2,1 5.2,19 1,19", "1,1 5.2,1 5.2,5.2 1,5.2", "1,1 13,17 16.36,14.48 4.4,0 ")
+    ),
+    Settings {},
+    2000,
+  )
+  expect not clears_rightly(
+    corners_of(each("1,1 4.99,1 4.99,19 1,19", "1,1 17,17 14.2,19.8 0.2,5.8")),
+    Settings {},
+    2000,
+  )
+}
+
+test "both lobes are cleared, though the cutter can't pass their neck" {
+  drawn = "1,1 11,1 11,5.75 21,5.75 21,1 31,1 31,11 21,11 21,6.25 11,6.25 11,11 1,11"
+  expect clears_rightly(corners_of(drawn), Settings {}, 3200)
+}
+
+test "a hairline tip of waste doesn't lead the cutter outside" {
+  corners = corners_of(
+    each("10,10 20,10 20,14 590,14.01 20,14.01 20,20 10,20", "0,0 590,0 10,0.01 10,10 0,10")
+  )
+  expect clears_rightly(corners, Settings {}, 60_000)
+}
