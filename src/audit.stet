@@ -2,9 +2,9 @@
 // from the code that ordered the cuts, placed the bridges or wrote the file, and its distances are
 // exact.
 import ./bounds { Bounds, Tree }
-import ./design { Shape }
+import ./design { Settings, Shape }
 import ./distance
-import ./edges { Edge, edge_of }
+import ./edges { Edge, Edges, edge_of }
 import ./geometry { Point, Segment }
 import ./inside
 import ./legacy { Track }
@@ -21,6 +21,8 @@ pub table Fault | message: Str {
   short_bridge  | "a bridge is too short"
   near_cut      | "a bridge is too near a corner or another cut"
   near_carving  | "a bridge is too near carving"
+  near_edge     | "the cutter is lowered too near a piercing's edge"
+  outside       | "the cutter is lowered outside a piercing"
 }
 
 // A bridge's end is rounded to the grid, and so are the moves that lead to it.
@@ -171,7 +173,7 @@ fn check_track(board: Board, outline: Size, track: Track) {
 
 // The order was found with `geometry.surrounds`, so this deliberately doesn't use that.
 fn goes_round(corners: [Point], point: Point) -> Bool {
-  claim if inside.is_inside(corners, point) { result }
+  claim result == (inside.passes_over(corners, corners.size, point) != 0)
 
   var passes = 0
   for at in 0..corners.size {
@@ -181,6 +183,30 @@ fn goes_round(corners: [Point], point: Point) -> Bool {
   }
 
   passes != 0
+}
+
+// The cutter is lowered at the start, and for each stroke that cuts.
+fn check_clearing(piercing: Shape, settings: Settings, track: Track) {
+  claim if succeeds { rules.clears_piercing(piercing, settings, track) }
+
+  if not is_closed(track) { fail Fault.not_closed }
+  border = Edges([piercing])
+  var at = track.start, is_lowered = true
+  check_lowered(piercing, border, settings, Segment { from: at, to: at }, false)
+  for stroke in track.strokes {
+    if stroke.is_cutting {
+      check_lowered(piercing, border, settings, Segment { from: at, to: stroke.to }, is_lowered)
+    }
+
+    at = stroke.to
+    is_lowered = stroke.is_cutting
+  }
+}
+
+// A stroke that goes on from another starts inside, since that one kept away from the edge.
+fn check_lowered(piercing: Shape, border: Edges, settings: Settings, part: Segment, goes_on: Bool) {
+  if not border.near(part, settings.inset()).is_empty() { fail Fault.near_edge }
+  if not goes_on and not goes_round(piercing.corners, part.from) { fail Fault.outside }
 }
 
 fn check_each_once(outlines: [Shape], order: [Size]) {
@@ -221,13 +247,20 @@ fn check_outwards(outlines: [Shape], order: [Size], tracks: [Track]) {
   }
 }
 
-// Fails unless the tracks cut every outline once, from the inside out, with its bridges. `order`
-// says which outline each track is meant to be, and isn't trusted.
+// Fails unless the tracks cut every outline once, from the inside out, with its bridges, and keep
+// within each piercing. `order` says which shape each track is meant to be, and isn't trusted.
 pub fn check(board: Board, order: [Size], tracks: [Track]) {
   claim if succeeds { rules.is_right(board.panel, order, tracks) }
 
   if tracks.size != order.size { fail Fault.wrong_count }
   check_each_once(board.panel.cuts, order)
-  for at, outline in order { check_track(board, outline, tracks[at]) }
+  for at, id in order {
+    if board.panel.cuts[id].is_piercing {
+      check_clearing(board.panel.cuts[id], board.panel.settings, tracks[at])
+    } else {
+      check_track(board, id, tracks[at])
+    }
+  }
+
   check_outwards(board.panel.cuts, order, tracks)
 }

@@ -89,3 +89,41 @@ test "each kind of bad bridge is caught" {
   expect check_first_edge(each("31,0 ^37,0", "28.88,0 ^34.88,0")) fails :near_carving
   expect check_square("0,0 100,0 100,60 ^100,66 100,100 0,100 0,0") fails :near_carving
 }
+
+// An L, whose arms are 10 mm wide.
+fn check_piercing(path: Str) {
+  drawn = "panel p\npiercing l 10,10 40,10 40,20 20,20 20,40 10,40"
+  check(Board(design.read(drawn)[0]), [0], [track(path)])
+}
+
+test "a piercing's path may go anywhere while it's raised" {
+  check_piercing("12.01,12.01 37.99,12.01 ^0,0 ^15,30 15,37.99 ^12.01,12.01")
+}
+
+test "a piercing's path has to close" {
+  expect check_piercing(each("15,15 30,15 ^15,15.01", "15,15")) fails :not_closed
+}
+
+test "the lowered cutter keeps its half width and the allowance from a piercing's edge" {
+  path = each(
+    "15,15 38.01,15 ^15,15",
+    "11.99,15 ^15,15 30,15 ^11.99,15",
+    "15,15 ^15,11.99 15,15",
+    "22.5,15 15,22.5 ^25,15 15,25 ^22.5,15",
+    "15,15 30,30 ^15,15",
+  )
+
+  expect check_piercing(path) fails :near_edge
+}
+
+test "the cutter may not be lowered outside a piercing, even just at the start" {
+  path = each("30,30 ^15,15 16,15 ^30,30", "15,15 16,15 ^30,30 31,30 ^15,15", "50,15 51,15 50,15")
+  expect check_piercing(path) fails :outside
+}
+
+test "a piercing may not be cleared after the outline around it" {
+  board = Board(design.read(drawing.replace("outline b", "piercing b"))[0])
+  (square, clearing) = (track(right_square), track("75,5 77,5 75,5"))
+  check(board, [1, 0], [clearing, square])
+  expect check(board, [0, 1], [square, clearing]) fails :too_late
+}

@@ -30,8 +30,10 @@ pub fn Settings.carving_distance(self) -> Reach { @clearance + @cutter.ceil_div(
 // How far the lowered cutter's path keeps inside a piercing's edge.
 pub fn Settings.inset(self) -> Reach { @allowance + @cutter.ceil_div(2) }
 
-pub data Shape { name: Text, corners: Polygon }
+// An outline is drawn as the path of the cutter's centre, and a piercing as its finished edge.
+pub data Shape { name: Text, corners: Polygon, is_piercing: Bool = false }
 
+// `cuts` has the outlines and the piercings together, in the design's order.
 pub data Panel {
   name: Text,
   settings: Settings = Settings {},
@@ -59,7 +61,10 @@ fn statements(text: Str) -> List<Statement> {
   for index, line in text.lines() {
     words = words_before_comment(line).map(word => Word { line: index + 1, text: word })
     first = words.first() else {
-      if line.contains("outline") or line.contains("carving") { hidden_shape_line = index + 1 }
+      if ["outline", "piercing", "carving"].any(keyword => line.contains(keyword)) {
+        hidden_shape_line = index + 1
+      }
+
       continue
     }
 
@@ -98,11 +103,11 @@ fn Statement.only_argument(self) -> Word {
   word
 }
 
-fn Statement.length(self) -> Length {
+fn Statement.length(self, least: Position = 1) -> Position {
   word = @only_argument()
-  if read_position(word.text) is some(steps) and steps > 0 { return steps }
+  if read_position(word.text) is some(steps) and steps >= least { return steps }
   fail word.mistake(
-    "{word.text} isn't a length in hundredths from 0.01 to {millimetres(max_position)}"
+    "{word.text} isn't a length in hundredths from {millimetres(least)} to {millimetres(max_position)}"
   )
 }
 
@@ -132,7 +137,7 @@ fn Statement.shape(self) -> Shape {
   corners = Polygon.of(geometry.true_corners(points))
     else fail name.mistake("{name.text} needs three points that aren't in a line")
 
-  Shape { name: name.text, corners }
+  Shape { name: name.text, corners, is_piercing: @keyword.text == "piercing" }
 }
 
 fn Word.use_once(self, edit used: Set<Text>, what: Str) {
@@ -145,10 +150,16 @@ fn read_panel(heading: Statement, body: [Statement]) -> Panel {
   for statement in body {
     keyword = statement.keyword
     match keyword.text {
-      "outline" | "carving" => {
+      "outline" | "piercing" | "carving" => {
         shape = statement.shape()
         keyword.use_once(edit used, "{keyword.text} {shape.name}")
-        if keyword.text == "outline" { panel.cuts.push(shape) } else { panel.carvings.push(shape) }
+        if keyword.text == "carving" {
+          panel.carvings.push(shape)
+        } else {
+          // Outlines and piercings share their names.
+          used.add(if shape.is_piercing { "outline {shape.name}" } else { "piercing {shape.name}" })
+          panel.cuts.push(shape)
+        }
 
         continue
       }
@@ -157,6 +168,7 @@ fn read_panel(heading: Statement, body: [Statement]) -> Panel {
       "cutter" => panel.settings.cutter = statement.length()
       "clearance" => panel.settings.clearance = statement.length()
       "least-wood" => panel.settings.least_wood = statement.length()
+      "allowance" => panel.settings.allowance = statement.length(least: 0)
       else => fail keyword.mistake("{keyword.text} isn't a keyword")
     }
 

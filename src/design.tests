@@ -11,6 +11,7 @@ test "a design has panels, each with its own settings and shapes" {
       cutter 6
       clearance 10
       least-wood 0.75
+      allowance 1.2
       outline frame 0,0 100.25,0  # The points go on below.
         100.25,50.5
       carving कमल 1,1 2,1 2,2
@@ -28,6 +29,7 @@ test "a design has panels, each with its own settings and shapes" {
         cutter: 600,
         clearance: 1000,
         least_wood: 75,
+        allowance: 120,
       },
       cuts: [Shape { name: "frame", corners: [Point(0, 0), Point(10025, 0), Point(10025, 5050)] }],
       carvings: [
@@ -70,6 +72,21 @@ test "nothing may be given twice" {
   expect mistake_in("panel a\n{triangle}\n{triangle}") == "3: outline t is given twice"
   expect mistake_in("panel a\ncutter 1\ncutter 2") == "3: cutter is given twice"
   expect mistake_in("panel a\n{triangle}\npanel A\n{triangle}") == "3: panel a is given twice"
+}
+
+test "piercings share the outlines' names, but not the carvings'" {
+  (first, second) = (each("outline", "piercing"), each("outline", "piercing"))
+  expect mistake_in("panel a\n{first} t 0,0 9,0 0,9\n{second} t 0,0 9,0 0,9")
+    == "3: {second} t is given twice"
+  expect mistake_in("panel a\npiercing t 0,0 9,0 0,9\ncarving t 0,0 9,0 0,9") == "none"
+}
+
+test "the allowance is half a millimetre unless it's given, and may be 0" {
+  expect read("panel a\n{triangle}")[0].settings.allowance == 50
+  expect read("panel a\nallowance 0\n{triangle}")[0].settings.allowance == 0
+  expect mistake_in("panel a\nallowance -0.01")
+    == "2: -0.01 isn't a length in hundredths from 0 to 167772.15"
+  expect mistake_in("panel a\nallowance 0\nallowance 0") == "3: allowance is given twice"
 }
 
 test "a number that the machine can't use is refused" {
@@ -143,17 +160,22 @@ fn reads_as_drawn(seed: Int) {
   var has_stray_points = false
   for at in 0..4 {
     corners = List.filled_by(3 + rng.below(4), x => Point(100 * x, 100 * (x * x + at)))
-    shape = Shape { name: "s{["", "#", "-", "#1-"][rng.below(4)]}{at}", corners }
-    is_outline = at == 0 or rng.below(2) == 0
-    written = lines_for(edit rng, if is_outline { "outline" } else { "carving" }, shape)
+    keyword = ["outline", "piercing", "carving"][rng.below(if at == 0 { 2 } else { 3 })]
+    shape = Shape {
+      name: "s{["", "#", "-", "#1-"][rng.below(4)]}{at}",
+      corners,
+      is_piercing: keyword == "piercing",
+    }
+
+    written = lines_for(edit rng, keyword, shape)
     hidden = if at == 0 { 0 } else { [0, 0, 1, written.size][rng.below(4)] }
     mark = ["#", "# ", "  ## old: "][rng.below(3)]
     for index, line in written {
       lines.push(if index < hidden { "{mark}{line}" } else { line })
     }
 
-    if hidden == 0 and is_outline { panel.cuts.push(shape) }
-    if hidden == 0 and not is_outline { panel.carvings.push(shape) }
+    if hidden == 0 and keyword != "carving" { panel.cuts.push(shape) }
+    if hidden == 0 and keyword == "carving" { panel.carvings.push(shape) }
     if 0 < hidden < written.size { has_stray_points = true }
   }
 

@@ -1,6 +1,7 @@
 // Turns a design's panels into checked machine files, in memory.
 import ./audit
 import ./bridges { Bridge }
+import ./clearing
 import ./design { Panel }
 import ./edges
 import ./legacy { Legacy }
@@ -8,7 +9,7 @@ import ./nesting
 import ./room { Board }
 import ./rules
 import ./spacing
-import ./writer
+import ./writer { Route }
 
 // The design can't be cut as it's drawn. Each problem is a line for the user.
 pub data Refused { problems: List<Text> }
@@ -23,37 +24,62 @@ pub type MachineFile {
   pub readonly listing: Text,
 }
 
-// Returns the bridges of each outline.
-fn place_bridges(board: Board) -> List<List<Bridge>> {
+// How one outline or piercing is cut.
+data Plan { route: Route, bridges: List<Bridge> }
+
+data TooNarrow {}
+
+fn plan_cut(board: Board, id: Size) -> Plan {
+  claim if succeeds { bridges.place never failed }
+  claim if succeeds and not board.panel.cuts[id].is_piercing {
+    result.bridges.size == board.panel.settings.bridges
+  }
+
+  shape = board.panel.cuts[id]
+  if shape.is_piercing {
+    route = clearing.route(shape, board.panel.settings) else fail TooNarrow {}
+    return Plan { route, bridges: [] }
+  }
+
+  found = bridges.place(board, id)
+  Plan { route: bridges.route(shape.corners, found), bridges: found }
+}
+
+// Returns a plan for each outline and piercing.
+fn plan_cuts(board: Board) -> List<Plan> {
   claim if succeeds { bridges.place never failed }
   claim if succeeds { result.size == board.panel.cuts.size }
   claim if succeeds {
-    every found in result { found.size == board.panel.settings.bridges }
+    every id, plan in result {
+      board.panel.cuts[id].is_piercing or plan.bridges.size == board.panel.settings.bridges
+    }
   }
 
-  var placed = List<List<Bridge>>(), problems = List<Text>()
-  for id, outline in board.panel.cuts {
-    found = bridges.place(board, id) catch e {
+  var plans = List<Plan>(), problems = List<Text>()
+  for id, shape in board.panel.cuts {
+    plan = plan_cut(board, id) catch e {
       problems.push(match e {
-        bridges.NoRoom(lack) => "{outline.name} has room for {lack.room_for.with_noun("bridge", "bridges")}, and needs {board.panel.settings.bridges}"
-        bridges.Hinge(_) => "the bridges of {outline.name} would be too close together"
+        bridges.NoRoom(lack) => "{shape.name} has room for {lack.room_for.with_noun("bridge", "bridges")}, and needs {board.panel.settings.bridges}"
+        bridges.Hinge(_) => "the bridges of {shape.name} would be too close together"
+        TooNarrow(_) => "{shape.name} is too narrow for the cutter and the allowance"
       })
 
       continue
     }
 
-    placed.push(found)
+    plans.push(plan)
   }
 
   if not problems.is_empty() { fail Refused { problems } }
-  placed
+  plans
 }
 
-fn list_cuts(name: Str, panel: Panel, order: [Size], placed: [List<Bridge>]) -> Text {
+fn list_cuts(name: Str, panel: Panel, order: [Size], plans: [Plan]) -> Text {
   var listing = "{name}\n"
   for at, id in order {
-    gaps = placed[id].map(bridge => "{bridge.gap}").join("; ")
-    listing.add("  {at + 1}. {panel.cuts[id].name}, raised from {gaps}\n")
+    gaps = plans[id].bridges.map(bridge => "{bridge.gap}").join("; ")
+    how = if panel.cuts[id].is_piercing { "cleared" } else { "raised from {gaps}" }
+    listing.add("  {at + 1}. {panel.cuts[id].name}, {how}\n")
   }
 
   listing
@@ -113,9 +139,9 @@ fn prepare_panel(panel: Panel) -> MachineFile {
   problems = spacing.clashes(panel, board.cuts).map(clash => clash.describe(panel))
   if not problems.is_empty() { fail Refused { problems } }
 
-  placed = place_bridges(board)
+  plans = plan_cuts(board)
   order = nesting.cut_order(panel.cuts)
-  bytes = writer.encode(order.map(id => bridges.route(panel.cuts[id].corners, placed[id])))
+  bytes = writer.encode(order.map(id => plans[id].route))
   verify(board, order, bytes)
   prove every tracks: List<legacy.Track> {
     if rules.is_right(panel, order, tracks) { rules.leaves_wood_between(tracks, panel.settings) }
@@ -124,7 +150,7 @@ fn prepare_panel(panel: Panel) -> MachineFile {
   }
 
   name = "{panel.name}.cut"
-  listing = list_cuts(name, panel, order, placed)
+  listing = list_cuts(name, panel, order, plans)
   MachineFile { name, bytes, listing }
 }
 

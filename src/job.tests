@@ -395,3 +395,66 @@ test "random wheels come both with hinges and without" {
     <= List.filled_by(60, seed => judges_bunches_rightly(seed)).count(is_hinge => is_hinge)
     <= 45
 }
+
+fn listing_of(text: Str) -> Text { prepare_text(text).map(file => file.listing).join("") }
+
+test "a round piercing and a small star are cleared before their frame" {
+  listing = listing_of("""
+    panel a
+    outline frame 10,10 140,10 140,90 10,90
+    piercing round 62,50 61.32,55.18 59.32,60 56.14,64.14 52,67.32 47.18,69.32 42,70 36.82,69.32 32,67.32 27.86,64.14 24.68,60 22.68,55.18 22,50 22.68,44.82 24.68,40 27.86,35.86 32,32.68 36.82,30.68 42,30 47.18,30.68 52,32.68 56.14,35.86 59.32,40 61.32,44.82
+    piercing star 125,50 117.68,57.32 117.68,67.68 107.32,67.68 100,75 92.68,67.68 82.32,67.68 82.32,57.32 75,50 82.32,42.68 82.32,32.32 92.68,32.32 100,25 107.32,32.32 117.68,32.32 117.68,42.68
+    """)
+
+  expect listing == """
+    a.cut
+      1. round, cleared
+      2. star, cleared
+      3. frame, raised from 72,10 to 78,10; 78,90 to 72,90
+
+    """
+}
+
+test "piercings take their turns among the outlines, whatever is carved" {
+  listing = listing_of("""
+    panel a
+    bridges 1
+    piercing peg 200,20 210,20 210,30 200,30
+    outline frame 10,10 150,10 150,110 10,110
+    piercing slot 20,30 28,30 28,90 20,90
+    outline medallion 50,30 110,30 110,90 50,90
+    piercing eye 80,50 90,60 80,70 70,60
+    piercing leaf 120,40 140,60 120,80
+    carving vine 18,45 142,45 142,75 18,75
+    """)
+
+  expect listing == """
+    a.cut
+      1. eye, cleared
+      2. slot, cleared
+      3. medallion, raised from 72.5,30 to 78.5,30
+      4. leaf, cleared
+      5. peg, cleared
+      6. frame, raised from 72.5,10 to 78.5,10
+
+    """
+}
+
+test "a piercing that the cutter doesn't fit is refused, along with the outlines that lack room" {
+  expect prepare_text("""
+    panel good
+      piercing p 20,20 40,20 40,40 20,40
+    panel a
+      piercing slot 20,20 23.9,20 23.9,60 20,60
+    panel b
+      allowance 167772.15
+      piercing p 20,20 40,20 40,40 20,40
+      outline eye 10,10 15,10 15,15
+    """) fails Refused {
+    problems: [
+      "a: slot is too narrow for the cutter and the allowance",
+      "b: p is too narrow for the cutter and the allowance",
+      "b: eye has room for 0 bridges, and needs 2",
+    ],
+  }
+}

@@ -7,12 +7,18 @@ import ./geometry { Point, Segment }
 import ./inside
 import ./legacy { Track }
 
-// `order` says which outline each track cuts.
+// `order` says which outline or piercing each track cuts.
 pub spec fn is_right(panel: Panel, order: [Size], tracks: [Track]) -> Bool {
   has_each_once(panel.cuts, order)
     and tracks.size == order.size
     and goes_outwards(panel.cuts, order, tracks)
-    and every at in 0..order.size { cuts_outline(panel, order[at], tracks[at]) }
+    and every at in 0..order.size {
+      if panel.cuts[order[at]].is_piercing {
+        clears_piercing(panel.cuts[order[at]], panel.settings, tracks[at])
+      } else {
+        cuts_outline(panel, order[at], tracks[at])
+      }
+    }
 }
 
 // Every outline has one turn.
@@ -59,6 +65,31 @@ pub spec fn cuts_outline(panel: Panel, outline: Size, track: Track) -> Bool {
     and follows(panel.cuts, outline, track)
     and goes_round_once(panel.cuts, outline, track)
     and has_bridges(panel, outline, track)
+}
+
+// The track closes, and keeps within the piercing at its start and on every stroke that cuts. That
+// it takes all the waste isn't said here.
+pub spec fn clears_piercing(piercing: Shape, settings: Settings, track: Track) -> Bool {
+  position(track, track.strokes.size) == track.start
+    and keeps_within(piercing, settings, stretch(track, 0, 0))
+    and every at in 0..track.strokes.size {
+      if track.strokes[at].is_cutting {
+        keeps_within(piercing, settings, stretch(track, at, at + 1))
+      }
+    }
+}
+
+// Both ends are inside, and all of it is more than the allowance and half the cutter from the edge.
+pub spec fn keeps_within(piercing: Shape, settings: Settings, part: Segment) -> Bool {
+  inside.is_inside(piercing.corners, part.from)
+    and inside.is_inside(piercing.corners, part.to)
+    and is_away_from(piercing, part, settings.allowance + (settings.cutter + 1) / 2)
+}
+
+pub spec fn is_away_from(shape: Shape, part: Segment, reach: Int) -> Bool {
+  every corner in 0..shape.corners.size {
+    not distance.are_near(edge_of([shape], 0, corner).segment, part, reach)
+  }
 }
 
 // Where the cutter is after this many strokes.
