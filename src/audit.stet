@@ -142,12 +142,14 @@ fn check_bridge(board: Board, edge: Edge, gap: Segment) {
 
   settings = board.panel.settings
   if gap.length_squared() < settings.gap() * settings.gap() { fail Fault.short_bridge }
-  if board.cuts.near(gap, settings.safe_distance()).any(other => other != edge) {
+  near = board.cuts.near(gap, settings.safe_distance())
+  if near.any(other => other != edge and not board.panel.cuts[other.shape].is_piercing) {
     fail Fault.near_cut
   }
 
   prove every other in board.cuts.all {
     other == edge
+      or (other.shape < board.panel.cuts.size and board.panel.cuts[other.shape].is_piercing)
       or not distance.are_near(other.segment, gap, settings.cutter + settings.least_wood + 4)
   }
 

@@ -17,12 +17,15 @@ pub data Settings {
 // How far the cutter stays raised for a bridge. It takes half of its own width from each end.
 pub fn Settings.gap(self) -> Int { @bridge_width + @cutter }
 
-// How wide a band the cutter may take along a drawn edge. Its moves are rounded to the grid, so it
-// can stray up to two steps to either side.
-pub fn Settings.swath(self) -> Reach { @cutter + 4 }
+// How much wood two cuts may take by straying. Moves are rounded to the grid, so the cutter can
+// stray up to two steps to either side of a drawn edge.
+pub const straying = 4
 
-// Drawn edges that are further apart than this have at least the least wood left between them.
-pub fn Settings.safe_distance(self) -> Reach { @swath() + @least_wood }
+// Wood that's drawn thicker than this has at least the least wood left.
+pub fn Settings.safe_wood(self) -> Reach { @least_wood + straying }
+
+// Outlines' edges that are further apart than this have safe wood between them.
+pub fn Settings.safe_distance(self) -> Reach { @cutter + @safe_wood() }
 
 // How far the raised cutter's path keeps from carving. A bridge is as wide as the cutter.
 pub fn Settings.carving_distance(self) -> Reach { @clearance + @cutter.ceil_div(2) }

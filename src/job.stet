@@ -113,6 +113,7 @@ fn prepare_panel(panel: Panel) -> MachineFile {
   }
 
   claim if succeeds { spacing.has_found_no_neck() }
+  claim if succeeds { rules.is_drawn_apart(panel) }
 
   // The file's very bytes were checked, against the order that puts inner outlines first.
   claim if succeeds {
@@ -128,10 +129,12 @@ fn prepare_panel(panel: Panel) -> MachineFile {
     }
   }
 
-  // And wherever rounding has put them, more than the least wood is left between any two paths.
+  // And wherever rounding has put them, more than the least wood is left between two outlines.
   claim if succeeds {
     any Legacy.decode(file) returned tracks {
-      file == result.bytes and rules.leaves_wood_between(tracks, panel.settings)
+      file == result.bytes
+        and rules.is_right(panel, nesting.cut_order(panel.cuts), tracks)
+        and rules.leaves_wood_between(panel, nesting.cut_order(panel.cuts), tracks)
     }
   }
 
@@ -144,7 +147,7 @@ fn prepare_panel(panel: Panel) -> MachineFile {
   bytes = writer.encode(order.map(id => plans[id].route))
   verify(board, order, bytes)
   prove every tracks: List<legacy.Track> {
-    if rules.is_right(panel, order, tracks) { rules.leaves_wood_between(tracks, panel.settings) }
+    if rules.is_right(panel, order, tracks) { rules.leaves_wood_between(panel, order, tracks) }
   } by {
     spacing.tracks_are_apart(panel, board.cuts.all, order, tracks)
   }

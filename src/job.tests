@@ -458,3 +458,49 @@ test "a piercing that the cutter doesn't fit is refused, along with the outlines
     ],
   }
 }
+
+test "slots, strips, necks of waste and stalks that are just wide enough are cleared" {
+  listing = listing_of("""
+    panel plain
+    piercing slot 20,20 24.3,20 24.3,60 20,60
+    piercing next 25.35,20 35,20 35,60 25.35,60
+    piercing lobes 50,20 60,20 60,24.75 70,24.75 70,20 80,20 80,30 70,30 70,25.25 60,25.25 60,30 50,30
+    piercing bud 50,40 64.4,40 64.4,48 60,48 60,58 70,58 70,48 65.6,48 65.6,40 80,40 80,70 50,70
+    panel bare
+    allowance 0
+    bridges 4
+    outline f 20,20 36,20 36,36 20,36
+    piercing slot 22.6,22.6 25.9,22.6 25.9,33.4 22.6,33.4
+    """)
+
+  expect listing == """
+    plain.cut
+      1. slot, cleared
+      2. next, cleared
+      3. lobes, cleared
+      4. bud, cleared
+    bare.cut
+      1. slot, cleared
+      2. f, raised from 25,20 to 31,20; 36,25 to 36,31; 31,36 to 25,36; 20,31 to 20,25
+
+    """
+}
+
+test "a thin strip or stalk beside a piercing is refused" {
+  expect prepare_text("""
+    panel a
+      piercing left 20,20 30,20 30,30 20,30
+      piercing right 31.04,20 41,20 41,30 31.04,30
+    panel b
+      outline frame 10,10 110,10 110,110 10,110
+      piercing p 12.54,50 30,50 30,70 12.54,70
+    panel c
+      piercing bud 50,40 64.6,40 64.6,48 60,48 60,58 70,58 70,48 65.4,48 65.4,40 80,40 80,70 50,70
+    """) fails Refused {
+    problems: [
+      "a: there would be too little wood between left and right, along 20,20 to 30,20",
+      "b: there would be too little wood between frame and p, along 10,110 to 10,10",
+      "c: there would be too little wood at a neck of bud, at 64.6,40",
+    ],
+  }
+}

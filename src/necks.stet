@@ -1,7 +1,9 @@
 // Finds where an outline is pinched to the cutter's width, as an hourglass is, or where it nearly
 // closes round a bay. The cutter would part the wood there, and one part might have no bridge.
+// A thin stalk in a piercing is found as the neck that a cutter would make if it were that thin.
 import vectors { vec2 }
 import ./banks { Bank, Hand }
+import ./design { Shape }
 import ./edges { Edge, Edges }
 import ./geometry { Point, Segment }
 
@@ -106,8 +108,11 @@ fn Pinch.parts(self, wood: [Int]) -> Bool {
 }
 
 // Returns the corner of a pinch that has wood on both sides. The outline may not touch itself.
-pub fn find(corners: [Point], outline: Size, pinches: [Pinch], cuts: Edges, cutter: Int) -> Point? {
+pub fn find(shape: Shape, outline: Size, pinches: [Pinch], cuts: Edges, cutter: Int) -> Point? {
+  corners = shape.corners
   for hand in Hand.all {
+    // A piercing only has wood outside it.
+    if shape.is_piercing and hand != banks.outside_hand(corners) { continue }
     on_hand = pinches.filter(pinch => pinch.hand == hand)
     if on_hand.is_empty() { continue }
     wood = places_with_wood(corners, outline, cuts, hand, cutter)

@@ -1,5 +1,5 @@
-// Finds the parts of an edge where a bridge may go: away from carving, and away from other cuts,
-// which would eat into the bridge or the wood that it holds on to.
+// Finds the parts of an edge where a bridge may go: away from carving, and away from outlines'
+// cuts, which would eat into the bridge or the wood that it holds on to.
 import ./bounds { Bounds, Tree }
 import ./design { Panel }
 import ./edges { Edge, Edges }
@@ -60,7 +60,8 @@ const slack = 1
 fn Board.shadows(self, edge: Edge) -> List<Span> {
   from_cuts = @panel.settings.safe_distance() + slack
   from_carving = @panel.settings.carving_distance() + slack
-  other_cuts = @cuts.near(edge.segment, from_cuts).filter(other => other != edge)
+  other_cuts = @cuts.near(edge.segment, from_cuts)
+    .filter(other => other != edge and not @panel.cuts[other.shape].is_piercing)
   carvings = @carving_edges.near(edge.segment, from_carving)
   other_cuts.filter_map(other => shadow(edge.segment, other.segment, F64(from_cuts)))
     + carvings.filter_map(other => shadow(edge.segment, other.segment, F64(from_carving)))

@@ -41,11 +41,49 @@ pub spec fn goes_outwards(outlines: [Shape], order: [Size], tracks: [Track]) -> 
   }
 }
 
-// Between any two tracks there's room for the cutter, and for more than the least wood.
-pub spec fn leaves_wood_between(tracks: [Track], settings: Settings) -> Bool {
+// How much of the space between two shapes the cutter takes, in whole steps.
+pub spec fn taken_between(panel: Panel, first: Size, second: Size) -> Int {
+  require first < panel.cuts.size and second < panel.cuts.size
+
+  if panel.cuts[first].is_piercing and panel.cuts[second].is_piercing { return 0 }
+  if panel.cuts[first].is_piercing or panel.cuts[second].is_piercing {
+    return panel.settings.cutter / 2
+  }
+
+  panel.settings.cutter
+}
+
+// Once the outlines are cut and the piercings carved to their edges, there's more than the least
+// wood and 0.04 mm between any two.
+pub spec fn is_drawn_apart(panel: Panel) -> Bool {
+  every later in 0..panel.cuts.size {
+    every earlier in 0..later {
+      every a in 0..panel.cuts[later].corners.size {
+        every b in 0..panel.cuts[earlier].corners.size {
+          not distance.are_near(
+            edge_of(panel.cuts, later, a).segment,
+            edge_of(panel.cuts, earlier, b).segment,
+            panel.settings.least_wood + 4 + taken_between(panel, earlier, later),
+          )
+        }
+      }
+    }
+  }
+}
+
+// Between any two outlines' tracks there's room for the cutter, and for more than the least wood.
+pub spec fn leaves_wood_between(panel: Panel, order: [Size], tracks: [Track]) -> Bool {
+  require has_each_once(panel.cuts, order) and tracks.size == order.size
+
   every later in 0..tracks.size {
     every earlier in 0..later {
-      are_apart(tracks[earlier], tracks[later], settings.cutter + settings.least_wood)
+      panel.cuts[order[earlier]].is_piercing
+        or panel.cuts[order[later]].is_piercing
+        or are_apart(
+          tracks[earlier],
+          tracks[later],
+          panel.settings.cutter + panel.settings.least_wood,
+        )
     }
   }
 }
@@ -264,6 +302,7 @@ pub proof fn chisel_spares_carving(
 }
 
 // It has the least wood to hold, even if the paths on both sides of that wood stray by 0.02 mm.
+// Piercings are kept from the whole outline, by `is_drawn_apart`.
 pub spec fn is_clear_of_cuts(
   panel: Panel,
   gap: Segment,
@@ -273,6 +312,7 @@ pub spec fn is_clear_of_cuts(
   every id in 0..panel.cuts.size {
     every corner in 0..panel.cuts[id].corners.size {
       (id == own_outline and corner == own_corner)
+        or panel.cuts[id].is_piercing
         or not distance.are_near(
           edge_of(panel.cuts, id, corner).segment,
           gap,

@@ -1,11 +1,13 @@
 import random
-import ./design { Shape }
+import ./design { Settings, Shape }
 import ./wood { Sheet }
 
-fn clashes_in(shapes: [Str]) -> List<Text> {
-  panel = design.read("panel p\n{shapes.map(shape => "outline {shape}").join("\n")}")[0]
+fn clashes_among(lines: [Text]) -> List<Text> {
+  panel = design.read("panel p\n{lines.join("\n")}")[0]
   clashes(panel, Edges(panel.cuts)).map(clash => clash.describe(panel))
 }
+
+fn clashes_in(shapes: [Str]) -> List<Text> { clashes_among(shapes.map(shape => "outline {shape}")) }
 
 const square = "square 0,0 50,0 50,50 0,50"
 
@@ -152,8 +154,8 @@ test "a slender, finely drawn leaf has no neck at its tips" {
 }
 
 fn clashes_of(corners: geometry.Polygon, cutter: design.Length) -> List<Clash> {
-  panel = Panel { name: "p", cuts: [Shape { name: "a", corners }] }
-  clashes_with(panel, Edges(panel.cuts), cutter).values()
+  panel = Panel { name: "p", settings: Settings { cutter }, cuts: [Shape { name: "a", corners }] }
+  clashes_with(panel, Edges(panel.cuts), 0).values()
 }
 
 // Whether two of the pieces are on the same side of the outline.
@@ -205,4 +207,97 @@ test "a neck between parallel edges is reported, though no two corners face each
   expect clashes_in(["a {drawn.replace("TOP", each("22.05", "23.04"))}"]) is [message]
     and message.contains("too little wood at a neck of a")
   expect clashes_in(["a {drawn.replace("TOP", "23.05")}"]).is_empty()
+}
+
+// The second shape points at the first, from this far away.
+fn strip(first: Str, second: Str, gap: Int, cutter: Str = "3") -> List<Text> {
+  tip = geometry.millimetres(5000 + gap)
+  clashes_among(["cutter {cutter}", "{first} {square}", "{second} b {tip},20 80,10 80,30"])
+}
+
+const no_wood = "the cutter would leave no wood between square and b, along 50,0 to 50,50"
+const thin_wood = "there would be too little wood between square and b, along 50,0 to 50,50"
+
+test "two piercings leave the least wood between their drawn edges" {
+  expect strip("piercing", "piercing", 105).is_empty()
+  expect strip("piercing", "piercing", each(104, 5)) == [thin_wood]
+  expect strip("piercing", "piercing", each(4, 0, -100)) == [no_wood]
+}
+
+test "a piercing and an outline need half of the cutter more, even if that's a half step" {
+  kinds = each(["piercing", "outline"], ["outline", "piercing"])
+  cutter = each("3", "3.01")
+  expect strip(kinds[0], kinds[1], 255, cutter).is_empty()
+  expect strip(kinds[0], kinds[1], each(254, 155), cutter) == [thin_wood]
+  expect strip(kinds[0], kinds[1], 154, cutter) == [no_wood]
+
+  // The corners are 2.5404 mm apart.
+  shapes = ["cutter {cutter}", "{kinds[0]} {square}", "{kinds[1]} b 52.54,50.05 80,60 80,80"]
+  expect clashes_among(shapes).is_empty() == (cutter == "3")
+}
+
+test "a piercing may not touch itself" {
+  expect clashes_among(["piercing bow 0,0 50,50 50,0 0,50"])
+    == ["bow touches itself, along 0,0 to 50,50"]
+}
+
+test "a bud needs a thick stalk, but a thin tip and a neck of waste are fine" {
+  var points = "50,40 64,40 64,48 HEAD STALK,48 STALK,40 80,40 80,70 50,70".words().list()
+  if each(false, true) { points.reverse() }
+  bud = "piercing a {points.join(" ").replace("HEAD", if points[0] == "50,40" { "60,48 60,58 70,58 70,48" } else { "70,48 70,58 60,58 60,48" })}"
+  expect clashes_among([bud.replace("STALK", "65.05")]).is_empty()
+  expect clashes_among([bud.replace("STALK", each("65.04", "64.01"))]) is [message]
+    and message.starts_with("there would be too little wood at a neck of a")
+
+  tip = "piercing a {points.join(" ").replace("HEAD", "64.1,50")}"
+  expect clashes_among([tip.replace("STALK", each("65.04", "64.2"))]).is_empty()
+  expect clashes_among(["piercing waist 0,0 90,0 90,40 45,0.01 0,40"]).is_empty()
+}
+
+test "a tip may swell, so long as it's thin all the way" {
+  drawn = "piercing a 0,0 10,0 10,5 9.6,8 10,11 10.4,8 10.02,5 10.02,0 20,0 20,20 0,20"
+  expect clashes_among([drawn]).is_empty()
+}
+
+test "a piercing that points at an outline's neck doesn't hide it" {
+  // The piercing's tip is 2.7 mm from each side of the neck, and inside the circle that spans it.
+  shapes: List<Text> = [
+    "outline a 0,0 30,0 50,28 50,0 90,0 90,60 50,60 50,32 30,60 0,60",
+    "piercing b 48.1,30 30,28 30,32",
+  ]
+
+  expect clashes_among(shapes) is [message] and message.contains("too little wood at a neck of a")
+}
+
+// Returns whether a random piercing has a bud on a thin stalk.
+fn judges_stalks_rightly(seed: Int) -> Bool {
+  var rng = random.new(seed)
+  corners = wood.tangle(edit rng, 6, 46)
+  settings = Settings { least_wood: 1 + rng.below(4) }
+  panel = Panel { name: "p", settings, cuts: [Shape { name: "a", corners, is_piercing: true }] }
+  found = clashes(panel, Edges(panel.cuts))
+
+  // Half of a stalk is pared from each side of all the wood, and the waste is left out.
+  sheet = Sheet(wood.edges_of(corners), 52, 6, 5)
+  radius = F64(settings.least_wood + 4) / 2
+  if found.is_empty() {
+    expect sheet.pieces(radius - 0.2, radius + 0.3).count(at => not geometry.surrounds(corners, at))
+      == 1
+  } else {
+    expect found is [:thin_neck(_, _)]
+    expect sheet.pieces(radius + 0.1, radius + 0.1).count(at => not geometry.surrounds(corners, at))
+      > 1
+  }
+
+  not found.is_empty()
+}
+
+test "a stalk is reported just when a model of the wood loses a bud" (seed: u32) {
+  _ = judges_stalks_rightly(seed)
+}
+
+test "random piercings come both with thin stalks and without" {
+  expect 8
+    <= List.filled_by(100, seed => judges_stalks_rightly(seed)).count(has_one => has_one)
+    <= 80
 }

@@ -5,16 +5,18 @@ part of spacing
 // them.
 pub proof fn tracks_are_apart(panel: Panel, all: [Edge], order: [Size], tracks: [Track]) {
   require edges.has_edges_of(all, panel.cuts) and rules.is_right(panel, order, tracks)
-  require every edge in all { is_apart(all, edge, panel.settings.safe_distance()) }
-  claim rules.leaves_wood_between(tracks, panel.settings)
+  require every edge in all { is_apart(panel, all, edge, panel.settings.safe_wood()) }
+  claim rules.leaves_wood_between(panel, order, tracks)
 
   prove every later in 0..tracks.size {
     every earlier in 0..later {
-      rules.are_apart(
-        tracks[earlier],
-        tracks[later],
-        panel.settings.cutter + panel.settings.least_wood,
-      )
+      if not panel.cuts[order[earlier]].is_piercing and not panel.cuts[order[later]].is_piercing {
+        rules.are_apart(
+          tracks[earlier],
+          tracks[later],
+          panel.settings.cutter + panel.settings.least_wood,
+        )
+      }
     }
   } by {
     two_are_apart(panel, all, order[earlier], tracks[earlier], order[later], tracks[later])
@@ -30,8 +32,9 @@ proof fn two_are_apart(
   other: Track,
 ) {
   require first != second and first < panel.cuts.size and second < panel.cuts.size
+  require not panel.cuts[first].is_piercing and not panel.cuts[second].is_piercing
   require edges.has_edges_of(all, panel.cuts)
-  require every edge in all { is_apart(all, edge, panel.settings.safe_distance()) }
+  require every edge in all { is_apart(panel, all, edge, panel.settings.safe_wood()) }
   require rules.follows(panel.cuts, first, one) and rules.follows(panel.cuts, second, other)
   claim rules.are_apart(one, other, panel.settings.cutter + panel.settings.least_wood)
 
@@ -64,8 +67,9 @@ proof fn strokes_are_apart(
   b: Segment,
 ) {
   require first != second and first < panel.cuts.size and second < panel.cuts.size
+  require not panel.cuts[first].is_piercing and not panel.cuts[second].is_piercing
   require edges.has_edges_of(all, panel.cuts)
-  require every edge in all { is_apart(all, edge, panel.settings.safe_distance()) }
+  require every edge in all { is_apart(panel, all, edge, panel.settings.safe_wood()) }
   require rules.keeps_to(panel.cuts, first, a) and rules.keeps_to(panel.cuts, second, b)
   claim not distance.are_near(a, b, panel.settings.cutter + panel.settings.least_wood)
 
