@@ -16,6 +16,14 @@ const link_margin = 1
 const row_margin = 2
 const rim_margin = 5
 
+// A piercing may be this many times as wide, and as high, as the cutter.
+pub const most_cutters = 200
+
+pub fn is_too_large(piercing: Shape, settings: Settings) -> Bool {
+  bounds = Bounds.around(piercing.corners)
+  max(bounds.right - bounds.left, bounds.top - bounds.bottom) > most_cutters * settings.cutter
+}
+
 // Goes to and fro, from the bottom up. Rows are half of the cutter apart, so no strip is left
 // standing between two even where the row between them is broken.
 fn rows(bounds: Bounds, border: Edges, settings: Settings) -> List<Pass> {

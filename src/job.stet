@@ -24,6 +24,23 @@ pub type MachineFile {
   pub readonly listing: Text,
 }
 
+// Describes each piercing that's too large to clear, and each shape that clearing would destroy.
+fn piercing_problems(panel: Panel) -> List<Text> {
+  claim if result.is_empty() { nesting.has_empty_piercings(panel.cuts) }
+
+  large =
+    panel.cuts.filter(shape => shape.is_piercing and clearing.is_too_large(shape, panel.settings))
+  large.map(
+    shape => "{shape.name} is too large to clear, at over {clearing.most_cutters} times the cutter's width"
+  )
+    + nesting.inside_piercings(panel.cuts).map(
+      ((
+        inner,
+        outer,
+      )) => "{panel.cuts[inner].name} is inside the piercing {panel.cuts[outer].name}, and would be ground away"
+    )
+}
+
 // How one outline or piercing is cut.
 data Plan { route: Route, bridges: List<Bridge> }
 
@@ -113,7 +130,9 @@ fn prepare_panel(panel: Panel) -> MachineFile {
   }
 
   claim if succeeds { spacing.has_found_no_neck() }
-  claim if succeeds { rules.is_drawn_apart(panel) }
+  claim if succeeds {
+    rules.is_drawn_apart(panel) and nesting.has_empty_piercings(panel.cuts)
+  }
 
   // The file's very bytes were checked, against the order that puts inner outlines first.
   claim if succeeds {
@@ -140,6 +159,7 @@ fn prepare_panel(panel: Panel) -> MachineFile {
 
   board = Board(panel)
   problems = spacing.clashes(panel, board.cuts).map(clash => clash.describe(panel))
+    + piercing_problems(panel)
   if not problems.is_empty() { fail Refused { problems } }
 
   plans = plan_cuts(board)

@@ -504,3 +504,76 @@ test "a thin strip or stalk beside a piercing is refused" {
     ],
   }
 }
+
+test "nothing may be inside a piercing" {
+  kind = each("outline", "piercing")
+  expect prepare_text("""
+    panel a
+      piercing p 10,10 110,10 110,110 10,110
+      {kind} boss 40,40 80,40 80,80 40,80
+    """) fails Refused { problems: ["a: boss is inside the piercing p, and would be ground away"] }
+}
+
+test "a shape in a piercing's bay isn't inside it, and nor is one that crosses its edge" {
+  cup = "panel a\npiercing cup 0,0 90,0 90,90 70,90 70,20 20,20 20,90 0,90"
+  expect listing_of("{cup}\npiercing b 30,30 60,30 60,60")
+    == "a.cut\n  1. cup, cleared\n  2. b, cleared\n"
+  expect prepare_text("{cup}\npiercing b 10,30 60,30 60,60") fails Refused {
+    problems: ["a: the cutter would leave no wood between cup and b, along 20,20 to 20,90"],
+  }
+}
+
+test "a piercing may be 200 cutters wide and high, and no more" {
+  expect listing_of("panel a\ncutter 0.5\npiercing p 5,5 105,5 5,105") == "a.cut\n  1. p, cleared\n"
+  expect prepare_text(
+    "panel a\ncutter 0.5\npiercing p 5,5 {each("105.01,5 5,9", "9,5 5,105.01")}"
+  ) fails Refused { problems: ["a: p is too large to clear, at over 200 times the cutter's width"] }
+}
+
+test "the largest settings don't overflow in a piercing" {
+  largest = "167772.15"
+  expect prepare_text("""
+    panel p
+      cutter {largest}
+      least-wood {largest}
+      allowance {largest}
+      piercing f 0,0 {largest},0 {largest},{largest}
+    """) fails Refused { problems: ["p: f is too narrow for the cutter and the allowance"] }
+}
+
+// Scatters outlines and piercings, some of them in others. Returns false if the panel is refused.
+fn adds_piercings_rightly(seed: Int) -> Bool {
+  var rng = random.new(seed)
+  plain = random_panel(edit rng)
+  var panel = plain
+  for name in ["x", "y"] {
+    (x, y) = (8000 + rng.below(24_000), 8000 + rng.below(24_000))
+    shape = blob(edit rng, name, x, y, min(80 * panel.settings.cutter, 1500))
+    panel.cuts.insert(rng.below(panel.cuts.size + 1), Shape { ..shape, is_piercing: true })
+  }
+
+  panel.settings.allowance = rng.below(min(10 * panel.settings.cutter, 100))
+  [file] = (prepare([panel]) catch Refused(_) { return false }) else panic("expected one file")
+  tracks = Legacy.decode(file.bytes)
+  names = file.listing.lines()[1..].map(line => line.trim().cut(' ').1?.first_bytes(1) else "")
+  shapes = names.filter_map(name => panel.cuts.first_where(shape => shape.name == name))
+  expect shapes.size == 5 and tracks.size == 5
+
+  // The outlines are cut just as they are without the piercings, and after those inside them.
+  var outline_tracks = List<Track>()
+  for at, shape in shapes {
+    if not shape.is_piercing { outline_tracks.push(tracks[at]) }
+    expect not shapes[at + 1..].any(later => geometry.surrounds(shape.corners, later.corners[0]))
+  }
+
+  expect outline_tracks == Legacy.decode(prepare([plain])[0].bytes)
+  true
+}
+
+test "piercings are cleared before what surrounds them, and change no outline's path" (seed: u32) {
+  _ = adds_piercings_rightly(seed)
+}
+
+test "many random panels with piercings aren't refused" {
+  expect List.filled_by(60, seed => adds_piercings_rightly(seed)).count(is_cut => is_cut) >= 15
+}

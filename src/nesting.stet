@@ -1,4 +1,5 @@
-// Finds which outlines enclose others, and orders the cuts from the inside out.
+// Finds which outlines enclose others, and orders the cuts from the inside out. A piercing
+// takes its turn as an outline does.
 import ./bounds { Bounds, Tree }
 import ./design { Shape }
 import ./geometry
@@ -6,6 +7,14 @@ import ./inside
 
 pub spec fn encloses(outer: Shape, inner: Shape) -> Bool {
   every corner in inner.corners { inside.is_inside(outer.corners, corner) }
+}
+
+pub spec fn has_empty_piercings(cuts: [Shape]) -> Bool {
+  every inner in 0..cuts.size {
+    every outer in 0..cuts.size {
+      not (cuts[outer].is_piercing and encloses(cuts[outer], cuts[inner]))
+    }
+  }
 }
 
 proof fn bounds_are_nested(outer: Shape, inner: Shape) {
@@ -50,6 +59,26 @@ fn enclosers(outlines: [Shape], tree: Tree, inner: Size) -> List<Size> {
     is_within(tree.items[inner], tree.items[outer])
       and geometry.surrounds(outlines[outer].corners, outlines[inner].corners[0])
   })
+}
+
+// Returns the positions of each shape that's inside a piercing, and of that piercing.
+pub fn inside_piercings(cuts: [Shape]) -> List<(Size, Size)> {
+  claim if result.is_empty() { has_empty_piercings(cuts) }
+
+  var found = List<(Size, Size)>()
+  if not cuts.any(shape => shape.is_piercing) { return found }
+  tree = Tree(cuts.map(shape => Bounds.around(shape.corners)))
+  for inner in 0..cuts.size {
+    for outer in enclosers(cuts, tree, inner).sorted() {
+      // These shapes may still cross, so one point doesn't tell.
+      if cuts[outer].is_piercing
+          and cuts[inner].corners.all(corner => geometry.surrounds(cuts[outer].corners, corner)) {
+        found.push((inner, outer))
+      }
+    }
+  }
+
+  found
 }
 
 // Returns a depth that's greater than that of each of the outer outlines.
