@@ -53,15 +53,17 @@ fn crowding(panel: Panel, cuts: Edges, edge: Edge, wood: Reach) -> List<Edge> {
   // No edge reaches further than an outline's, so those that are found for two outlines all count.
   is_piercing = panel.cuts[edge.shape].is_piercing
   cutter = panel.settings.cutter
-  cuts.near(edge.segment, wood + if is_piercing { cutter.ceil_div(2) } else { cutter })
-    .filter(other => {
-      not (is_piercing or panel.cuts[other.shape].is_piercing)
-        or are_within(
-          other.segment,
-          edge.segment,
-          twice_distance(panel, edge.shape, other.shape, wood),
-        )
-    })
+  var near = cuts.near(edge.segment, wood + if is_piercing { cutter.ceil_div(2) } else { cutter })
+  near.retain(other => {
+    not (is_piercing or panel.cuts[other.shape].is_piercing)
+      or are_within(
+        other.segment,
+        edge.segment,
+        twice_distance(panel, edge.shape, other.shape, wood),
+      )
+  })
+
+  near
 }
 
 // Judges two edges that crowd each other.
