@@ -35,7 +35,7 @@ fn clears_rightly(corners: Polygon, settings: Settings, size: Int) -> Bool {
 
   model = Waste(cuts, settings.cutter, size, 200)
   expect model.missed(corners, least + 10) is none
-  expect model.largest_loose() <= F64(settings.cutter)
+  expect model.largest_loose(corners, settings.allowance) <= F64(settings.cutter)
   expect cuts.sum(cut => cut.length())
     <= 2 * area(corners) / F64(settings.cutter) + 3 * sides.sum(side => side.length())
 
@@ -74,6 +74,10 @@ fn clears_random_piercing(seed: Int) -> Bool {
 test "a random piercing is cleared by all the rules, or has no room for the cutter" (seed: u32) {
   set_time_limit(120s)
   _ = clears_random_piercing(seed)
+}
+
+test "a spike of wood that's thinner than the model's cells isn't taken for loose waste" {
+  expect clears_random_piercing(4290676659)
 }
 
 test "most random piercings have room for the cutter" {

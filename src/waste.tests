@@ -128,8 +128,10 @@ fn join(edit pieces: List<Piece>, cell: Int, other: Int) {
 }
 
 // Returns the diagonal, in steps, of the largest piece that's ever free of the board. It runs the
-// cutting backwards, putting each cell back and joining it to its neighbours.
-pub fn Waste.largest_loose(self) -> F64 {
+// cutting backwards, putting each cell back and joining it to its neighbours. A spike of wood can
+// be thinner than a cell, so the wood that's within `allowance` of the edge is a neighbour too.
+pub fn Waste.largest_loose(self, corners: [Point], allowance: Int) -> F64 {
+  sides = wood.edges_of(corners)
   var pieces = List.filled_by(@cut_at.size, cell => {
     (column, row) = (cell % @side, cell / @side)
     Piece { parent: cell, left: column, bottom: row, right: column, top: row }
@@ -139,6 +141,11 @@ pub fn Waste.largest_loose(self) -> F64 {
   latest_first = List.filled_by(@cut_at.size, cell => cell).sorted_by(cell => -@cut_at[cell])
   for together in latest_first.chunks_by(cell => @cut_at[cell].bits()) {
     for cell in together {
+      (x, y) = @place(cell)
+      if sides.any(side => wood.distance(side, x, y) <= F64(allowance) + @pitch) {
+        join(edit pieces, cell, 0)
+      }
+
       for step in [1, @side - 1, @side, @side + 1] {
         for next in [cell - step, cell + step] {
           if @cut_at.get(next) is some(time) and time >= @cut_at[cell] {
@@ -165,8 +172,8 @@ const square = [Point(10, 10), Point(70, 10), Point(70, 70), Point(10, 70)]
 test "the model sees a slug come free, even if it's ground away afterwards" {
   rim = wood.edges_of([Point(20, 20), Point(60, 20), Point(60, 60), Point(20, 60)])
   rows = [28, 36, 44, 52].map(y => Segment { from: Point(20, y), to: Point(60, y) })
-  expect Waste(rows + rim, 10, 80, 80).largest_loose() == 0
-  expect Waste(rim + rows, 10, 80, 80).largest_loose() > 35
+  expect Waste(rows + rim, 10, 80, 80).largest_loose(square, 0) == 0
+  expect Waste(rim + rows, 10, 80, 80).largest_loose(square, 0) > 35
   expect Waste(rim + rows, 10, 80, 80).missed(square, 10) is none
   expect Waste(rim + rows, 10, 80, 80).missed(square, 9) is not none
   expect Waste(rim + rows[1..], 10, 80, 80).missed(square, 10) is not none
