@@ -31,7 +31,10 @@ fn rows(bounds: Bounds, border: Edges, settings: Settings) -> List<Pass> {
   var found = List<Pass>(), is_returning = false
   for y in bounds.bottom + settings.inset() + pitch..bounds.top - settings.inset() by pitch {
     row = Segment { from: Point(bounds.left, y), to: Point(bounds.right, y) }
+
+    // The rim takes all that a shorter part would, without lowering the cutter again.
     parts = passes.along(row, border, settings.inset() + row_margin)
+      .filter(part => part[1].x - part[0].x > settings.cutter / 2)
     found.append(if is_returning { passes.backwards(parts) } else { parts })
     is_returning = not is_returning
   }

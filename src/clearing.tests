@@ -112,6 +112,24 @@ test "a slot is cleared if there's 0.1 mm to spare, and not if the cutter doesn'
   )
 }
 
+test "the cutter is lowered just once in a narrow slot, whichever way that runs" {
+  corners = corners_of(each("1,1 6,1 6,19 1,19", "1,1 19,1 19,5.5 1,5.5"))
+  strokes = route(Shape { name: "a", corners }, Settings {}) else panic("expected a route")
+  expect strokes.count(stroke => not stroke.is_cutting) == 1
+  expect clears_rightly(corners, Settings {}, 2000)
+}
+
+test "a finely drawn piercing is cleared, though the grid makes its edge jagged" {
+  set_time_limit(120s)
+  corners = geometry.true_corners(List.filled_by(600, at => {
+    angle = (0.6 * F64(at)).to_radians()
+    place = [angle.cos(), angle.sin()].map(share => (200 + 190 * share).to_int_clamped(0, 400))
+    Point(place[0], place[1])
+  }))
+
+  expect clears_rightly(corners, Settings { cutter: each(2, 30, 150), allowance: 20 }, 400)
+}
+
 test "both lobes are cleared, though the cutter can't pass their neck" {
   drawn = "1,1 11,1 11,5.75 21,5.75 21,1 31,1 31,11 21,11 21,6.25 11,6.25 11,11 1,11"
   expect clears_rightly(corners_of(drawn), Settings {}, 3200)
