@@ -1,4 +1,4 @@
-# An arched window with star piercings, and a tile. Lengths are in millimetres.
+# An arched window with star openings, and a tile. Lengths are in millimetres.
 panel window
   bridges 3
   outline frame 10,10 250,10 250,270 246,295 232,318 205,338
@@ -18,7 +18,13 @@ panel window
     185,159 198.47,172.47 217.53,172.47 217.53,191.53
   outline diamond 130,124 156,150 130,176 104,150
 
-  # The medallion is kept, and has a piercing of its own.
+  # A round opening has no room for a bridge, so its waste is ground away.
+  piercing round 142,36 141.59,39.11 140.39,42 138.49,44.49 136,46.39 133.11,47.59
+    130,48 126.89,47.59 124,46.39 121.51,44.49 119.61,42 118.41,39.11
+    118,36 118.41,32.89 119.61,30 121.51,27.51 124,25.61 126.89,24.41
+    130,24 133.11,24.41 136,25.61 138.49,27.51 140.39,30 141.59,32.89
+
+  # The medallion is kept, and has an opening of its own.
   outline medallion 130,248 180,292 130,336 80,292
   outline eye 116,280 144,280 130,308
 

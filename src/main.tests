@@ -87,6 +87,18 @@ test "a block that would come loose stops every file" with scenarios {
   })
 }
 
+test "a piercing that can't be cleared stops every file" with scenarios {
+  with_tool(() => {
+    write_file("in", "{two_panels}\npiercing slot 10,10 13.9,10 13.9,20 10,20")
+    expect run_command("in --out cuts") == CommandResult {
+      exit_code: 1,
+      stderr: "lattice: tile: slot is too narrow for the cutter and the allowance\nlattice: no file was written\n",
+    }
+
+    expect read_file_bytes("cuts/window.cut") is none
+  })
+}
+
 test "a design that can't be read is reported" with scenarios {
   with_tool(() => {
     write_file("in", "panel a\nhole")
@@ -128,8 +140,9 @@ test "the example is cut from the inside out" with scenarios {
     run = run_command("in --out cuts")
     expect run.exit_code == 0
       and run.stdout.contains("1. eye,")
-      and run.stdout.contains("8. frame,")
-    expect starts_in("cuts/window.cut").size == 8 and starts_in("cuts/tile.cut").size == 2
+      and run.stdout.contains("7. round, cleared\n")
+      and run.stdout.contains("9. frame,")
+    expect starts_in("cuts/window.cut").size == 9 and starts_in("cuts/tile.cut").size == 2
   })
 }
 

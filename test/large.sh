@@ -2,7 +2,7 @@
 # Runs designs that are far larger than a workshop's through the built program, $PROGRAM.
 set -e
 
-# A screen 6 m square, with 40,000 piercings and a patch of carving beside each.
+# A screen 6 m square, with 40,000 openings and a patch of carving beside each.
 awk 'function square(kind, name, x, y, side) {
   print kind, name, x "," y, x + side "," y, x + side "," y + side, x "," y + side
 }
@@ -17,6 +17,22 @@ BEGIN {
 "$PROGRAM" screen --out screen-cuts > listing
 tail -n 1 listing | grep -q '^  40001\. frame, '
 test -s screen-cuts/screen.cut
+
+# The same screen, with its openings cleared.
+sed 's/^outline hole/piercing hole/' screen > pierced
+timeout 60 "$PROGRAM" pierced > listing
+test "$(grep -c ', cleared$' listing)" -eq 40000
+
+# A round piercing that's 200 cutters wide, with 30,000 points.
+awk 'BEGIN {
+  print "panel moon\npiercing moon"
+  for (i = 0; i < 30000; i++) {
+    angle = i * atan2(0, -1) / 15000
+    printf "%.2f,%.2f\n", 310 + 300 * cos(angle), 310 + 300 * sin(angle)
+  }
+}' > moon
+timeout 30 "$PROGRAM" moon --out moon-cuts > listing
+test -s moon-cuts/moon.cut
 
 # The largest outline that a file can hold, with a great many bridges.
 far=167772.15
