@@ -195,7 +195,15 @@ fn check_clearing(piercing: Shape, settings: Settings, track: Track) {
   border = Edges([piercing])
   var at = track.start, is_lowered = true
   check_lowered(piercing, border, settings, Segment { from: at, to: at }, false)
-  for stroke in track.strokes {
+  for done, stroke in track.strokes {
+    invariant at == rules.position(track, done)
+    invariant if is_lowered { inside.is_inside(piercing.corners, at) }
+    invariant every earlier in 0..done {
+      if track.strokes[earlier].is_cutting {
+        rules.keeps_within(piercing, settings, rules.stretch(track, earlier, earlier + 1))
+      }
+    }
+
     if stroke.is_cutting {
       check_lowered(piercing, border, settings, Segment { from: at, to: stroke.to }, is_lowered)
     }
@@ -207,7 +215,17 @@ fn check_clearing(piercing: Shape, settings: Settings, track: Track) {
 
 // A stroke that goes on from another starts inside, since that one kept away from the edge.
 fn check_lowered(piercing: Shape, border: Edges, settings: Settings, part: Segment, goes_on: Bool) {
+  proved require edges.has_edges_of(border.all, [piercing])
+  proved require if goes_on { inside.is_inside(piercing.corners, part.from) }
+  claim if succeeds { rules.keeps_within(piercing, settings, part) }
+
   if not border.near(part, settings.inset()).is_empty() { fail Fault.near_edge }
+  prove every corner in 0..piercing.corners.size {
+    border.all.has(edge_of([piercing], 0, corner))
+      and not distance.are_near(inside.side_of(piercing.corners, corner), part, settings.inset())
+  }
+
+  proof inside.stays_on_its_side(piercing.corners, part, settings.inset())
   if not goes_on and not goes_round(piercing.corners, part.from) { fail Fault.outside }
 }
 

@@ -1,6 +1,9 @@
-// What claims mean by inside. It calls nothing in geometry.stet, and looks upwards from a point
+// What claims mean by inside. That calls nothing in geometry.stet, and looks upwards from a point
 // where that looks to the right, so one slip can't change both.
-import ./geometry { Point }
+part inside_proofs
+
+import ./distance
+import ./geometry { Point, Reach, Segment }
 
 pub spec fn corner_at(corners: [Point], at: Int) -> Point {
   require 0 <= at <= corners.size and corners.size > 0

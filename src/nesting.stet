@@ -61,6 +61,13 @@ fn enclosers(outlines: [Shape], tree: Tree, inner: Size) -> List<Size> {
   })
 }
 
+// For shapes that may still cross, where one point doesn't tell.
+fn has_every_corner(outer: Shape, inner: Shape) -> Bool {
+  claim if encloses(outer, inner) { result }
+
+  inner.corners.all(corner => geometry.surrounds(outer.corners, corner))
+}
+
 // Returns the positions of each shape that's inside a piercing, and of that piercing.
 pub fn inside_piercings(cuts: [Shape]) -> List<(Size, Size)> {
   claim if result.is_empty() { has_empty_piercings(cuts) }
@@ -69,13 +76,18 @@ pub fn inside_piercings(cuts: [Shape]) -> List<(Size, Size)> {
   if not cuts.any(shape => shape.is_piercing) { return found }
   tree = Tree(cuts.map(shape => Bounds.around(shape.corners)))
   for inner in 0..cuts.size {
-    for outer in enclosers(cuts, tree, inner).sorted() {
-      // These shapes may still cross, so one point doesn't tell.
-      if cuts[outer].is_piercing
-          and cuts[inner].corners.all(corner => geometry.surrounds(cuts[outer].corners, corner)) {
-        found.push((inner, outer))
+    invariant if found.is_empty() {
+      every done in 0..inner {
+        every outer in 0..cuts.size {
+          not (cuts[outer].is_piercing and encloses(cuts[outer], cuts[done]))
+        }
       }
     }
+
+    piercings = enclosers(cuts, tree, inner)
+      .filter(outer => cuts[outer].is_piercing and has_every_corner(cuts[outer], cuts[inner]))
+
+    found.append(piercings.sorted().map(outer => (inner, outer)))
   }
 
   found

@@ -126,7 +126,28 @@ pub spec fn keeps_within(piercing: Shape, settings: Settings, part: Segment) -> 
 
 pub spec fn is_away_from(shape: Shape, part: Segment, reach: Int) -> Bool {
   every corner in 0..shape.corners.size {
-    not distance.are_near(edge_of([shape], 0, corner).segment, part, reach)
+    not distance.are_near(inside.side_of(shape.corners, corner), part, reach)
+  }
+}
+
+// So none of the wood that the lowered cutter covers is within the allowance of the edge.
+pub proof fn cutter_spares_allowance(
+  piercing: Shape,
+  settings: Settings,
+  part: Segment,
+  wood: Point,
+  corner: Size,
+) {
+  spec spot = Segment { from: wood, to: wood }
+
+  require keeps_within(piercing, settings, part) and corner < piercing.corners.size
+  require distance.are_near(part, spot, (settings.cutter + 1) / 2)
+
+  claim not distance.are_near(spot, inside.side_of(piercing.corners, corner), settings.allowance)
+
+  spec edge = inside.side_of(piercing.corners, corner)
+  if distance.are_near(spot, edge, settings.allowance) {
+    distance.edge_is_near(part, spot, (settings.cutter + 1) / 2, edge, settings.allowance)
   }
 }
 
