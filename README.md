@@ -1,5 +1,5 @@
 # lattice
-Writes the cutting files that rough out a pierced wooden screen, in place of the older C writer in legacy/. It finds which outlines enclose others, cuts from the inside out, and leaves uncut bridges on straight stretches, away from marked carving. The old C decoder reads each file back before any is saved.
+Writes the cutting files that rough out a pierced wooden screen, in place of the older C writer in legacy/. It finds which outlines enclose others, cuts from the inside out, and leaves uncut bridges on straight stretches, away from marked carving. Small and round openings are ground away instead. The old C decoder reads each file back before any is saved.
 
     stet build                                 # needs a C compiler; keep main.foreign beside main
     tmp/main examples/window.txt               # lists the cuts and their bridges
@@ -8,19 +8,23 @@ Writes the cutting files that rough out a pierced wooden screen, in place of the
 The folder has to be new or empty, and its parent has to exist. An empty one is replaced, so it can't be `.` or a link. For a memory card, name a new folder on it. The exit code is 1 if the design has a mistake or can't be cut, 2 for a wrong command or an unreadable design, 3 if the files can't be saved, and 4 if a file fails its check, which would be a bug.
 
 ## A design
-    # Each panel becomes a file. Its five settings may be left out, and these are the defaults.
+    # Each panel becomes a file. Its six settings may be left out, and these are the defaults.
     panel tile
       bridges 2         # for each outline
       bridge-width 3    # the wood that's left
       cutter 3          # its diameter
       clearance 5       # between a bridge's side and carving
       least-wood 1      # the thinnest wood that a piece may hang by, apart from its bridges
+      allowance 0.5     # the wood that's left inside a piercing's edge, which may be 0
       outline frame 10,10 100,10 100,100 10,100
       outline hole 40,40 70,40
         70,70 40,70     # points may go on over more lines
+      piercing eye 85,75 93,85 85,95 77,85
       carving vine 10,10 100,10 100,22 10,22
 
 Lengths are in millimetres with up to two decimals, from 0 to 167772.15. An outline is the path of the cutter's centre, and closes by itself. Draw a curve as many short edges. A carving marks an area that bridges have to avoid, and isn't cut.
+
+Use an **outline** for a piece that's kept, such as a frame or a medallion, and for a large opening with straight sides, where cutting round the waste is quicker than grinding it. Use a **piercing** for an opening that's too small or too round for bridges. It's written as an outline is, but is drawn as the opening's *finished edge*, and all that's inside is turned to dust.
 
 A design doesn't say where the board ends, so there's taken to be wood all round every outline. Draw yours well in from the board's sides, as above, since a bridge on the very edge holds on to nothing.
 
@@ -32,24 +36,35 @@ For each bridge the cutter is raised over `bridge-width + cutter`, since it take
 
 Bridges in a bunch act as a hinge. So where a panel asks for two or more, it's refused if those of an outline would all fit within a tenth of that outline's length. That's judged on the bridges as they're spread, so another number of bridges may be accepted.
 
+### Piercings
+The cutter keeps `allowance` inside the edge, for the carvers to finish. It takes all the wood that it can cover with that and 0.1 mm to spare, and leaves narrower tips and necks. No waste comes free but crumbs that would fit within the cutter's circle. The lowered path is no longer than twice the area divided by `cutter`, plus three times the perimeter. Carving doesn't affect a piercing, and a piercing doesn't move any bridge.
+
+Wood is judged as it will be once it's carved to the drawn edge. Two piercings have to be more than `least-wood` + 0.04 mm apart, and a bud's stalk has to be thicker than that. A piercing and an outline need half of `cutter` more. A tip that's thin all the way to its end is fine, and so is any neck of waste.
+
+A piercing is refused as *too narrow* if the cutter and the allowance fit nowhere in it, and as *too large* if it's over 200 times `cutter` wide or high. An outline or a piercing that's *inside* one is refused too.
+
 ## What's proved
-- The order of cuts has every outline once, and none after an outline that has all of its corners inside it. Inside has a definition of its own, in src/inside.stet, and the code's test is proved to agree with that.
-- A panel only gets a file if its outlines are all more than the safe distance apart, so that the paths in the file leave more than `least-wood` between every two. Near is defined over all the points of two edges, in src/distance.stet.
-- The short moves that are worked out for an outline add up to zero, and each fits in its two bytes. Turning them into bytes is checked on every run, as below.
+- The order of cuts has every outline and piercing once, and none after an outline that has all of its corners inside it. Inside has a definition of its own, in src/inside.stet, and the code's test is proved to agree with that.
+- A panel only gets a file if its outlines are all more than the safe distance apart, so that their paths in the file leave more than `least-wood` between every two. Near is defined over all the points of two edges, in src/distance.stet.
+- A panel only gets a file if its piercings are as far from each other, and from its outlines, as is said above, and no shape has all of its corners inside one. Where half of `cutter` ends in 0.005 mm, that last bit is only tested.
+- The short moves that are worked out for an outline or a piercing add up to zero, and each fits in its two bytes. Turning them into bytes is checked on every run, as below.
 - The search for bridges gives each outline just the required number, or fails. If it fails on any piece, in any panel, nothing is written. That it finds room where there is some is only tested.
-- A panel gets no file if the search for necks reports one. Finding them is only tested.
+- A panel gets no file if the search for necks and stalks reports one. Finding them is only tested.
 
 ## What's checked on every run
 The old decoder reads each file back. It's proved that every panel's file goes through this check before it's passed on to be saved, and that the paths of a file which passes keep these rules (src/rules.stet):
-- There's one path for each outline, and none starts inside an outline that was cut before it. The check works that out for itself.
-- Each returns exactly to its start, and keeps within 0.02 mm of its outline. It goes along every edge in turn, just once, and never turns back over a bridge.
-- Each has just the required number of bridges. A bridge is long enough, lies along one edge, is more than the safe distance from every other edge, starts outside all carving and stays more than `clearance` from any carving's border, measured from its sides.
+- There's one path for each outline and piercing, and none starts inside an outline that was cut before it. The check works that out for itself.
+- Each returns exactly to its start.
+- Wherever the cutter is lowered on a piercing's path, its centre is inside the piercing, and more than half of `cutter` plus `allowance` from the edge. So it reaches no wood that's within `allowance` of the edge.
+- An outline's path keeps within 0.02 mm of it. It goes along every edge in turn, just once, and never turns back over a bridge.
+- Each outline has just the required number of bridges. A bridge is long enough, lies along one edge, is more than the safe distance from every other edge of an outline, starts outside all carving and stays more than `clearance` from any carving's border, measured from its sides.
 
 These proofs take the C decoder's answer, and the design as it was read, on trust. They don't say that a right file passes, which is tested.
 
 ## What's only tested
 - **That no piece comes loose, or hangs by less than `least-wood`.** The bridges are checked as above, but they only hold a piece that the cutter doesn't part at a neck. Tests cut a model of the wood along the decoded paths of random panels, and see that it's still in one piece, even with the widest cutter that a panel is accepted for, and even once all wood that's thinner than `least-wood` is taken away. The search for necks is compared with the same model. Whether `least-wood` is strong enough is for you to judge.
-- The C module; reading designs; refusing an outline that touches itself; finding room for bridges, spreading them out and refusing a bunch; and that without bridges the bytes are the old writer's.
+- **That clearing takes all the wood that it has room for, frees no waste and keeps to its length.** Tests cut a model of the waste along the decoded paths of random piercings, and look for loose pieces at every moment.
+- The C module; reading designs; refusing a shape that touches itself, or a piercing that's too narrow or too large; finding room for bridges, spreading them out and refusing a bunch; and that without bridges the bytes are the old writer's.
 - That the saved bytes are the checked ones, that nothing is overwritten, and that a kill, a power cut or a second run leaves all of a design's files or none.
 
 Nothing has been tried on a real machine, so try a file on scrap wood first.
