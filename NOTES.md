@@ -29,8 +29,8 @@ None.
 - Bridges are spread so that the closest two are as far apart along the outline as their possible places allow. Two on one edge have at least the cutter's width of cut between them.
 - A bunch is judged on the raised stretches that the spreading chooses, from the start of the first to the end of the last, along the outline and across its starting point too. Exactly a tenth is refused, as "too close together". It's reported along with the outlines that lack room, in the design's order, and an outline that lacks room is only reported for that.
 - Room for a bridge is judged with a few hundredths of a millimetre to spare, so an exact fit may be refused.
-- A piercing is cleared in rows, half of `cutter` apart, and then round its rim. The cutter stays lowered from one pass to the next if that's no further than its own width and the way is clear.
-- "Too narrow" counts the `allowance`. A piercing is always accepted if the cutter fits with that and 0.06 mm to spare all round, and never with under 0.02 mm.
+- A piercing is cleared in rows, half of `cutter` apart, which stop about a tenth of `cutter` short of its rim, and then round that rim. The cutter stays lowered from one pass to the next if that's no further than its own width and the way is clear.
+- "Too narrow" counts the `allowance`. A piercing is always accepted if the cutter fits with that and 0.06 mm to spare all round, and never with under 0.01 mm.
 - A strip beside a piercing is reported as "no wood" if 0.04 mm or less would be left, as one between outlines is. Half of an odd `cutter` isn't rounded there.
 - A stalk in a piercing is always reported as "too little wood", since the cutter doesn't reach it. A bud is any wood beyond it that's over 0.005 mm thicker than a stalk has to be, even at a bend in a thin tip.
 - A shape that's inside several piercings is reported with each. "Inside" and "too large" are reported along with strips and necks. "Too narrow" is only looked at once those are mended, along with the bridges and in the design's order.

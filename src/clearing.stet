@@ -10,8 +10,8 @@ import ./passes { Pass }
 import ./writer { Route }
 
 // These say how many steps deeper than the inset each kind of move is aimed, to allow for rounding.
-// The rim strays by under three, so it stays within the rows' ends and cuts off no shavings, and is
-// still well within the ten steps that may be spared.
+// The rim strays by under three, so even the finest cutter stays within the rows' ends and cuts off
+// no shavings, and it's still well within the ten steps that may be spared.
 const link_margin = 1
 const row_margin = 2
 const rim_margin = 5
@@ -28,13 +28,15 @@ pub fn is_too_large(piercing: Shape, settings: Settings) -> Bool {
 // standing between two even where the row between them is broken.
 fn rows(bounds: Bounds, border: Edges, settings: Settings) -> List<Pass> {
   pitch = settings.cutter.ceil_div(2)
+
+  // They stop well short of the rim. Otherwise rows from either side of a spike could meet across
+  // its point, and cut free the waste amid several such points before the rim got there. But if
+  // they stopped much shorter, they'd leave a bar across a neck, for the rim to cut free.
+  depth = settings.inset() + row_margin + settings.cutter / 10
   var found = List<Pass>(), is_returning = false
   for y in bounds.bottom + settings.inset() + pitch..bounds.top - settings.inset() by pitch {
     row = Segment { from: Point(bounds.left, y), to: Point(bounds.right, y) }
-
-    // The rim takes all that a shorter part would, without lowering the cutter again.
-    parts = passes.along(row, border, settings.inset() + row_margin)
-      .filter(part => part[1].x - part[0].x > settings.cutter / 2)
+    parts = passes.along(row, border, depth)
     found.append(if is_returning { passes.backwards(parts) } else { parts })
     is_returning = not is_returning
   }

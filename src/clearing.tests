@@ -17,10 +17,10 @@ fn gap_between(a: Segment, b: Segment) -> F64 {
 
 // Judges the decoded path by each of the ticket's rules, on a sheet of `size` steps. Returns false
 // if the piercing is too narrow.
-fn clears_rightly(corners: Polygon, settings: Settings, size: Int) -> Bool {
+fn clears_rightly(corners: Polygon, settings: Settings, size: Int, cells: Size = 200) -> Bool {
   least = F64(settings.cutter) / 2 + F64(settings.allowance)
   found = route(Shape { name: "a", corners }, settings) else {
-    expect Waste([], settings.cutter, size, 200).missed(corners, least + 6) is none
+    expect Waste([], settings.cutter, size, cells).missed(corners, least + 6) is none
     return false
   }
 
@@ -33,7 +33,7 @@ fn clears_rightly(corners: Polygon, settings: Settings, size: Int) -> Bool {
     expect sides.all(side => gap_between(side, cut) >= least and not side.comes_within(cut, 0))
   }
 
-  model = Waste(cuts, settings.cutter, size, 200)
+  model = Waste(cuts, settings.cutter, size, cells)
   expect model.missed(corners, least + 10) is none
   expect model.largest_loose(corners, settings.allowance) <= F64(settings.cutter)
   expect cuts.sum(cut => cut.length())
@@ -94,7 +94,7 @@ test "a square is cleared in rows and then round its rim" {
   var strokes = route(piercing, Settings {}) else panic("expected a route")
   strokes.dedup()
   expect strokes.map(stroke => "{if stroke.is_cutting { "" } else { "^" }}{stroke.to}").join(" ")
-    == "6.98,3.5 6.98,5 2.02,5 2.02,6.5 6.98,6.5 ^2.05,2.05 6.95,2.05 6.95,6.95 2.05,6.95 2.05,2.05 ^2.02,3.5"
+    == "6.68,3.5 6.68,5 2.32,5 2.32,6.5 6.68,6.5 ^2.05,2.05 6.95,2.05 6.95,6.95 2.05,6.95 2.05,2.05 ^2.32,3.5"
 }
 
 test "a slot is cleared if there's 0.1 mm to spare, and not if the cutter doesn't fit" {
@@ -113,7 +113,7 @@ test "a slot is cleared if there's 0.1 mm to spare, and not if the cutter doesn'
 }
 
 test "the cutter is lowered just once in a narrow slot, whichever way that runs" {
-  corners = corners_of(each("1,1 6,1 6,19 1,19", "1,1 19,1 19,5.5 1,5.5"))
+  corners = corners_of(each("1,1 5.5,1 5.5,19 1,19", "1,1 19,1 19,5.5 1,5.5"))
   strokes = route(Shape { name: "a", corners }, Settings {}) else panic("expected a route")
   expect strokes.count(stroke => not stroke.is_cutting) == 1
   expect clears_rightly(corners, Settings {}, 2000)
@@ -128,6 +128,22 @@ test "a finely drawn piercing is cleared, though the grid makes its edge jagged"
   }))
 
   expect clears_rightly(corners, Settings { cutter: each(2, 30, 150), allowance: 20 }, 400)
+}
+
+test "the waste amid the points of three spikes only comes free in small crumbs" {
+  corners = corners_of(
+    "6.01,32.71 20.96,23.52 2.78,30.97 5.06,7.24 22.31,1.39 22.46,20.93 24.19,4.25 41.75,8.65 43.15,32.45 24.4,23.64 40.17,37.12 21.33,43.79"
+  )
+
+  expect clears_rightly(corners, Settings { allowance: 0 }, 4400, cells: 600)
+}
+
+test "no bar of waste comes free from between two spikes" {
+  corners = corners_of(
+    "144.35,155.35 108.22,110.11 141.7,157.47 108.37,172.99 64.2,170.99 41.58,159.86 74.53,110.48 38.82,157.87 11.89,123.52 5.62,79.75 10.76,59.24 67.96,78.5 12.05,56.1 44.03,18.5 86.16,5.09 168.33,57 115.01,80.53 169.59,60.16 173.96,103.23 155.96,143.61"
+  )
+
+  expect clears_rightly(corners, Settings { cutter: 3000, allowance: 0 }, 18_000)
 }
 
 test "both lobes are cleared, though the cutter can't pass their neck" {
