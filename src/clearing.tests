@@ -136,6 +136,13 @@ test "the waste amid the points of three spikes only comes free in small crumbs"
   )
 
   expect clears_rightly(corners, Settings { allowance: 0 }, 4400, cells: 600)
+
+  // Here, rows that ran right up to the rim would leave a piece that's wider than the cutter.
+  larger = corners_of(
+    "171.29,114.84 110.96,95.58 170.23,118.07 139.35,159.21 83.02,174.71 40.93,159.41 77.03,104.66 38.19,157.39 6.02,103.16 17.37,45.85 75.49,6.25 85.61,69.22 78.85,5.73 129.46,14.72 168.74,57.97"
+  )
+
+  expect clears_rightly(larger, Settings { cutter: 3000, allowance: 0 }, 17_500, cells: 500)
 }
 
 test "no bar of waste comes free from between two spikes" {
