@@ -170,6 +170,8 @@ pub fn clashes(panel: Panel, cuts: Edges) -> List<Clash> {
   // Each narrower cut leaves chips that a wider one would clear, and its clashes are the worse. The
   // cutter may stray, but it may not.
   for wood in [design.straying, 0] {
+    invariant if found.is_empty() { has_found_no_neck() }
+
     narrower = clashes_with(panel, cuts, wood)
     for pair, clash in narrower { found[pair] = clash }
     prove every pair, _ in narrower { found.has(pair) }
