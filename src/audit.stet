@@ -197,6 +197,8 @@ fn check_clearing(piercing: Shape, settings: Settings, track: Track) {
   check_lowered(piercing, border, settings, Segment { from: at, to: at }, false)
   for done, stroke in track.strokes {
     invariant at == rules.position(track, done)
+
+    // This is why only the first stroke after each lowering has to be placed inside.
     invariant if is_lowered { inside.is_inside(piercing.corners, at) }
     invariant every earlier in 0..done {
       if track.strokes[earlier].is_cutting {

@@ -50,8 +50,6 @@ proof fn end_meets(a: Segment, end: Point, b: Segment) {
 
   spec first = height_over(b.from, b.to, a.from)
   spec second = height_over(b.from, b.to, a.to)
-  prove second * (a.from.x - end.x) == first * (a.to.x - end.x)
-  prove second * (a.from.y - end.y) == first * (a.to.y - end.y)
   lies_between(first, second, a.from.x - end.x, a.to.x - end.x)
   lies_between(first, second, a.from.y - end.y, a.to.y - end.y)
 }
@@ -72,11 +70,6 @@ proof fn heights_agree(a: Int, b: Int, p: Int, q: Int, at_a: Int, at_b: Int, at_
   require at_q - at_p == at_a - at_b and at_q * p - at_p * q == at_a * b - at_b * a
   claim pass_at(a, b, p, at_p) - pass_at(a, b, q, at_q)
     == (if p < a <= q and at_a < 0 { 1 } else { 0 }) - (if p < b <= q and at_b < 0 { 1 } else { 0 })
-
-  prove at_p * (q - p) == at_b * (a - p) - at_a * (b - p)
-  prove at_q * (q - p) == at_b * (a - q) - at_a * (b - q)
-  prove at_a * (b - a) == at_q * (p - a) - at_p * (q - a)
-  prove at_b * (b - a) == at_q * (p - b) - at_p * (q - b)
 }
 
 // An edge that doesn't meet the path enters or leaves the strip above it over one of its ends.
@@ -117,10 +110,6 @@ proof fn passes_differ(corners: [Point], count: Int, path: Segment) {
   }
 }
 
-proof fn meet_either_way(edge: Segment, path: Segment) {
-  claim meet(edge, Segment { from: path.to, to: path.from }) == meet(edge, path)
-}
-
 // A path that keeps away from a shape's edges ends inside it just if it starts inside.
 pub proof fn stays_on_its_side(corners: [Point], path: Segment, reach: Reach) {
   require corners.size > 0
@@ -133,7 +122,6 @@ pub proof fn stays_on_its_side(corners: [Point], path: Segment, reach: Reach) {
     not meet(side_of(corners, at), path) and not meet(side_of(corners, at), back)
   } by {
     near_if_they_meet(side_of(corners, at), path, reach)
-    meet_either_way(side_of(corners, at), path)
   }
 
   passes_differ(corners, corners.size, if path.from.x <= path.to.x { path } else { back })

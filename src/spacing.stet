@@ -174,7 +174,6 @@ pub fn clashes(panel: Panel, cuts: Edges) -> List<Clash> {
 
     narrower = clashes_with(panel, cuts, wood)
     for pair, clash in narrower { found[pair] = clash }
-    prove every pair, _ in narrower { found.has(pair) }
   }
 
   found.entry_list().sorted_by(entry => entry.key).map(entry => entry.value)
