@@ -16,11 +16,15 @@ None.
 10. Clearing a piercing never cuts wood outside it, or within `allowance` of its edge.
 11. Clearing leaves no loose waste, and no wood that the cutter had room to take.
 12. Every piercing is cleared before any outline that surrounds it is cut.
+13. `order` changes only the order. Each outline and piercing is cut once, along the same path and with the same bridges, and the same panels are refused, with the same messages.
+14. A panel without `order nearest` gets the same listing and bytes as it did before there was that setting.
 
 ## Other rules
 - The machine's file format is the one in legacy/cutfile.h, in steps of 0.01 mm.
 - Every outline needs its bridges, however small or round it is, so one with no straight stretch is reported. A piercing has none.
-- Outlines and piercings are cut deepest first, and those at one depth in the design's order. An outline is cut in the direction that it's drawn, from its first corner.
+- With `order drawn`, outlines and piercings are cut deepest first, and those at one depth in the design's order.
+- With `order nearest`, an outline can be cut as soon as all that's inside it has been, even if deeper shapes are left elsewhere. It then waits its turn by distance, as any other shape does.
+- An outline is cut in the direction that it's drawn, from its first corner. A shape's first corner is the first of its points that's a corner, for `order nearest` too.
 - Repeated points, and points exactly on the line between their neighbours, aren't corners. A point even 0.01 mm off that line is one, and ends a straight stretch.
 - A panel is refused if an outline touches itself, or if two outlines are no more than the safe distance apart (README.md). Its bridges are only looked at once that's mended.
 - It's also refused if the cutter would cut through an outline's neck, or close the mouth of a bay, with wood left on both sides. Any chip or shaving over 0.005 mm thick counts as wood, even the one at a bend in a slot as wide as the cutter, and a slot that the cutter clears altogether doesn't. To allow for rounded moves, this is judged again for a cutter that's 0.04 mm wider, and for `least-wood`, again for one as wide as the safe distance.
