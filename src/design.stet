@@ -4,6 +4,9 @@ import ./geometry { Millimetres, Point, Polygon, Position, Reach, max_position, 
 pub type Length = Int where 1 <= it <= max_position
 pub type BridgeCount = Int where it >= 1
 
+// How the next shape is chosen. Either way, what's inside an outline is cut before it.
+pub type Order = drawn | nearest
+
 // Lengths are in steps.
 pub data Settings {
   bridges: BridgeCount = 2,
@@ -12,6 +15,7 @@ pub data Settings {
   clearance: Length = 500,
   least_wood: Length = 100,
   allowance: Position = 50,
+  order: Order = :drawn,
 }
 
 // How far the cutter stays raised for a bridge. It takes half of its own width from each end.
@@ -120,6 +124,12 @@ fn Statement.bridge_count(self) -> BridgeCount {
   fail word.mistake("{word.text} isn't a whole number of bridges, from 1 up")
 }
 
+fn Statement.order(self) -> Order {
+  word = @only_argument()
+  Order.from_name(word.text)
+    else fail word.mistake("{word.text} isn't an order, so use drawn or nearest")
+}
+
 const name_characters = ascii_set_where(c => c is 'a'..='z' | 'A'..='Z' | '0'..='9' | '-' | '_')
 
 fn Statement.panel_name(self) -> Text {
@@ -172,6 +182,7 @@ fn read_panel(heading: Statement, body: [Statement]) -> Panel {
       "clearance" => panel.settings.clearance = statement.length()
       "least-wood" => panel.settings.least_wood = statement.length()
       "allowance" => panel.settings.allowance = statement.length(least: 0)
+      "order" => panel.settings.order = statement.order()
       else => fail keyword.mistake("{keyword.text} isn't a keyword")
     }
 

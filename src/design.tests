@@ -89,6 +89,20 @@ test "the allowance is half a millimetre unless it's given, and may be 0" {
   expect mistake_in("panel a\nallowance 0\nallowance 0") == "3: allowance is given twice"
 }
 
+test "the order is drawn unless it's given" {
+  expect read("panel a\n{triangle}")[0].settings.order == :drawn
+  expect read("panel a\norder drawn\n{triangle}")[0].settings.order == :drawn
+  expect read("panel a\n{triangle}\norder nearest")[0].settings.order == :nearest
+}
+
+test "the order is one of two words, given once" {
+  word = each("shortest", "Nearest", "near", "1")
+  expect mistake_in("panel a\norder {word}") == "2: {word} isn't an order, so use drawn or nearest"
+  expect mistake_in("panel a\norder {each("", "drawn nearest")}") == "2: order takes one value"
+  expect mistake_in("panel a\norder nearest\norder {each("drawn", "nearest")}")
+    == "3: order is given twice"
+}
+
 test "a number that the machine can't use is refused" {
   point =
     each("1", "1,", "-1,0", "0,167772.16", "0.001,0", "1,2,3", "x,y", "99999999999999999999,0")

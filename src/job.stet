@@ -137,14 +137,14 @@ fn prepare_panel(panel: Panel) -> MachineFile {
   // The file's very bytes were checked, against the order that puts inner outlines first.
   claim if succeeds {
     any verify(board, order, bytes) returned _ {
-      board.panel == panel and order == nesting.cut_order(panel.cuts) and bytes == result.bytes
+      board.panel == panel and order == nesting.cut_order(panel) and bytes == result.bytes
     }
   }
 
   // So the paths that the old decoder reads from those bytes keep the rules.
   claim if succeeds {
     any Legacy.decode(file) returned tracks {
-      file == result.bytes and rules.is_right(panel, nesting.cut_order(panel.cuts), tracks)
+      file == result.bytes and rules.is_right(panel, nesting.cut_order(panel), tracks)
     }
   }
 
@@ -152,8 +152,8 @@ fn prepare_panel(panel: Panel) -> MachineFile {
   claim if succeeds {
     any Legacy.decode(file) returned tracks {
       file == result.bytes
-        and rules.is_right(panel, nesting.cut_order(panel.cuts), tracks)
-        and rules.leaves_wood_between(panel, nesting.cut_order(panel.cuts), tracks)
+        and rules.is_right(panel, nesting.cut_order(panel), tracks)
+        and rules.leaves_wood_between(panel, nesting.cut_order(panel), tracks)
     }
   }
 
@@ -163,7 +163,7 @@ fn prepare_panel(panel: Panel) -> MachineFile {
   if not problems.is_empty() { fail Refused { problems } }
 
   plans = plan_cuts(board)
-  order = nesting.cut_order(panel.cuts)
+  order = nesting.cut_order(panel)
   bytes = writer.encode(order.map(id => plans[id].route))
   verify(board, order, bytes)
   prove every tracks: List<legacy.Track> {

@@ -577,3 +577,161 @@ test "piercings are cleared before what surrounds them, and change no outline's 
 test "many random panels with piercings aren't refused" {
   expect List.filled_by(60, seed => adds_piercings_rightly(seed)).count(is_cut => is_cut) >= 15
 }
+
+test "with order nearest, the cutter goes each time to the nearest shape" {
+  listing = listing_of("""
+    panel screen
+      order nearest
+      piercing c 80,20 90,20 90,30 80,30
+      piercing d 20,70 30,70 30,80 20,80
+      piercing a 20,20 30,20 30,30 20,30
+      piercing b 50,20 60,20 60,30 50,30
+    """)
+
+  expect listing == """
+    screen.cut
+      1. a, cleared
+      2. b, cleared
+      3. c, cleared
+      4. d, cleared
+
+    """
+}
+
+test "each panel has its own order, and starts from 0,0" {
+  listing = listing_of("""
+    panel one
+      order nearest
+      piercing far 100,20 110,20 110,30 100,30
+      piercing near 20,20 30,20 30,30 20,30
+      piercing middle 60,20 70,20 70,30 60,30
+    panel two
+      piercing far 100,20 110,20 110,30 100,30
+      piercing near 20,20 30,20 30,30 20,30
+      piercing middle 60,20 70,20 70,30 60,30
+      order nearest
+    panel three
+      order drawn
+      piercing far 100,20 110,20 110,30 100,30
+      piercing near 20,20 30,20 30,30 20,30
+      piercing middle 60,20 70,20 70,30 60,30
+    panel four
+      piercing far 100,20 110,20 110,30 100,30
+      piercing near 20,20 30,20 30,30 20,30
+      piercing middle 60,20 70,20 70,30 60,30
+    """)
+
+  expect listing == """
+    one.cut
+      1. near, cleared
+      2. middle, cleared
+      3. far, cleared
+    two.cut
+      1. near, cleared
+      2. middle, cleared
+      3. far, cleared
+    three.cut
+      1. far, cleared
+      2. near, cleared
+      3. middle, cleared
+    four.cut
+      1. far, cleared
+      2. near, cleared
+      3. middle, cleared
+
+    """
+}
+
+test "distance is in a straight line" {
+  listing = listing_of("""
+    panel line
+      order nearest
+      piercing across 65,20 75,20 75,30 65,30
+      piercing slant 50,50 60,50 60,60 50,60
+      piercing start 20,20 30,20 30,30 20,30
+    """)
+
+  expect listing == """
+    line.cut
+      1. start, cleared
+      2. slant, cleared
+      3. across, cleared
+
+    """
+}
+
+test "of shapes that are exactly as near, the earlier goes first" {
+  listing = listing_of("""
+    panel tie
+      order nearest
+      piercing east 70,20 80,20 80,30 70,30
+      piercing slant 50,60 60,60 60,70 50,70
+      piercing start 20,20 30,20 30,30 20,30
+    panel swapped
+      order nearest
+      piercing slant 50,60 60,60 60,70 50,70
+      piercing east 70,20 80,20 80,30 70,30
+      piercing start 20,20 30,20 30,30 20,30
+    panel hair
+      order nearest
+      piercing east 70,20.01 80,20.01 80,30.01 70,30.01
+      piercing slant 50,60 60,60 60,70 50,70
+      piercing start 20,20 30,20 30,30 20,30
+    """)
+
+  expect listing == """
+    tie.cut
+      1. start, cleared
+      2. east, cleared
+      3. slant, cleared
+    swapped.cut
+      1. start, cleared
+      2. slant, cleared
+      3. east, cleared
+    hair.cut
+      1. start, cleared
+      2. slant, cleared
+      3. east, cleared
+
+    """
+}
+
+test "outlines and piercings are both measured by their first corners" {
+  listing = listing_of("""
+    panel mixed
+      bridges 1
+      order nearest
+      piercing slot 60,20 120,20 120,30 50,30 50,20
+      outline upper 20,70 36,70 36,86 20,86
+      outline lower 20,20 36,20 36,36 20,36
+    """)
+
+  expect listing == """
+    mixed.cut
+      1. lower, raised from 25,20 to 31,20
+      2. upper, raised from 25,70 to 31,70
+      3. slot, cleared
+
+    """
+}
+
+test "an outline waits for what's inside it, and then takes its turn" {
+  listing = listing_of("""
+    panel framed
+      bridges 1
+      order nearest
+      outline frame 160,80 100,80 100,20 160,20
+      piercing eye 120,40 130,40 130,50 120,50
+      piercing peg 20,20 30,20 30,30 20,30
+      piercing slot 200,80 210,80 210,90 200,90
+    """)
+
+  expect listing == """
+    framed.cut
+      1. peg, cleared
+      2. eye, cleared
+      3. frame, raised from 137.5,80 to 131.5,80
+      4. slot, cleared
+
+    """
+}

@@ -168,3 +168,18 @@ test "bridges in a bunch stop every file, and are reported with the pieces that 
     expect read_file_bytes("cuts/window.cut") is none
   })
 }
+
+test "an order that's unknown, or given twice, is a mistake" with scenarios {
+  piercing = "piercing a 20,20 30,20 30,30 20,30"
+  with_tool(() => {
+    write_file("in", "panel a\norder shortest\n{piercing}")
+    expect run_command("in") == CommandResult {
+      exit_code: 1,
+      stderr: "lattice: in:2: shortest isn't an order, so use drawn or nearest\n",
+    }
+
+    write_file("in", "panel a\norder nearest\norder drawn\n{piercing}")
+    expect run_command("in")
+      == CommandResult { exit_code: 1, stderr: "lattice: in:3: order is given twice\n" }
+  })
+}

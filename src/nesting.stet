@@ -1,9 +1,10 @@
 // Finds which outlines enclose others, and orders the cuts from the inside out. A piercing
 // takes its turn as an outline does.
 import ./bounds { Bounds, Tree }
-import ./design { Shape }
+import ./design { Panel, Shape }
 import ./geometry
 import ./inside
+import ./tour
 
 pub spec fn encloses(outer: Shape, inner: Shape) -> Bool {
   every corner in inner.corners { inside.is_inside(outer.corners, corner) }
@@ -145,19 +146,32 @@ pub fn depths(outlines: [Shape]) -> List<Int> {
 
 fn positions(count: Size) -> List<Size> { List.filled_by(count, id => id) }
 
-// Returns the outlines' positions in the order to cut them: deepest first, and then as drawn.
-pub fn cut_order(outlines: [Shape]) -> List<Size> {
+fn deepest_first(outlines: [Shape]) -> List<Size> {
+  depth = depths(outlines)
+  positions(outlines.size).sorted_by(id => -depth[id])
+}
+
+fn nearest_first(outlines: [Shape]) -> List<Size> {
+  tree = Tree(outlines.map(outline => Bounds.around(outline.corners)))
+  outers = List.filled_by(outlines.size, inner => enclosers(outlines, tree, inner))
+  tour.nearest_first(outlines.map(outline => outline.corners[0]), outers)
+}
+
+// Returns the positions of a panel's shapes, in the order to cut them.
+pub fn cut_order(panel: Panel) -> List<Size> {
   // Every outline is cut, and just once.
-  claim result.size == outlines.size and every id in result { id < outlines.size }
-  claim every id in 0..outlines.size { result.has(id) }
+  claim result.size == panel.cuts.size and every id in result { id < panel.cuts.size }
+  claim every id in 0..panel.cuts.size { result.has(id) }
 
   // Nothing is cut after an outline that surrounds it.
   claim every later in 0..result.size {
     every earlier in 0..later {
-      not encloses(outlines[result[earlier]], outlines[result[later]])
+      not encloses(panel.cuts[result[earlier]], panel.cuts[result[later]])
     }
   }
 
-  depth = depths(outlines)
-  positions(outlines.size).sorted_by(id => -depth[id])
+  match panel.settings.order {
+    :drawn => deepest_first(panel.cuts)
+    :nearest => nearest_first(panel.cuts)
+  }
 }

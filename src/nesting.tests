@@ -1,10 +1,10 @@
 import random
-import ./design
+import ./design { Order, Settings }
 import ./geometry { Point }
 
 fn names_in_order(shapes: Str) -> Text {
-  outlines = design.read("panel p\n{shapes}")[0].cuts
-  cut_order(outlines).map(id => outlines[id].name).join(" ")
+  panel = design.read("panel p\n{shapes}")[0]
+  cut_order(panel).map(id => panel.cuts[id].name).join(" ")
 }
 
 test "the deepest outlines come first, and equals stay as drawn" {
@@ -68,7 +68,8 @@ test "shuffled outlines are found at the depths where they were drawn" (seed: u3
   rng.shuffle(edit outlines)
   expect depths(outlines) == outlines.map(outline => outline.name.size - 1)
 
-  names = cut_order(outlines).map(id => outlines[id].name)
+  panel = Panel { name: "p", settings: Settings { order: each(Order.all) }, cuts: outlines }
+  names = cut_order(panel).map(id => outlines[id].name)
   for at, name in names {
     expect not names[at + 1..].any(later => later.starts_with(name))
   }
