@@ -735,3 +735,59 @@ test "an outline waits for what's inside it, and then takes its turn" {
 
     """
 }
+
+// Puts frames, some with a piercing inside, and piercings by themselves in shuffled cells. Now and
+// then a shape is too small to be cut, or too large for its cell.
+fn scattered_panel(edit rng: random.Rng) -> Panel {
+  var cuts = List<Shape>()
+  for cell in 0..6 {
+    (x, y) = (6000 + 9000 * (cell % 3), 6000 + 9000 * (cell / 3))
+    radius = if rng.below(8) == 0 { [1000, 6000][rng.below(2)] } else { 4000 }
+    if rng.below(3) > 0 { cuts.push(blob(edit rng, "frame-{cell}", x, y, radius)) }
+    if rng.below(3) > 0 or cuts.is_empty() {
+      cuts.push(Shape { ..blob(edit rng, "eye-{cell}", x, y, 800), is_piercing: true })
+    }
+  }
+
+  rng.shuffle(edit cuts)
+  Panel { name: "p", cuts }
+}
+
+// Pairs each path with its line in the listing, without the number, and sorts them by name.
+fn listed_tracks(file: MachineFile) -> List<(Text, Track)> {
+  tracks = Legacy.decode(file.bytes)
+  lines = file.listing.lines()[1..]
+  expect lines.size == tracks.size
+
+  var listed = List<(Text, Track)>()
+  for at, line in lines {
+    listed.push((line.strip_prefix("  {at + 1}. ") else panic("expected a number"), tracks[at]))
+  }
+
+  listed.sorted_by(pair => pair.0[..])
+}
+
+// Returns whether the two orders give different files.
+fn changes_only_the_order(seed: Int) -> Bool {
+  var rng = random.new(seed)
+  drawn = scattered_panel(edit rng)
+  nearest = Panel { ..drawn, settings: Settings { order: :nearest } }
+  before = prepare_panel(drawn) catch Refused(refused) {
+    expect prepare_panel(nearest) fails Refused { problems: refused.problems }
+    return false
+  }
+
+  after = prepare_panel(nearest)
+  expect listed_tracks(after) == listed_tracks(before)
+  after.bytes != before.bytes
+}
+
+test "the order changes no path, bridge or refusal, and the listing follows the file" (seed: u32) {
+  _ = changes_only_the_order(seed)
+}
+
+test "many scattered panels are cut in another order, and many aren't" {
+  expect 15
+    <= List.filled_by(60, seed => changes_only_the_order(seed)).count(differs => differs)
+    <= 50
+}

@@ -1,6 +1,6 @@
 import random
 import ./design { Order, Settings }
-import ./geometry { Point }
+import ./geometry { Point, Segment }
 
 fn names_in_order(shapes: Str) -> Text {
   panel = design.read("panel p\n{shapes}")[0]
@@ -73,4 +73,47 @@ test "shuffled outlines are found at the depths where they were drawn" (seed: u3
   for at, name in names {
     expect not names[at + 1..].any(later => later.starts_with(name))
   }
+}
+
+// Looks at every shape for every turn, and knows what's inside what only from `draw`'s names.
+fn nearest_by_hand(shapes: [Shape]) -> List<Text> {
+  var uncut = copy shapes, names = List<Text>(), from = Point(0, 0)
+  while not uncut.is_empty() {
+    ready = uncut.filter(
+      shape => not uncut.any(
+        other => other.name != shape.name and other.name.starts_with(shape.name)
+      )
+    )
+    next = ready.min_by(shape => Segment { from, to: shape.corners[0] }.length_squared())
+      else panic("the deepest shape is ready")
+
+    names.push(next.name)
+    from = next.corners[0]
+    uncut.retain(shape => shape.name != next.name)
+  }
+
+  names
+}
+
+test "the nearest order is the one that a look at every shape finds" (seed: u32) {
+  var rng = random.new(seed), outlines = List<Shape>()
+  for at, name in ["a", "b", "c", "d"] {
+    draw(edit outlines, edit rng, name, 1000 + 2500 * (at % 2), 1000 + 2500 * (at / 2), 1000)
+  }
+
+  rng.shuffle(edit outlines)
+  panel = Panel { name: "p", settings: Settings { order: :nearest }, cuts: outlines }
+  expect cut_order(panel).map(id => outlines[id].name) == nearest_by_hand(outlines)
+}
+
+test "an outline doesn't wait for what's in its bay, or for deeper shapes elsewhere" {
+  expect names_in_order("""
+    order nearest
+    outline frame 200,0 290,0 290,90 200,90
+    outline hole 230,30 260,30 260,60
+    outline cup 0,0 90,0 90,90 60,90 60,30 30,30 30,90 0,90
+    outline in-bay 40,80 50,80 50,70
+    outline in-arm 10,10 20,10 20,20
+    """)
+    == "in-arm cup in-bay hole frame"
 }

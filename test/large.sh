@@ -23,6 +23,18 @@ sed 's/^outline hole/piercing hole/' screen > pierced
 timeout 60 "$PROGRAM" pierced > listing
 test "$(grep -c ', cleared$' listing)" -eq 40000
 
+# Both screens in the nearest order, with their lines shuffled. From the first opening the cutter
+# goes right, since that one is drawn earlier than the one above.
+for design in screen pierced; do
+  printf 'panel screen\norder nearest\n' > nearest
+  awk 'NR > 1 { print ($2 == "hole-1-0" ? -1 : NR * 7919 % 80021), $0 }' $design |
+    sort -n | cut -d ' ' -f 2- >> nearest
+  timeout 30 "$PROGRAM" nearest > listing
+  grep -q '^  1\. hole-0-0, ' listing
+  grep -q '^  2\. hole-1-0, ' listing
+  tail -n 1 listing | grep -q '^  40001\. frame, '
+done
+
 # A round piercing that's 200 cutters wide, with 30,000 points.
 awk 'BEGIN {
   print "panel moon\npiercing moon"
