@@ -4,10 +4,31 @@ import ./bounds { Bounds, Tree }
 import ./design { Panel, Shape }
 import ./geometry
 import ./inside
+import ./pool
 import ./tour
 
 pub spec fn encloses(outer: Shape, inner: Shape) -> Bool {
   every corner in inner.corners { inside.is_inside(outer.corners, corner) }
+}
+
+// For shapes that don't touch, this says as much as `encloses` does.
+spec fn has_first_corner(outer: Shape, inner: Shape) -> Bool {
+  inside.is_inside(outer.corners, inner.corners[0])
+    or inside.is_on_outline(outer.corners, inner.corners[0])
+}
+
+// A shape that's nearer, or as near and drawn earlier, is only passed over if it has to wait for
+// another that's still uncut.
+spec fn goes_to_nearest(cuts: [Shape], order: [Size]) -> Bool {
+  require every id in order { id < cuts.size }
+
+  starts = cuts.map(shape => shape.corners[0])
+  every later in 0..order.size {
+    every turn in 0..later {
+      pool.goes_first(starts, tour.place_after(starts, order[..turn]), order[turn], order[later])
+        or any between in turn..later { has_first_corner(cuts[order[later]], cuts[order[between]]) }
+    }
+  }
 }
 
 pub spec fn has_empty_piercings(cuts: [Shape]) -> Bool {
@@ -43,6 +64,7 @@ fn enclosers(outlines: [Shape], tree: Tree, inner: Size) -> List<Size> {
     outer < outlines.size and tree.items[outer].left < tree.items[inner].left
   }
 
+  claim every outer in result { has_first_corner(outlines[outer], outlines[inner]) }
   claim every outer in 0..outlines.size {
     if encloses(outlines[outer], outlines[inner]) { result.has(outer) }
   }
@@ -151,10 +173,53 @@ fn deepest_first(outlines: [Shape]) -> List<Size> {
   positions(outlines.size).sorted_by(id => -depth[id])
 }
 
+// A shape that's never ready would have an uncut one inside it, and so on without end, though each
+// is further to the right than the last.
+proof fn gets_its_turn(outers: [List<Size>], bounds: [Bounds], order: [Size], id: Size) {
+  require outers.size == bounds.size and id < outers.size
+  require every around in bounds { around.left <= geometry.max_position }
+  require every inner in 0..outers.size {
+    every outer in outers[inner] {
+      outer < bounds.size and bounds[outer].left < bounds[inner].left
+    }
+  }
+
+  require every other in 0..outers.size { not tour.is_ready(outers, order, other) }
+  decreases geometry.max_position - bounds[id].left
+  claim order.has(id)
+
+  prove every inner in 0..outers.size {
+    if outers[inner].has(id) { order.has(inner) }
+  } by {
+    gets_its_turn(outers, bounds, order, inner)
+  }
+}
+
 fn nearest_first(outlines: [Shape]) -> List<Size> {
+  claim result.size == outlines.size and every id in result { id < outlines.size }
+  claim every id in 0..outlines.size { result.has(id) }
+  claim every later in 0..result.size {
+    every earlier in 0..later {
+      not encloses(outlines[result[earlier]], outlines[result[later]])
+    }
+  }
+
+  claim goes_to_nearest(outlines, result)
+
   tree = Tree(outlines.map(outline => Bounds.around(outline.corners)))
   outers = List.filled_by(outlines.size, inner => enclosers(outlines, tree, inner))
-  tour.nearest_first(outlines.map(outline => outline.corners[0]), outers)
+  order = tour.nearest_first(outlines.map(outline => outline.corners[0]), outers)
+  prove every id in 0..outlines.size { order.has(id) } by {
+    gets_its_turn(outers, tree.items, order, id)
+  }
+
+  prove every later in 0..order.size {
+    every earlier in 0..later { order[earlier] != order[later] }
+  }
+
+  proof pigeonhole_in_range(order, id => id, 0, outlines.size)
+  proof pigeonhole(range_list(0, outlines.size), id => id, order.map(id => Int(id)))
+  order
 }
 
 // Returns the positions of a panel's shapes, in the order to cut them.
@@ -169,6 +234,8 @@ pub fn cut_order(panel: Panel) -> List<Size> {
       not encloses(panel.cuts[result[earlier]], panel.cuts[result[later]])
     }
   }
+
+  claim if panel.settings.order == :nearest { goes_to_nearest(panel.cuts, result) }
 
   match panel.settings.order {
     :drawn => deepest_first(panel.cuts)
