@@ -144,10 +144,7 @@ proof fn groups_hold(pool: Pool, id: Size, lower: Int, node: Int) {
   require holds(pool.groups[lower], pool.points[id], id)
   claim node < pool.groups.size and holds(pool.groups[node], pool.points[id], id)
 
-  if lower != node {
-    prove joins_children(pool.groups, lower / 2)
-    groups_hold(pool, id, lower / 2, node)
-  }
+  if lower != node { groups_hold(pool, id, lower / 2, node) }
 }
 
 spec fn holds(node: Group?, point: Point, id: Size) -> Bool {

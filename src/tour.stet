@@ -34,8 +34,6 @@ fn count_inner(outers: [List<Size>]) -> List<Int> {
 
   var counts = List.filled(outers.size, 0)
   for inner, around in outers {
-    invariant every id, count in counts { count == mentions(outers[..inner], id) }
-
     for at, outer in around {
       invariant every id, count in counts {
         count == mentions(outers[..inner], id) + around[..at].count(each => each == id)
@@ -59,7 +57,6 @@ pub fn nearest_first(starts: [Point], outers: [List<Size>]) -> List<Size> {
 
   var uncut_inside = count_inner(outers), ready = Pool(starts)
   for id, count in uncut_inside {
-    invariant ready.points == starts
     invariant every other in 0..starts.size {
       ready.has(other) == (other < id and uncut_inside[other] == 0)
     }
@@ -68,6 +65,8 @@ pub fn nearest_first(starts: [Point], outers: [List<Size>]) -> List<Size> {
   }
 
   var order = List<Size>(), from = Point(0, 0)
+
+  // This is `outers` with an empty list for each shape that's been cut.
   spec var waiting = outers
   while ready.nearest(from) is some(id) {
     invariant ready.points == starts
@@ -87,25 +86,15 @@ pub fn nearest_first(starts: [Point], outers: [List<Size>]) -> List<Size> {
       }
     }
 
-    invariant every turn, done in order { is_next(starts, outers, order[..turn], done) }
-
     prove every other in 0..starts.size { ready.has(other) == is_ready(outers, order, other) } by {
       is_mentioned(waiting, other)
     }
 
-    prove is_next(starts, outers, order, id)
-    spec before = waiting
     spec waiting[id] = []
-    prove every other in 0..starts.size {
-      mentions(before, other) == mentions(waiting, other) + outers[id].count(each => each == other)
-        and mentions(waiting, other) >= 0
-    }
-
     order.push(id)
     from = starts[id]
     ready.remove(id)
     for at, outer in outers[id] {
-      invariant ready.points == starts and uncut_inside.size == starts.size
       invariant every other, count in uncut_inside {
         count == mentions(waiting, other) + outers[id][at..].count(each => each == other)
       }
