@@ -22,8 +22,6 @@ None.
 ## Other rules
 - The machine's file format is the one in legacy/cutfile.h, in steps of 0.01 mm.
 - Every outline needs its bridges, however small or round it is, so one with no straight stretch is reported. A piercing has none.
-- With `order drawn`, outlines and piercings are cut deepest first, and those at one depth in the design's order.
-- With `order nearest`, an outline can be cut as soon as all that's inside it has been, even if deeper shapes are left elsewhere. It then waits its turn by distance, as any other shape does.
 - An outline is cut in the direction that it's drawn, from its first corner. A shape's first corner is the first of its points that's a corner, for `order nearest` too.
 - Repeated points, and points exactly on the line between their neighbours, aren't corners. A point even 0.01 mm off that line is one, and ends a straight stretch.
 - A panel is refused if an outline touches itself, or if two outlines are no more than the safe distance apart (README.md). Its bridges are only looked at once that's mended.

@@ -8,7 +8,7 @@ Writes the cutting files that rough out a pierced wooden screen, in place of the
 The folder has to be new or empty, and its parent has to exist. An empty one is replaced, so it can't be `.` or a link. For a memory card, name a new folder on it. The exit code is 1 if the design has a mistake or can't be cut, 2 for a wrong command or an unreadable design, 3 if the files can't be saved, and 4 if a file fails its check, which would be a bug.
 
 ## A design
-    # Each panel becomes a file. Its six settings may be left out, and these are the defaults.
+    # Each panel becomes a file. Its seven settings may be left out, and these are the defaults.
     panel tile
       bridges 2         # for each outline
       bridge-width 3    # the wood that's left
@@ -16,6 +16,7 @@ The folder has to be new or empty, and its parent has to exist. An empty one is 
       clearance 5       # between a bridge's side and carving
       least-wood 1      # the thinnest wood that a piece may hang by, apart from its bridges
       allowance 0.5     # the wood that's left inside a piercing's edge, which may be 0
+      order drawn       # or nearest, for less travel between shapes
       outline frame 10,10 100,10 100,100 10,100
       outline hole 40,40 70,40
         70,70 40,70     # points may go on over more lines
@@ -36,6 +37,13 @@ For each bridge the cutter is raised over `bridge-width + cutter`, since it take
 
 Bridges in a bunch act as a hinge. So where a panel asks for two or more, it's refused if those of an outline would all fit within a tenth of that outline's length. That's judged on the bridges as they're spread, so another number of bridges may be accepted.
 
+### The order of cuts
+Whatever is inside an outline is always cut before it. With `order drawn`, the most deeply nested shapes go first, and those at one depth go in the design's order.
+
+With `order nearest`, the cutter goes each time to the nearest outline or piercing that has nothing uncut inside it. That saves a lot of travel where shapes are drawn in no useful order, though it isn't always the shortest way round. Distance is in a straight line, from the first corner of the shape just cut to the first corner of the other, and each panel starts from 0,0. A piercing is measured by its first corner too, wherever its path starts. Of two shapes that are exactly as near, the earlier in the design goes first.
+
+The listing numbers the shapes in the order that the file cuts them. The setting changes no path or bridge, and has no effect on which panels are refused.
+
 ### Piercings
 The cutter keeps `allowance` inside the edge, for the carvers to finish. It takes all the wood that it can cover with that and 0.1 mm to spare, and leaves narrower tips and necks. No waste comes free but crumbs that would fit within the cutter's circle. The lowered path is no longer than twice the area divided by `cutter`, plus three times the perimeter. Carving doesn't affect a piercing, and a piercing doesn't move any bridge.
 
@@ -44,7 +52,8 @@ Wood is judged as it will be once it's carved to the drawn edge. Two piercings h
 A piercing is refused as *too narrow* if the cutter and the allowance fit nowhere in it, and as *too large* if it's over 200 times `cutter` wide or high. An outline or a piercing that's *inside* one is refused too.
 
 ## What's proved
-- The order of cuts has every outline and piercing once, and none after an outline that has all of its corners inside it. Inside has a definition of its own, in src/inside.stet, and the code's test is proved to agree with that.
+- With either `order`, the order of cuts has every outline and piercing once, and none after an outline that has all of its corners inside it. Inside has a definition of its own, in src/inside.stet, and the code's test is proved to agree with that.
+- With `order nearest`, a shape that's nearer, or as near and drawn earlier, is only passed over while another that's uncut has its first corner inside that shape or on its edge.
 - A panel only gets a file if its outlines are all more than the safe distance apart, so that their paths in the file leave more than `least-wood` between every two. Near is defined over all the points of two edges, in src/distance.stet.
 - A panel only gets a file if its piercings are as far from each other, and from its outlines, as is said above, and no shape has all of its corners inside one. Where half of `cutter` ends in 0.005 mm, that last bit is only tested.
 - The short moves that are worked out for an outline or a piercing add up to zero, and each fits in its two bytes. Turning them into bytes is checked on every run, as below.
@@ -64,6 +73,7 @@ These proofs take the C decoder's answer, and the design as it was read, on trus
 ## What's only tested
 - **That no piece comes loose, or hangs by less than `least-wood`.** The bridges are checked as above, but they only hold a piece that the cutter doesn't part at a neck. Tests cut a model of the wood along the decoded paths of random panels, and see that it's still in one piece, even with the widest cutter that a panel is accepted for, and even once all wood that's thinner than `least-wood` is taken away. The search for necks is compared with the same model. Whether `least-wood` is strong enough is for you to judge.
 - **That clearing takes all the wood that it has room for, frees no waste and keeps to its length.** Tests cut a model of the waste along the decoded paths of random piercings, and look for loose pieces at every moment.
+- That `order` changes no path, bridge or refusal, and that the listing is in the file's order.
 - The C module; reading designs; refusing a shape that touches itself, or a piercing that's too narrow or too large; finding room for bridges, spreading them out and refusing a bunch; and that without bridges the bytes are the old writer's.
 - That the saved bytes are the checked ones, that nothing is overwritten, and that a kill, a power cut or a second run leaves all of a design's files or none.
 
