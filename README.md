@@ -52,29 +52,34 @@ Wood is judged as it will be once it's carved to the drawn edge. Two piercings h
 A piercing is refused as *too narrow* if the cutter and the allowance fit nowhere in it, and as *too large* if it's over 200 times `cutter` wide or high. An outline or a piercing that's *inside* one is refused too.
 
 ## What's proved
-- With either `order`, the order of cuts has every outline and piercing once, and none after an outline that has all of its corners inside it. Inside has a definition of its own, in src/inside.stet, and the code's test is proved to agree with that.
-- With `order nearest`, a shape that's nearer, or as near and drawn earlier, is only passed over while another that's uncut has its first corner inside that shape or on its edge.
-- A panel only gets a file if its outlines are all more than the safe distance apart, so that their paths in the file leave more than `least-wood` between every two. Near is defined over all the points of two edges, in src/distance.stet.
-- A panel only gets a file if its piercings are as far from each other, and from its outlines, as is said above, and no shape has all of its corners inside one. Where half of `cutter` ends in 0.005 mm, that last bit is only tested.
+All of the proofs are about the design as it was read. Reading it, which includes finding each shape's corners, is only tested.
+- With either `order`, each outline and piercing has just one turn. A shape whose corners are all inside an outline is cut before that outline.
+- With `order nearest`, the cutter goes to the nearest uncut shape, or to the earlier in the design of two that are as near. It only passes over a shape that has an uncut shape's first corner inside it or on its edge.
+- A panel only gets a file if its outlines are all more than the safe distance apart. Their paths in the file then leave more than `least-wood` between every two.
+- A panel only gets a file if every two piercings are more than `least-wood` + 0.04 mm apart, and each is half of `cutter` more than that from every outline. The proof rounds that half down to 0.01 mm.
+- A panel gets no file if a shape has all of its corners inside a piercing.
 - The short moves that are worked out for an outline or a piercing add up to zero, and each fits in its two bytes. Turning them into bytes is checked on every run, as below.
-- The search for bridges gives each outline just the required number, or fails. If it fails on any piece, in any panel, nothing is written. That it finds room where there is some is only tested.
+- Each outline gets just the required number of bridges. If the search for them fails on any piece, in any panel, nothing is written. It isn't proved to succeed whenever there's room.
 - A panel gets no file if the search for necks and stalks reports one. Finding them is only tested.
+
+The proofs have their own definitions of *inside* and *near*, in src/inside.stet and src/distance.stet. The code is proved to agree with them.
 
 ## What's checked on every run
 The old decoder reads each file back. It's proved that every panel's file goes through this check before it's passed on to be saved, and that the paths of a file which passes keep these rules (src/rules.stet):
-- There's one path for each outline and piercing, and none starts inside an outline that was cut before it. The check works that out for itself.
-- Each returns exactly to its start.
+- There's one path for each outline and piercing, and none starts inside an outline that was cut before it.
+- Each path returns exactly to its start.
 - Wherever the cutter is lowered on a piercing's path, its centre is inside the piercing, and more than half of `cutter` plus `allowance` from the edge. So it reaches no wood that's within `allowance` of the edge.
 - An outline's path keeps within 0.02 mm of it. It goes along every edge in turn, just once, and never turns back over a bridge.
-- Each outline has just the required number of bridges. A bridge is long enough, lies along one edge, is more than the safe distance from every other edge of an outline, starts outside all carving and stays more than `clearance` from any carving's border, measured from its sides.
+- Each outline has just the required number of bridges. For each, the cutter is raised over at least `bridge-width + cutter` of one edge, more than the safe distance from all other edges of outlines.
+- Each bridge is outside all carving, and its sides are more than `clearance` from it.
 
-These proofs take the C decoder's answer, and the design as it was read, on trust. They don't say that a right file passes, which is tested.
+The check doesn't look at how far apart an outline's bridges are, or at how much of a piercing is cleared. Its proofs take the C decoder's answer on trust, and don't say that a right file passes, which is tested.
 
 ## What's only tested
 - **That no piece comes loose, or hangs by less than `least-wood`.** The bridges are checked as above, but they only hold a piece that the cutter doesn't part at a neck. Tests cut a model of the wood along the decoded paths of random panels, and see that it's still in one piece, even with the widest cutter that a panel is accepted for, and even once all wood that's thinner than `least-wood` is taken away. The search for necks is compared with the same model. Whether `least-wood` is strong enough is for you to judge.
 - **That clearing takes all the wood that it has room for, frees no waste and keeps to its length.** Tests cut a model of the waste along the decoded paths of random piercings, and look for loose pieces at every moment.
-- That `order` changes no path, bridge or refusal, and that the listing is in the file's order.
+- That `order` changes no path, bridge or refusal, and that the listing matches the file.
 - The C module; reading designs; refusing a shape that touches itself, or a piercing that's too narrow or too large; finding room for bridges, spreading them out and refusing a bunch; and that without bridges the bytes are the old writer's.
-- That the saved bytes are the checked ones, that nothing is overwritten, and that a kill, a power cut or a second run leaves all of a design's files or none.
+- That each panel's checked bytes are saved under its name, that nothing is overwritten, and that a kill, a power cut or a second run leaves all of a design's files or none.
 
 Nothing has been tried on a real machine, so try a file on scrap wood first.
