@@ -7,7 +7,7 @@ None.
 1. Every inner outline is cut before the outline that surrounds it.
 2. Each decoded outline returns exactly to its starting point.
 3. A piece with no room for the required bridges is reported before any file is written.
-4. The machine cuts what I drew: every outline and piercing once, and nothing else.
+4. Apart from fine tips, the machine cuts just what I drew: every outline and piercing once, and nothing else.
 5. No piece comes loose: each keeps its bridges, on straight stretches and away from marked carving.
 6. I get all of a design's files or none of them, and nothing that I had is overwritten.
 7. Apart from its bridges, no piece hangs by wood thinner than `least-wood`.
@@ -24,7 +24,9 @@ None.
 - Every outline needs its bridges, however small or round it is, so one with no straight stretch is reported. A piercing has none.
 - An outline is cut in the direction that it's drawn, from its first corner. A shape's first corner is the first of its points that's a corner, for `order nearest` too.
 - Repeated points, and points exactly on the line between their neighbours, aren't corners. A point even 0.01 mm off that line is one, and ends a straight stretch.
-- A panel is refused if an outline touches itself, or if two outlines are no more than the safe distance apart (README.md). Its bridges are only looked at once that's mended.
+- A fine tip's 5 mm is in a straight line, and all of the tip has to be that near its end. If its sides last meet between points of the grid, it ends at one of the four around that place. A shape whose first corner was in the tip starts there.
+- Tips are only shortened once, so a hairline that forks into two fine tips still touches itself. So does a shape that's nothing but tips.
+- A panel is refused if an outline touches itself, other than in a fine tip, or if two outlines are no more than the safe distance apart (README.md). Its bridges are only looked at once that's mended.
 - It's also refused if the cutter would cut through an outline's neck, or close the mouth of a bay, with wood left on both sides. Any chip or shaving over 0.005 mm thick counts as wood, even the one at a bend in a slot as wide as the cutter, and a slot that the cutter clears altogether doesn't. To allow for rounded moves, this is judged again for a cutter that's 0.04 mm wider, and for `least-wood`, again for one as wide as the safe distance.
 - A strip or a neck that's refused only for `least-wood` is reported as "too little wood". Each outline, or pair of them, gets one message, and a place with no wood comes before one with too little.
 - `bridge-width` may be less than `least-wood`.

@@ -31,6 +31,8 @@ A design doesn't say where the board ends, so there's taken to be wood all round
 
 A word that begins with # starts a comment, which runs to the end of its line. That's so even in `outline hole #1`, where any points after it on that line are ignored. Write `hole#1` or `hole-1` for such a name.
 
+An outline or a piercing may not touch itself, except in a *fine tip*, such as a finely drawn heart gets when its points are rounded. A tip is fine if its two sides meet or cross within 5 mm of its end, and keep within 0.02 mm of each other from there to that end. It may point in or out. The shape is judged and cut as if the tip had been drawn to end about where its sides last meet, going back from that end.
+
 The *safe distance* is `cutter` + `least-wood` + 0.04 mm. The 0.04 mm is there because the cutter's moves are rounded, so each cut may stray by 0.02 mm. Outlines have to be more than the safe distance apart, and so do the two sides of a neck or of a bay's mouth. A tip or an arm may be thinner, if it's so all the way to its end.
 
 For each bridge the cutter is raised over `bridge-width + cutter`, since it takes half of its width from each end. That stretch lies on one edge, more than the safe distance from corners and other cuts, which with the defaults needs an edge of about 14.1 mm. A bridge is as wide as the cutter, so the stretch is also more than `clearance` and half of `cutter` from carving, which is 6.5 mm with the defaults.
@@ -52,7 +54,7 @@ Wood is judged as it will be once it's carved to the drawn edge. Two piercings h
 A piercing is refused as *too narrow* if the cutter and the allowance fit nowhere in it, and as *too large* if it's over 200 times `cutter` wide or high. An outline or a piercing that's *inside* one is refused too.
 
 ## What's proved
-All of the proofs are about the design as it was read. Reading it, which includes finding each shape's corners, is only tested.
+All of the proofs are about the design as it was read. Reading it, which includes finding each shape's corners and shortening its fine tips, is only tested.
 - With either `order`, each outline and piercing has just one turn. A shape whose corners are all inside an outline is cut before that outline.
 - With `order nearest`, the cutter goes to the nearest uncut shape, or to the earlier in the design of two that are as near. It only passes over a shape that has an uncut shape's first corner inside it or on its edge.
 - A panel only gets a file if its outlines are all more than the safe distance apart. Their paths in the file then leave more than `least-wood` between every two.

@@ -1,5 +1,6 @@
 // Reads a design, which README.md describes.
 import ./geometry { Millimetres, Point, Polygon, Position, Reach, max_position, millimetres }
+import ./tips
 
 pub type Length = Int where 1 <= it <= max_position
 pub type BridgeCount = Int where it >= 1
@@ -150,7 +151,13 @@ fn Statement.shape(self) -> Shape {
   corners = Polygon.of(geometry.true_corners(points))
     else fail name.mistake("{name.text} needs three points that aren't in a line")
 
-  Shape { name: name.text, corners, is_piercing: @keyword.text == "piercing" }
+  // A carving keeps its tips, since bridges have to avoid all that's marked.
+  if @keyword.text == "carving" { return Shape { name: name.text, corners } }
+  Shape {
+    name: name.text,
+    corners: tips.shortened(corners),
+    is_piercing: @keyword.text == "piercing",
+  }
 }
 
 fn Word.use_once(self, edit used: Set<Text>, what: Str) {

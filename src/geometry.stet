@@ -68,13 +68,21 @@ pub fn Segment.separates(self, other: Segment) -> Bool {
   @side(other.from).sign() * @side(other.to).sign() < 0
 }
 
+// Whether the segments cross at a point that's the end of neither.
+pub fn Segment.crosses(self, other: Segment) -> Bool { @separates(other) and other.separates(self) }
+
+// The share of this segment's length at which it crosses the other.
+pub fn Segment.share_at_crossing(self, other: Segment) -> F64 {
+  F64(other.side(@from)) / F64(other.side(@from) - other.side(@to))
+}
+
 // Whether the segments are at most `reach` apart. Unless they cross, they're closest at an end.
 pub fn Segment.comes_within(self, other: Segment, reach: Reach) -> Bool {
   claim result == distance.are_near(self, other, reach)
 
   proof distance.ends_decide(self, other, reach)
 
-  (@separates(other) and other.separates(self))
+  @crosses(other)
     or @is_near(other.from, reach)
     or @is_near(other.to, reach)
     or other.is_near(@from, reach)

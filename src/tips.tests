@@ -133,3 +133,58 @@ test "a longer hairline is refused, however many points it has" (seed: u32) {
   expect problems_of(panel_with(each("outline", "piercing"), drawn)) is [problem]
     and problem.contains("a touches itself")
 }
+
+// Returns an outline's corners as they're read.
+fn read_as(points: Str) -> Text {
+  design.read("panel p\noutline a {points}")[0].cuts[0].corners.map(point => "{point}").join(" ")
+}
+
+test "a fine tip may be just 5 mm long and 0.02 mm wide" {
+  drawn = "10,10 20,20 TIP 20,20 10,30"
+  fine = each("25,20", "23,24", "22,20.02 24,20", "22,20.01 24,20 22,19.99", "24,20 24,20.02")
+  expect read_as(drawn.replace("TIP", fine)) == "10,10 20,20 10,30"
+  other = each("25.01,20", "23,24.01", "22,20.03 24,20", "24,20 24,20.03")
+  expect read_as(drawn.replace("TIP", other)) == drawn.replace("TIP", other)
+}
+
+test "a tip ends where its sides last meet, and a sharp one whose sides don't is left alone" {
+  expect read_as("10,10 18,20 20,20.02 21,20 22,20 21,20 20,20 18,20.02 10,30")
+    == "10,10 18,20 19,20.01 18,20.02 10,30"
+  expect read_as("10,10 20,10 17,10 17,30") == "10,10 17,10 17,30"
+  sharp = each("10,10 20,20 24,20 20,20.01 10,30", "10,10 14,10 12,10.01")
+  expect read_as(sharp) == sharp
+}
+
+test "a shape that's drawn from a fine tip starts where that tip now ends" {
+  expect read_as(each("24,20 20,20 10,30 10,10 20,20", "20,20 10,30 10,10 20,20 24,20"))
+    == "20,20 10,30 10,10"
+}
+
+test "ending a tip on the grid doesn't make its sides cross again" {
+  // They cross nearest to 15.42,10.02, but an edge to there would pass under 15.1,10.02.
+  expect read_as("10,10 20,10.04 17,10.03 15.1,10.02 12,1") == "10,10 15.42,10.03 15.1,10.02 12,1"
+}
+
+test "any other touch is still refused" {
+  drawn = each(
+    "10,10 20,20 21,20.5 22,20 24,20 22,20 21,19.5 20,20 10,30",  // a loop behind a fine tip
+    "10,10 20,20 22,20 23,21 22,20 23,19 22,20 20,20 10,30",      // a fork with two fine tips
+    "10,10 13,10 10,13 10,10 13,10 10,13",                        // twice round
+    "10,10 14,10.01 14,10 10,10.01",                              // nothing but tips
+  )
+
+  expect problems_of(design.read("panel p\npiercing a {drawn}")[0]) is [problem]
+    and problem.contains("a touches itself")
+}
+
+test "a carving is never shortened" {
+  drawn = [
+    Point(1000, 1000),
+    Point(2000, 2000),
+    Point(2400, 2000),
+    Point(2000, 2000),
+    Point(0, 3000),
+  ]
+  text = "panel p\noutline f 0,0 9,0 9,9\ncarving c {drawn.map(point => "{point}").join(" ")}"
+  expect design.read(text)[0].carvings[0].corners == drawn[..]
+}
