@@ -845,3 +845,32 @@ test "sides that meet over 5 mm from their end are still a touch" {
     piercing out 50,20 60,20 60,24 63,25 68.1,25 63,25 60,26 60,30 50,30
     """) fails Refused { problems: ["a: out touches itself, along 60,24 to 63,25"] }
 }
+
+test "a carving with two corners swapped is refused" {
+  expect prepare_text("""
+    panel a
+    outline f 10,10 100,10 100,100 10,100
+    carving v 0,0 110,70 110,0 0,70
+    """) fails Refused { problems: ["a: the carving v crosses itself, at 55,35"] }
+}
+
+test "a carving may run along itself, or cross in a fine tip" {
+  listing = listing_of("""
+    panel border
+    bridges 1
+    outline f 40,40 56,40 56,56 40,56
+    carving c 0,0 100,0 100,100 0,100 0,0 20,20 20,80 80,80 80,20 20,20
+    panel leaf
+    bridges 1
+    outline f 20,20 36,20 36,36 20,36
+    carving c 50,45 58,50 60,50.01 62,50 60,50 58,50.01 50,55
+    """)
+
+  expect listing == """
+    border.cut
+      1. f, raised from 45,40 to 51,40
+    leaf.cut
+      1. f, raised from 25,20 to 31,20
+
+    """
+}
