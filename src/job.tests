@@ -874,3 +874,45 @@ test "a carving may run along itself, or cross in a fine tip" {
 
     """
 }
+
+// Solves for the shares of two edges' lengths at which their lines meet.
+fn cross_by_hand(a: Segment, b: Segment) -> Bool {
+  (run_a, rise_a) = (a.to.x - a.from.x, a.to.y - a.from.y)
+  (run_b, rise_b) = (b.to.x - b.from.x, b.to.y - b.from.y)
+  (x, y) = (b.from.x - a.from.x, b.from.y - a.from.y)
+  whole = run_a * rise_b - rise_a * run_b
+  [x * rise_b - y * run_b, x * rise_a - y * run_a].all(
+    share => 0 < share * whole.sign() < whole.abs()
+  )
+}
+
+// Draws a carving on a grid that's too coarse for fine tips, where edges often touch or run along
+// each other. Returns whether it crosses itself.
+fn judges_carving_rightly(seed: Int) -> Bool {
+  var rng = random.new(seed)
+  points = List.filled_by(rng.between(4, 8), _ => Point(1000 * rng.below(4), 1000 * rng.below(4)))
+  corners = geometry.Polygon.of(geometry.true_corners(points)) else return false
+  var panel = design.read("panel p\noutline f 50,50 90,50 90,90\ncarving other 5,5 25,5 25,25")[0]
+  panel.carvings.insert(rng.below(2), Shape { name: "c", corners })
+
+  sides = wood.edges_of(corners)
+  is_crossed = sides.any(one => sides.any(other => cross_by_hand(one, other)))
+  _ = prepare([panel]) catch Refused(refused) {
+    expect is_crossed
+    expect refused.problems is [problem] and problem.starts_with("p: the carving c crosses itself")
+    return true
+  }
+
+  expect not is_crossed
+  false
+}
+
+test "a panel is refused just when two of a carving's edges cross" (seed: u32) {
+  _ = judges_carving_rightly(seed)
+}
+
+test "random carvings come both crossed and not" {
+  expect 50
+    <= List.filled_by(200, seed => judges_carving_rightly(seed)).count(is_crossed => is_crossed)
+    <= 150
+}

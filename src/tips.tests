@@ -2,7 +2,7 @@ import math { pi, tau }
 import random
 import vectors { vec2 }
 import ./banks { Vector }
-import ./design { Panel }
+import ./design { Panel, Shape }
 import ./geometry { Point }
 import ./job { Refused }
 import ./wood
@@ -125,6 +125,22 @@ test "a shape with a fine tip is read as if it had been drawn without" (seed: u3
   drawn = with_hairline(edit rng, F64(rng.between(60, 497)))
   corners = panel_with(each("outline", "piercing"), drawn).cuts[0].corners
   expect corners.sorted_by(corner => corner.x) == plain.sorted_by(corner => corner.x)
+}
+
+fn carved_with(points: [Point]) -> Panel {
+  var panel = panel_with("outline", [Point(0, 20_000), Point(4000, 20_000), Point(0, 24_000)])
+  panel.carvings.push(Shape { name: "c", corners: geometry.true_corners(points) })
+  panel
+}
+
+test "a carving may cross in a fine tip, but that excuses no other crossing" (seed: u32) {
+  var rng = random.new(seed)
+  tip = hairline(edit rng, plain[0], vec2(-1.0, 0.0), F64(rng.between(60, 497)))
+  expect problems_of(carved_with(redrawn(edit rng, tip + plain[1..]))) == []
+
+  swapped = tip + [plain[2], plain[1]] + plain[3..]
+  expect problems_of(carved_with(redrawn(edit rng, swapped))) is [problem]
+    and problem.contains("c crosses itself")
 }
 
 test "a longer hairline is refused, however many points it has" (seed: u32) {
