@@ -1,7 +1,7 @@
 # Notes
 
 ## Open questions
-None.
+- Should a carving be refused if it passes through itself exactly at one of its corners, as `0,0 50,30 110,70 110,0 50,30 0,70` does? It's accepted, since the ticket only refuses a crossing "at a point that's the end of neither" edge. But it leaves as much unmarked as two swapped corners do.
 
 ## Rules that must always hold
 1. Every inner outline is cut before the outline that surrounds it.
@@ -18,6 +18,7 @@ None.
 12. Every piercing is cleared before any outline that surrounds it is cut.
 13. `order` changes only the order. Each outline and piercing is cut once, along the same path and with the same bridges, and the same panels are refused, with the same messages.
 14. A panel without `order nearest` gets the same listing and bytes as it did before there was that setting.
+15. A panel whose carving crosses itself, other than in a fine tip, gets no file.
 
 ## Other rules
 - The machine's file format is the one in legacy/cutfile.h, in steps of 0.01 mm.
@@ -29,6 +30,7 @@ None.
 - A panel is refused if an outline touches itself, other than in a fine tip, or if two outlines are no more than the safe distance apart (README.md). Its bridges are only looked at once that's mended.
 - It's also refused if the cutter would cut through an outline's neck, or close the mouth of a bay, with wood left on both sides. Any chip or shaving over 0.005 mm thick counts as wood, even the one at a bend in a slot as wide as the cutter, and a slot that the cutter clears altogether doesn't. To allow for rounded moves, this is judged again for a cutter that's 0.04 mm wider, and for `least-wood`, again for one as wide as the safe distance.
 - A strip or a neck that's refused only for `least-wood` is reported as "too little wood". Each outline, or pair of them, gets one message, and a place with no wood comes before one with too little.
+- A carving that crosses itself gets one message, for the first crossing from its first corner. That's reported along with strips and necks, after the panel's other messages. A fine tip may cross any other part of its carving too.
 - `bridge-width` may be less than `least-wood`.
 - Bridges are spread so that the closest two are as far apart along the outline as their possible places allow. Two on one edge have at least the cutter's width of cut between them.
 - A bunch is judged on the raised stretches that the spreading chooses, from the start of the first to the end of the last, along the outline and across its starting point too. Exactly a tenth is refused, as "too close together". It's reported along with the outlines that lack room, in the design's order, and an outline that lacks room is only reported for that.

@@ -33,6 +33,8 @@ A word that begins with # starts a comment, which runs to the end of its line. T
 
 An outline or a piercing may not touch itself, except in a *fine tip*, such as a finely drawn heart gets when its points are rounded. A tip is fine if its two sides meet or cross within 5 mm of its end, and keep within 0.02 mm of each other from there to that end. It may point in or out. The shape is judged and cut as if the tip had been drawn to end about where its sides last meet, going back from that end.
 
+A panel is refused if two of a carving's edges cross, at a point that's the end of neither, as they do when two corners are swapped. A carving may touch or run along itself, like a border drawn out and back. It may also cross in a fine tip, and it's never shortened.
+
 The *safe distance* is `cutter` + `least-wood` + 0.04 mm. The 0.04 mm is there because the cutter's moves are rounded, so each cut may stray by 0.02 mm. Outlines have to be more than the safe distance apart, and so do the two sides of a neck or of a bay's mouth. A tip or an arm may be thinner, if it's so all the way to its end.
 
 For each bridge the cutter is raised over `bridge-width + cutter`, since it takes half of its width from each end. That stretch lies on one edge, more than the safe distance from corners and other cuts, which with the defaults needs an edge of about 14.1 mm. A bridge is as wide as the cutter, so the stretch is also more than `clearance` and half of `cutter` from carving, which is 6.5 mm with the defaults.

@@ -42,8 +42,10 @@ pub fn Segment.length_squared(self) -> Int { @progress(@to) }
 pub fn Segment.length(self) -> F64 { F64(@length_squared()).sqrt() }
 
 // Returns the point of the grid that's nearest to the one this many steps along the segment.
-pub fn Segment.point_at(self, steps: Int) -> Point {
-  share = F64(steps) / @length()
+pub fn Segment.point_at(self, steps: Int) -> Point { @point_part_way(F64(steps) / @length()) }
+
+// The same, for a share of the segment's length.
+pub fn Segment.point_part_way(self, share: F64) -> Point {
   Point(position_between(@from.x, @to.x, share), position_between(@from.y, @to.y, share))
 }
 

@@ -2,6 +2,7 @@
 import ./audit
 import ./bridges { Bridge }
 import ./clearing
+import ./crossings
 import ./design { Panel }
 import ./edges
 import ./legacy { Legacy }
@@ -39,6 +40,12 @@ fn piercing_problems(panel: Panel) -> List<Text> {
         outer,
       )) => "{panel.cuts[inner].name} is inside the piercing {panel.cuts[outer].name}, and would be ground away"
     )
+}
+
+fn carving_problems(panel: Panel) -> List<Text> {
+  panel.carvings.filter_map(
+    carving => "the carving {carving.name} crosses itself, at {try crossings.find(carving)}"
+  )
 }
 
 // How one outline or piercing is cut.
@@ -160,6 +167,7 @@ fn prepare_panel(panel: Panel) -> MachineFile {
   board = Board(panel)
   problems = spacing.clashes(panel, board.cuts).map(clash => clash.describe(panel))
     + piercing_problems(panel)
+    + carving_problems(panel)
   if not problems.is_empty() { fail Refused { problems } }
 
   plans = plan_cuts(board)

@@ -916,3 +916,19 @@ test "random carvings come both crossed and not" {
     <= List.filled_by(200, seed => judges_carving_rightly(seed)).count(is_crossed => is_crossed)
     <= 150
 }
+
+test "crossed carvings are reported along with strips and necks, and before any bridges" {
+  expect prepare_text("""
+    panel a
+      carving v 0,0 55,35 110,70 110,0 55,35 0,70
+      outline eye 10,10 15,10 15,15
+      outline next 16,10 25,10 25,15
+      carving w 0,0 9,0 9,9 6,9 6,0.5 3,0.5 3,9 12,4.5
+    """) fails Refused {
+    problems: [
+      "a: the cutter would leave no wood between eye and next, along 10,10 to 15,10",
+      "a: the carving v crosses itself, at 55,35",
+      "a: the carving w crosses itself, at 9,3.38",
+    ],
+  }
+}

@@ -1,7 +1,8 @@
 // Finds a shape's fine tips, whose two sides are so close that they meet or cross. Rounding to the
 // grid does that to the cusps of a finely drawn heart or ogee.
-import ./banks
+import ./banks { Vector }
 import ./geometry { Point, Polygon, Segment }
+import ./shadows { Stretch }
 
 // A fine tip's sides meet within this many steps of its end,
 const longest = 500
@@ -12,37 +13,41 @@ const widest = 2
 // A float that's this many steps over a distance may have been rounded from it.
 const rounding = 0.000_001
 
+// Where a tip's sides meet, and at what shares of the lengths of their two edges.
+data Meeting { point: Point, on_arriving: F64, on_leaving: F64 }
+
 // The sides last meet on these two edges, which are numbered by the corners that they leave. The
 // numbers may run past either end of the shape's list.
-data Tip { arriving: Int, leaving: Int, meeting: Point }
+data Tip { arriving: Int, leaving: Int, meeting: Meeting }
 
 fn edge(corners: Polygon, number: Int) -> Segment {
   geometry.edge(corners, number.floor_mod(corners.size))
 }
 
-// Returns a point of the grid beside a crossing. The sides are so close that the nearest could pull
-// the longer edge over a corner of the other side, so this is never on that side of it.
-fn beside_crossing(arriving: Segment, leaving: Segment) -> Point {
-  share = arriving.share_at_crossing(leaving)
-  place =
-    banks.offset(Point(0, 0), arriving.from) + banks.offset(arriving.from, arriving.to) * share
-  is_arriving_longer =
-    arriving.length() * share > leaving.length() * (1 - leaving.share_at_crossing(arriving))
-  (longer, other_end) = if is_arriving_longer {
-    (arriving, leaving.to)
-  } else {
-    (leaving, arriving.from)
-  }
+// Its point is on the grid, beside the crossing. The sides are so close that the nearest could pull
+// the longer edge over a corner of the other side, so it's never on that side of the edge.
+fn crossing_of(arriving: Segment, leaving: Segment) -> Meeting {
+  on_arriving = arriving.share_at_crossing(leaving)
+  on_leaving = leaving.share_at_crossing(arriving)
+  is_arriving_longer = arriving.length() * on_arriving > leaving.length() * (1 - on_leaving)
+  longer = if is_arriving_longer { arriving } else { leaving }
+  other_side = longer.side(if is_arriving_longer { leaving.to } else { arriving.from }).sign()
 
+  place = way_along(Point(0, 0), arriving, on_arriving)
   var around = List<Point>()
   for x in [place.x.floor(), place.x.ceil()] {
     for y in [place.y.floor(), place.y.ceil()] { around.push(Point(position(x), position(y))) }
   }
 
-  around
-      .filter(point => longer.side(point).sign() != longer.side(other_end).sign())
-      .min_by(point => (banks.offset(Point(0, 0), point) - place).length_squared())
+  around.retain(point => longer.side(point).sign() != other_side)
+  nearest = around.min_by(point => (banks.offset(Point(0, 0), point) - place).length_squared())
     else panic("the edge passes between those points")
+
+  Meeting { point: nearest, on_arriving, on_leaving }
+}
+
+fn way_along(origin: Point, segment: Segment, share: F64) -> Vector {
+  banks.offset(origin, segment.from) + banks.offset(segment.from, segment.to) * share
 }
 
 fn position(steps: F64) -> geometry.Position {
@@ -51,14 +56,21 @@ fn position(steps: F64) -> geometry.Position {
 
 // Returns where an edge from each side of a tip meet, if that's near enough to its end. Their far
 // ends are left to the next edges.
-fn meeting_of(end: Point, arriving: Segment, leaving: Segment) -> Point? {
-  if leaving.is_near(arriving.to, 0) { return arriving.to }
-  if arriving.is_near(leaving.from, 0) { return leaving.from }
-  if not arriving.crosses(leaving) { return none }
+fn meeting_of(end: Point, arriving: Segment, leaving: Segment) -> Meeting? {
+  for point in [arriving.to, leaving.from] {
+    if arriving.is_near(point, 0) and leaving.is_near(point, 0) {
+      return Meeting {
+        point,
+        on_arriving: F64(arriving.progress(point)) / F64(arriving.length_squared()),
+        on_leaving: F64(leaving.progress(point)) / F64(leaving.length_squared()),
+      }
+    }
+  }
 
-  way = banks.offset(end, arriving.from)
-    + banks.offset(arriving.from, arriving.to) * arriving.share_at_crossing(leaving)
-  if way.length() > F64(longest) + rounding { none } else { beside_crossing(arriving, leaving) }
+  if not arriving.crosses(leaving) { return none }
+  crossing = crossing_of(arriving, leaving)
+  distance = way_along(end, arriving, crossing.on_arriving).length()
+  if distance <= F64(longest) + rounding { crossing } else { none }
 }
 
 // Whether one side can go on past this corner, while the other stays on its edge.
@@ -112,10 +124,27 @@ pub fn shortened(corners: Polygon) -> Polygon {
       List.filled_by(tip.leaving - tip.arriving, at => (tip.leaving - at).floor_mod(corners.size))
     if in_tip.any(corner => is_moved[corner]) { continue }
     for corner in in_tip {
-      moved[corner] = tip.meeting
+      moved[corner] = tip.meeting.point
       is_moved[corner] = true
     }
   }
 
   Polygon.of(geometry.true_corners(moved)) else corners
+}
+
+// Returns the part of each edge that's in no fine tip, in shares of its length. It may be empty.
+pub fn stems(corners: Polygon) -> List<Stretch> {
+  var parts = List.filled(corners.size, Stretch { start: 0, end: 1 })
+  for tip in fine_tips(corners) {
+    for number in tip.arriving..=tip.leaving {
+      edit part = parts[number.floor_mod(corners.size)]
+      if number == tip.leaving {
+        part.start = max(part.start, tip.meeting.on_leaving)
+      } else {
+        part.end = min(part.end, if number == tip.arriving { tip.meeting.on_arriving } else { 0 })
+      }
+    }
+  }
+
+  parts
 }

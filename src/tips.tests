@@ -204,3 +204,22 @@ test "a carving is never shortened" {
   text = "panel p\noutline f 0,0 9,0 9,9\ncarving c {drawn.map(point => "{point}").join(" ")}"
   expect design.read(text)[0].carvings[0].corners == drawn[..]
 }
+
+fn carving_problems(points: Str) -> List<Text> {
+  problems_of(design.read("panel p\noutline f 50,50 90,50 90,90\ncarving c {points}")[0])
+}
+
+test "a carving's tip may only cross where it's fine" {
+  drawn = "10,10 20,20 TIP 20,20.02 10,30"
+  expect carving_problems(drawn.replace("TIP", "22,20.02 26,20.01 22,20")) == []
+  expect carving_problems(drawn.replace("TIP", "22,20.02 26.01,20.01 22,20"))
+    == ["p: the carving c crosses itself, at 21,20.01"]
+  expect carving_problems(drawn.replace("TIP", "24,20.04 24,20"))
+    == ["p: the carving c crosses itself, at 21.33,20.01"]
+}
+
+test "an edge that runs on into a fine tip may only be crossed within that tip" {
+  drawn = "10,20 24,20 20,20 20,30 30,30 30,10 X,10 X,21 20,25 10,25"
+  expect carving_problems(drawn.replace("X", "22")) == []
+  expect carving_problems(drawn.replace("X", "18")) == ["p: the carving c crosses itself, at 18,20"]
+}
