@@ -932,3 +932,40 @@ test "crossed carvings are reported along with strips and necks, and before any 
     ],
   }
 }
+
+test "two bridges on an arch's base go to its ends" {
+  listing = listing_of("""
+    panel one
+    outline arch 10,10 42,10 42,22 42.5,34 41,46 37,57 26,65 15,57 11,46 9.5,34 10,22
+    panel two
+    outline arch 10,10 42,10 42,22 41,34 37,44 32,51 26,56 20,51 15,44 11,34 10,22
+    """)
+
+  expect listing == """
+    one.cut
+      1. arch, raised from 14.05,10 to 20.05,10; 31.95,10 to 37.95,10
+    two.cut
+      1. arch, raised from 14.05,10 to 20.05,10; 31.95,10 to 37.95,10
+
+    """
+}
+
+test "bridges use all of a gap in the carving" {
+  listing = listing_of("""
+    panel two
+    outline f 10,10 210,10 210,110 10,110
+    carving v 0,0 0,120 220,120 220,0 152,0 152,30 72,30 72,0
+    panel three
+    bridges 3
+    outline f 10,10 210,10 210,110 10,110
+    carving v 0,0 0,120 220,120 220,0 152,0 152,30 72,30 72,0
+    """)
+
+  expect listing == """
+    two.cut
+      1. f, raised from 78.51,10 to 84.51,10; 139.49,10 to 145.49,10
+    three.cut
+      1. f, raised from 78.51,10 to 84.51,10; 109,10 to 115,10; 139.49,10 to 145.49,10
+
+    """
+}
