@@ -17,8 +17,9 @@
 11. Clearing leaves no loose waste, and no wood that the cutter had room to take.
 12. Every piercing is cleared before any outline that surrounds it is cut.
 13. `order` changes only the order. Each outline and piercing is cut once, along the same path and with the same bridges, and the same panels are refused, with the same messages.
-14. A panel without `order nearest` gets the same listing and bytes as it did before there was that setting.
+14. A panel without `order nearest` has its shapes cut in the same order as before there was that setting.
 15. A panel whose carving crosses itself, other than in a fine tip, gets no file.
+16. A piece is never refused as a bunch when its bridges have room not to be one.
 
 ## Other rules
 - The machine's file format is the one in legacy/cutfile.h, in steps of 0.01 mm.
@@ -32,9 +33,10 @@
 - A strip or a neck that's refused only for `least-wood` is reported as "too little wood". Each outline, or pair of them, gets one message, and a place with no wood comes before one with too little.
 - A carving that crosses itself gets one message, for the first crossing from its first corner. That's reported along with strips and necks, after the panel's other messages. A fine tip may cross any other part of its carving too.
 - `bridge-width` may be less than `least-wood`.
-- Bridges are spread so that the closest two are as far apart along the outline as their possible places allow. Two on one edge have at least the cutter's width of cut between them.
-- A bunch is judged on the raised stretches that the spreading chooses, from the start of the first to the end of the last, along the outline and across its starting point too. Exactly a tenth is refused, as "too close together". It's reported along with the outlines that lack room, in the design's order, and an outline that lacks room is only reported for that.
-- Room for a bridge is judged with a few hundredths of a millimetre to spare, so an exact fit may be refused.
+- Two bridges on one edge have at least the cutter's width of cut between them.
+- A lone bridge goes where it has the most room to either side, of the places that a row of bridges would take, and keeps 0.01 mm further from cuts and carving than it has to, if it can. Several are spread from about that place, or from as soon after it as is best.
+- A bunch is measured on the raised stretches, from the start of the first to the end of the last, along the outline and across its starting point too. Exactly a tenth is refused, as "too close together". It's reported along with the outlines that lack room, in the design's order, and an outline that lacks room is only reported for that.
+- On a level or upright edge, a raised stretch can reach the last hundredth that the rules allow. On a slope, it and the cut between two are 0.02 mm longer, and it has to be clear both on the drawn edge and with its ends at the nearest hundredths, so an exact fit may be refused there.
 - A piercing is cleared in rows, half of `cutter` apart, which stop about a tenth of `cutter` short of its rim, and then round that rim. The cutter stays lowered from one pass to the next if that's no further than its own width and the way is clear.
 - "Too narrow" counts the `allowance`. A piercing is always accepted if the cutter fits with that and 0.06 mm to spare all round, and never with under 0.01 mm.
 - A strip beside a piercing is reported as "no wood" if 0.04 mm or less would be left, as one between outlines is. Half of an odd `cutter` isn't rounded there.

@@ -39,7 +39,7 @@ The *safe distance* is `cutter` + `least-wood` + 0.04 mm. The 0.04 mm is there b
 
 For each bridge the cutter is raised over `bridge-width + cutter`, since it takes half of its width from each end. That stretch lies on one edge, more than the safe distance from corners and other cuts, which with the defaults needs an edge of about 14.1 mm. A bridge is as wide as the cutter, so the stretch is also more than `clearance` and half of `cutter` from carving, which is 6.5 mm with the defaults.
 
-Bridges in a bunch act as a hinge. So where a panel asks for two or more, it's refused if those of an outline would all fit within a tenth of that outline's length. That's judged on the bridges as they're spread, so another number of bridges may be accepted.
+Bridges in a bunch act as a hinge. So where a panel asks for two or more, an outline's closest two are as far apart along it as there's room for, to within 0.1 mm. The panel is refused if, however they were placed, an outline's bridges would all fit within a tenth of its length.
 
 ### The order of cuts
 Whatever is inside an outline is always cut before it. With `order drawn`, the most deeply nested shapes go first, and those at one depth go in the design's order.

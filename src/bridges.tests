@@ -16,7 +16,7 @@ test "bridges are spread round the outline" {
 
 test "bridges keep to the edges that have no carving" {
   expect gaps("{square}\ncarving c 0,0 40,0 40,40 20,40 20,10 0,10")
-    == ["11.77,30 to 5.77,30", "0,24.23 to 0,18.23"]
+    == ["13.49,30 to 7.49,30", "0,22.51 to 0,16.51"]
 }
 
 test "a piece takes as many bridges as fit, and no more" {
@@ -79,23 +79,48 @@ test "packing fits as many as trying each step does" (
   for later in 1..starts.size { expect starts[later] - starts[later - 1] >= length + spacing }
 }
 
-test "no three slots are further apart than the three that are chosen" (steps: [Step; 8]) {
-  bridge = Bridge { corner: 0, gap: Segment { from: Point(0, 0), to: Point(1, 0) } }
-  slots = List.filled_by(8, at => Slot { bridge, around: steps[..at].sum(), margin: steps[at] })
+// Each lane is given by its first and last starts.
+fn ring_of(lanes: [(Int, Int)], perimeter: Int, margins: [Int]) -> Ring {
+  edge = Edge { shape: 0, corner: 0, segment: Segment { from: Point(0, 0), to: Point(1, 0) } }
+  Ring {
+    lanes: lanes.map(((first, last)) => Lane { edge, origin: 0, first, last, length: 1, pitch: 1 }),
+    slots: List.filled_by(lanes.size, at => Slot { start: lanes[at].0, margin: margins[at] }),
+    perimeter,
+  }
+}
+
+test "no three starts are further apart than the three that are chosen" (
+  steps: [Step; 8],
+  widths: [Step; 8],
+) {
+  lanes =
+    List.filled_by(8, at => (steps[..at].sum(), steps[..at].sum() + widths[at] % steps[at] / 2))
   perimeter = steps.sum()
-  [a, b, c] = spread(slots, perimeter, 3) else panic("expected three slots")
-  for k in 0..8 {
-    for j in 0..k {
-      for i in 0..j {
-        expect closest(slots, perimeter, i, j, k) <= closest(slots, perimeter, a, b, c)
+  free = List.filled_by(perimeter, at => at).filter(at => lanes.any(lane => lane.0 <= at <= lane.1))
+  [a, b, c] = ring_of(lanes, perimeter, steps.map(step => Int(step))).spread(3)
+    else panic("expected three starts")
+  expect [a, b, c].all(start => free.has(start % perimeter))
+  for k, third in free {
+    for j, second in free[..k] {
+      for first in free[..j] {
+        expect closest(perimeter, first, second, third) <= closest(perimeter, a, b, c)
       }
     }
   }
 }
 
-fn closest(slots: [Slot], perimeter: Int, a: Size, b: Size, c: Size) -> Int {
-  (first, second, third) = (slots[a].around, slots[b].around, slots[c].around)
+fn closest(perimeter: Int, first: Int, second: Int, third: Int) -> Int {
   min(min(second - first, third - second), perimeter + first - third)
+}
+
+test "a bunch's ends go out to whatever room there is, and keep apart" {
+  lanes = [(0, 0), (10, 10), (20, 20)]
+  bunch = each([0, 10, 20], [10, 20, 1000])
+  expect ring_of(lanes + [(200, 300)], 1000, [0; 4]).stretched(bunch) == [1000, 1010, 1300]
+  expect ring_of(lanes + [(700, 800)], 1000, [0; 4]).stretched(bunch) == [700, 1010, 1020]
+  expect ring_of(lanes + [(30, 60), (950, 960)], 1000, [0; 5]).stretched(bunch) == [950, 1010, 1060]
+  expect ring_of(lanes + [(490, 500), (520, 530)], 1000, [0; 5]).stretched([10, 20, 1000])
+    == [520, 1010, 1020]
 }
 
 test "the route is raised over each bridge, and ends at the first corner" {
@@ -103,4 +128,30 @@ test "the route is raised over each bridge, and ends at the first corner" {
   expect route([Point(0, 0), Point(9, 0), Point(9, 9)], [Bridge { corner: 1, gap }])
       .map(stroke => (stroke.to.x, stroke.to.y, stroke.is_cutting))
     == [(9, 0, true), (9, 3, true), (9, 6, false), (9, 9, true), (0, 0, true)]
+}
+
+test "where the closest two bridges can't move, another does, so that they aren't a bunch" {
+  drawn = """
+    bridges 3
+    outline f 10,10 510,10 510,510 10,510
+    carving c 5,5 50,5 50,30 69.02,30 69.02,5 80,5 80,30 99.02,30 99.02,5
+      232,5 232,30 END,30 END,5 515,5 515,515 5,515
+    """
+
+  expect gaps(drawn.replace("END", "263.03"))
+    == ["56.51,10 to 62.51,10", "86.51,10 to 92.51,10", "250.52,10 to 256.52,10"]
+  expect gaps(drawn.replace("END", "263.02")) fails Hinge {}
+}
+
+test "on a level edge, a bridge reaches the last hundredth, even beside a slant" {
+  // The corners are at 30 degrees, so the safe distance is 8.08 mm along the base.
+  expect gaps("outline a 10,10 45,10 36.34,15 27.5,16 18.66,15")
+    == ["18.08,10 to 24.08,10", "30.92,10 to 36.92,10"]
+}
+
+test "a lone bridge is in the middle of the room that has a step to spare, if there's any" {
+  drawn = "bridges 1\noutline a 10,10 END,10 END,15 18.66,15"
+  expect gaps(drawn.replace("END", "30")) == ["19.02,10 to 25.02,10"]
+  expect gaps(drawn.replace("END", "28.13")) == ["18.08,10 to 24.08,10"]
+  expect gaps(drawn.replace("END", "28.12")) fails NoRoom { room_for: 0 }
 }

@@ -49,6 +49,13 @@ pub fn Segment.point_part_way(self, share: F64) -> Point {
   Point(position_between(@from.x, @to.x, share), position_between(@from.y, @to.y, share))
 }
 
+// Returns the part that starts this many steps along the segment, with its ends on the grid.
+pub fn Segment.part(self, start: Int, length: Int) -> Segment {
+  Segment { from: @point_at(start), to: @point_at(start + length) }
+}
+
+pub fn Segment.is_sloping(self) -> Bool { @from.x != @to.x and @from.y != @to.y }
+
 fn position_between(from: Position, to: Position, share: F64) -> Position {
   (F64(from) + F64(to - from) * share).round().to_int(0, max_position)
     else panic("the point is on the segment")

@@ -334,13 +334,13 @@ fn carved_frame(second_gap: Int) -> Text {
 }
 
 test "bridges may not all fit within a tenth of their outline" {
-  expect prepare_text(carved_frame(each(329, 333))) fails Refused {
+  expect prepare_text(carved_frame(each(329, 330))) fails Refused {
     problems: ["a: the bridges of f would be too close together"],
   }
 
-  expect prepare_text(carved_frame(334)).size == 1
+  expect prepare_text(carved_frame(331)).size == 1
   expect prepare_text(carved_frame(339))[0].listing
-    == "a.cut\n  1. f, raised from 147,10 to 153,10; 347,10 to 353,10\n"
+    == "a.cut\n  1. f, raised from 145.51,10 to 151.51,10; 348.49,10 to 354.49,10\n"
 }
 
 // A round piece in 120 sectors of 15.7 mm. Only those that are flat have room, for one bridge each.

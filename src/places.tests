@@ -100,7 +100,7 @@ fn wheel(edit rng: random.Rng) -> List<Point> {
   var corners = List<Point>()
   for at, is_kept in is_corner {
     angle = tau * F64(at) / 120
-    [x, y] = [angle.cos(), angle.sin()].map(share => (600 + 500 * share).to_int_clamped(0, 1200))
+    [x, y] = [angle.cos(), angle.sin()].map(share => (400 + 300 * share).to_int_clamped(0, 800))
       else panic("expected two")
 
     if is_kept { corners.push(Point(x, y)) }

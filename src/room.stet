@@ -3,7 +3,7 @@
 import ./bounds { Bounds, Tree }
 import ./design { Panel }
 import ./edges { Edge, Edges }
-import ./geometry { Point, Segment }
+import ./geometry { Point, Reach, Segment }
 import ./inside
 import ./shadows
 
@@ -47,38 +47,85 @@ pub fn Board.is_carved(self, point: Point) -> Bool {
 // Part of an edge, in steps from the edge's start.
 pub data Span { start: Int, end: Int }
 
-fn shadow(edge: Segment, obstacle: Segment, reach: F64) -> Span? {
-  shaded = try shadows.on_line(edge, 0, obstacle, reach)
+// An edge of an outline or a carving, which the raised cutter has to be further than `reach` from.
+data Obstacle { segment: Segment, reach: Reach }
+
+fn Obstacle.shadow(self, edge: Segment, spare: F64) -> Span? {
+  shaded = try shadows.on_line(edge, 0, @segment, F64(@reach) + spare)
   Span { start: whole(shaded.start.floor()), end: whole(shaded.end.ceil()) }
 }
 
-fn whole(steps: F64) -> Int { steps.to_int() else panic("distances on a panel are finite") }
+pub fn whole(steps: F64) -> Int { steps.to_int() else panic("distances on a panel are finite") }
 
 // Rounding a point to the grid moves it less than this many steps.
 const slack = 1
 
-fn Board.shadows(self, edge: Edge) -> List<Span> {
-  from_cuts = @panel.settings.safe_distance() + slack
-  from_carving = @panel.settings.carving_distance() + slack
-  other_cuts = @cuts.near(edge.segment, from_cuts)
+// A float that's this many steps over a distance may have been rounded from it.
+const rounding = 0.000_001
+
+fn Board.obstacles(self, edge: Edge) -> List<Obstacle> {
+  from_cuts = @panel.settings.safe_distance()
+  from_carving = @panel.settings.carving_distance()
+  other_cuts = @cuts.near(edge.segment, from_cuts + slack)
     .filter(other => other != edge and not @panel.cuts[other.shape].is_piercing)
-  carvings = @carving_edges.near(edge.segment, from_carving)
-  other_cuts.filter_map(other => shadow(edge.segment, other.segment, F64(from_cuts)))
-    + carvings.filter_map(other => shadow(edge.segment, other.segment, F64(from_carving)))
+  carvings = @carving_edges.near(edge.segment, from_carving + slack)
+  other_cuts.map(other => Obstacle { segment: other.segment, reach: from_cuts })
+    + carvings.map(other => Obstacle { segment: other.segment, reach: from_carving })
 }
 
-// Returns the parts of an edge where the cutter may be raised, in order.
-pub fn Board.free_spans(self, edge: Edge) -> List<Span> {
+fn Board.unshaded(self, edge: Segment, obstacles: [Obstacle], spare: F64) -> List<Span> {
   // The neighbouring edges shade both ends, so every free span lies between two shadows.
   var spans = List<Span>(), shaded_to = 0
-  for shaded in @shadows(edge).sorted_by(span => span.start) {
+  for shaded in obstacles
+      .filter_map(other => other.shadow(edge, spare))
+      .sorted_by(span => span.start) {
     is_free = shaded_to < shaded.start
-      and F64(shaded.start) < edge.segment.length()
-      and not @is_carved(edge.segment.point_at(shaded_to))
+      and F64(shaded.start) < edge.length()
+      and not @is_carved(edge.point_at(shaded_to))
 
     if is_free { spans.push(Span { start: shaded_to, end: shaded.start }) }
     shaded_to = max(shaded_to, shaded.end)
   }
 
   spans
+}
+
+// Returns the parts of an edge where the cutter may be raised with a step to spare, in order.
+pub fn Board.roomy_spans(self, edge: Edge) -> List<Span> {
+  @unshaded(edge.segment, @obstacles(edge), F64(slack))
+}
+
+// Returns all the parts of an edge where the cutter may be raised for `length`, in order. Two may
+// overlap, by less than that.
+pub fn Board.free_spans(self, edge: Edge, length: Int) -> List<Span> {
+  obstacles = @obstacles(edge)
+  spans = @unshaded(edge.segment, obstacles, rounding)
+  if not edge.segment.is_sloping() { return spans }
+
+  // Putting a gap's ends on the grid can bring it too near, so each that's in doubt is tried. One
+  // step would be a lot to spare, since an obstacle that's nearly parallel takes many to gain it.
+  doubts = obstacles.filter_map(other => (other, try other.shadow(edge.segment, F64(slack))))
+  spans.flat_map(span => {
+    var too_near = List<Int>()
+    for (other, doubt) in doubts {
+      for start in max(span.start, doubt.start - length)..=min(span.end - length, doubt.end) {
+        if edge.segment.part(start, length).comes_within(other.segment, other.reach) {
+          too_near.push(start)
+        }
+      }
+    }
+
+    span.without(too_near, length)
+  })
+}
+
+// Splits the span, so that no gap of this length in it can begin at any of these starts.
+fn Span.without(self, starts: [Int], length: Int) -> List<Span> {
+  var parts = List<Span>(), first = @start
+  for start in starts.sorted() + [@end - length + 1] {
+    if first < start { parts.push(Span { start: first, end: start - 1 + length }) }
+    first = start + 1
+  }
+
+  parts
 }

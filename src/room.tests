@@ -1,9 +1,9 @@
 import ./design { Settings, Shape }
 
-// The free spans of a square's first edge, which runs from 0,20 to 100,20.
+// The roomy spans of a square's first edge, which runs from 0,20 to 100,20.
 fn spans_beside(others: Str) -> List<(Int, Int)> {
   board = Board(design.read("panel p\noutline a 0,20 100,20 100,120 0,120\n{others}")[0])
-  board.free_spans(board.cuts.all[0]).map(span => (span.start, span.end))
+  board.roomy_spans(board.cuts.all[0]).map(span => (span.start, span.end))
 }
 
 test "a bare edge is free, apart from its corners" { expect spans_beside("") == [(405, 9595)] }
@@ -21,7 +21,7 @@ test "an edge that's deep inside carving has no room" {
 
 type Small = Int where 0 <= it <= 150
 
-test "the free spans agree with a look at each step" (
+test "the roomy spans agree with a look at each step" (
   xs: [Small; 6],
   ys: [Small; 6],
   reach: Small,
@@ -38,7 +38,7 @@ test "the free spans agree with a look at each step" (
   })
 
   edge = board.cuts.all[0]
-  spans = board.free_spans(edge)
+  spans = board.roomy_spans(edge)
   for distance in 0..=whole(edge.segment.length().floor()) {
     point = edge.segment.point_at(distance)
 
@@ -51,5 +51,30 @@ test "the free spans agree with a look at each step" (
       and [1, 2].all(at => not geometry.edge(outline, at).is_near(point, 9 + margin))
 
     expect is_free == is_clear
+  }
+}
+
+test "a gap is clear wherever it starts in a free span, though its ends are rounded" (
+  run: Small,
+  rise: Small,
+  tilt: Small,
+) {
+  // The carving runs nearly along the first edge, at about the least distance.
+  far = Point(300 + run, 100 + rise)
+  carving = [Point(100, 92), Point(far.x, far.y - 7 - tilt % 6), Point(far.x, 0)]
+  board = Board(Panel {
+    name: "p",
+    settings: Settings { cutter: 3, clearance: 6, least_wood: 2 },
+    cuts: [Shape { name: "a", corners: [Point(100, 100), far, Point(100, 400)] }],
+    carvings: [Shape { name: "c", corners: carving }],
+  })
+
+  edge = board.cuts.all[0]
+  for span in board.free_spans(edge, 10) {
+    for start in span.start..=span.end - 10 {
+      gap = edge.segment.part(start, 10)
+      expect not geometry.edge(carving, 0).comes_within(gap, 8)
+      expect board.cuts.near(gap, 9) == [edge]
+    }
   }
 }
