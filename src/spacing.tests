@@ -301,3 +301,55 @@ test "random piercings come both with thin stalks and without" {
     <= List.filled_by(100, seed => judges_stalks_rightly(seed)).count(has_one => has_one)
     <= 80
 }
+
+// Compares every edge of each shape with every edge of each later one, in floats.
+fn strips_by_hand(panel: Panel) -> List<Clash> {
+  var found = List<Clash>()
+  for first, one in panel.cuts {
+    for second in first + 1..panel.cuts.size {
+      other = panel.cuts[second]
+      taken = F64(panel.settings.cutter * [one, other].count(shape => not shape.is_piercing)) / 2
+      for wood_left in [0, 4, panel.settings.least_wood + 4] {
+        reach = taken + F64(wood_left) + 0.000_001
+        along = wood.edges_of(one.corners).first_where(a => wood.edges_of(other.corners).any(b => {
+          a.crosses(b)
+            or [(a, b.from), (a, b.to), (b, a.from), (b, a.to)].any(
+              ((side, end)) => wood.distance(side, F64(end.x), F64(end.y)) <= reach
+            )
+        })) else continue
+
+        found.push(
+          if wood_left <= 4 {
+            :too_close(first, second, along)
+          } else {
+            :thin_strip(first, second, along)
+          }
+        )
+        break
+      }
+    }
+  }
+
+  found
+}
+
+test "strips are those that a look at every two edges finds, however large the settings" (
+  seed: u32,
+) {
+  var rng = random.new(seed)
+  cuts = List.filled_by(6, _ => {
+    (x, y, size) = (rng.below(300), rng.below(300), [20, 50, 400][rng.below(3)])
+    corners = wood.tangle(edit rng, 0, size).map(at => Point(at.x + x, at.y + y))
+    Shape { name: "a", corners, is_piercing: rng.chance(0.5) }
+  })
+
+  settings = Settings {
+    cutter: 1 + rng.below([9, 300][rng.below(2)]),
+    least_wood: 1 + rng.below([9, 300][rng.below(2)]),
+  }
+
+  panel = Panel { name: "p", settings, cuts }
+  expect clashes(panel, Edges(cuts))
+      .filter(clash => clash is :too_close(_, _, _) | :thin_strip(_, _, _))
+    == strips_by_hand(panel)
+}
