@@ -53,6 +53,13 @@ spec fn covers(outer: Bounds, inner: Bounds) -> Bool {
     and inner.top <= outer.top
 }
 
+pub spec fn are_within(one: Bounds, other: Bounds, margin: Int) -> Bool {
+  one.left - margin <= other.right
+    and other.left <= one.right + margin
+    and one.bottom - margin <= other.top
+    and other.bottom <= one.top + margin
+}
+
 const leaf_size = 8
 
 data Entry { id: Size, bounds: Bounds }
@@ -108,6 +115,38 @@ fn Node.search(self, area: Bounds, edit found: List<Size>) {
   }
 }
 
+fn Node.has_entry_in(self, area: Bounds) -> Bool {
+  claim every entry: Entry {
+    if holds(self, entry) and entry.bounds.meets(area) { result }
+  }
+
+  @entries.any(entry => entry.bounds.meets(area))
+    or @children.any(child => child.bounds.meets(area) and child.has_entry_in(area))
+}
+
+fn Node.search_near(self, other: Node, margin: Int, edit found: List<Size>) {
+  claim every id in old found { found.has(id) }
+  claim every entry: Entry {
+    every near: Entry {
+      if holds(self, entry)
+          and holds(other, near)
+          and are_within(entry.bounds, near.bounds, margin) {
+        found.has(entry.id)
+      }
+    }
+  }
+
+  for entry in @entries {
+    if other.has_entry_in(entry.bounds.grown(margin)) { found.push(entry.id) }
+  }
+
+  for child in @children {
+    if other.has_entry_in(child.bounds.grown(margin)) {
+      child.search_near(other, margin, edit found)
+    }
+  }
+}
+
 pub type Tree { pub readonly items: List<Bounds>, root: Node }
   claim every id, bounds in @items { holds(@root, Entry { id, bounds }) }
 
@@ -128,4 +167,16 @@ pub fn Tree.search(self, area: Bounds) -> List<Size> {
   var found = List<Size>()
   @root.search(area, edit found)
   found
+}
+
+// Returns the positions of the items that are within a margin of any in the other tree, in order.
+pub fn Tree.search_near(self, other: Tree, margin: Int) -> List<Size> {
+  // No item is missed.
+  claim every id, bounds in @items {
+    if any near in other.items { are_within(bounds, near, margin) } { result.has(id) }
+  }
+
+  var found = List<Size>()
+  @root.search_near(other.root, margin, edit found)
+  found.sorted()
 }

@@ -66,3 +66,24 @@ pub fn Edges.near(self, segment: Segment, reach: Reach) -> List<Edge> {
     .filter(id => @all[id].segment.comes_within(segment, reach))
     .map(id => @all[id])
 }
+
+// Returns, in order, the edges that may come within `reach` of any of the others.
+pub fn Edges.facing(self, others: Edges, reach: Reach) -> List<Edge> {
+  claim every edge in @all {
+    every other in others.all {
+      if distance.are_near(other.segment, edge.segment, reach) { result.has(edge) }
+    }
+  }
+
+  prove every id, edge in @all {
+    every at, other in others.all {
+      if distance.are_near(other.segment, edge.segment, reach) {
+        bounds.are_within(@tree.items[id], others.tree.items[at], reach)
+      }
+    }
+  } by {
+    distance.near_ones_overlap(other.segment, edge.segment, reach)
+  }
+
+  @tree.search_near(others.tree, reach).map(id => @all[id])
+}

@@ -177,7 +177,7 @@ fn prepare_panel(panel: Panel) -> MachineFile {
   prove every tracks: List<legacy.Track> {
     if rules.is_right(panel, order, tracks) { rules.leaves_wood_between(panel, order, tracks) }
   } by {
-    spacing.tracks_are_apart(panel, board.cuts.all, order, tracks)
+    spacing.tracks_are_apart(panel, order, tracks)
   }
 
   name = "{panel.name}.cut"

@@ -2,10 +2,10 @@
 // closes round a bay. The cutter would part the wood there, and one part might have no bridge.
 // A thin stalk in a piercing is found as the neck that a cutter would make if it were that thin.
 import vectors { vec2 }
-import ./banks { Bank, Hand }
+import ./banks { Bank, Hand, Vector }
 import ./design { Shape }
 import ./edges { Edge, Edges }
-import ./geometry { Point, Segment }
+import ./geometry { Point, Reach, Segment }
 
 // An outline's corners and edges are numbered together, in the order that the cutter meets them.
 fn place_of_corner(corner: Size) -> Int { 2 * corner }
@@ -15,10 +15,21 @@ fn previous(corners: [Point], corner: Size) -> Size { (corner + corners.size - 1
 
 // A line from a corner to the place that faces it, where the outline is at its narrowest and the
 // cutter takes all the wood. Any way from one piece of wood to another on that hand crosses one.
-pub type Pinch { corner: Size, facing: Int, hand: Hand }
+// The line starts at `point`, and runs along `way`.
+pub type Pinch { corner: Size, facing: Int, hand: Hand, point: Point, way: Vector }
 
 // A float that's this many steps short of a distance may have been rounded from it.
 const rounding = 0.000_001
+
+// Whether an edge enters the circle that the line spans. If so, this isn't the narrowest place.
+pub fn Pinch.is_entered_by(self, edge: Segment) -> Bool {
+  banks.way_to(edge, @point, @way / 2).length() < @way.length() / 2 - rounding
+}
+
+// All of that circle is within this distance of the corner.
+pub fn Pinch.reach(self) -> Reach {
+  @way.length().ceil().to_int(0, 2 * geometry.max_position) else panic("it's on the board")
+}
 
 // Whether neither of a corner's edges heads towards the part of `facing` that's closest to it. This
 // is exact, since it settles which hand a pinch is on.
@@ -33,8 +44,8 @@ fn points_at(arriving: Segment, leaving: Segment, facing: Segment) -> Bool {
   })
 }
 
-// Returns the pinches at the corner that an edge leaves. `near` has the edges within the cutter's
-// width of that edge.
+// Returns the pinches at the corner that an edge leaves. `near` has the shape's edges within the
+// cutter's width of that edge.
 pub fn pinches_at(corners: [Point], edge: Edge, near: [Edge], cutter: Int) -> List<Pinch> {
   point = edge.segment.from
   arriving = geometry.edge_before(corners, edge.corner)
@@ -43,22 +54,14 @@ pub fn pinches_at(corners: [Point], edge: Edge, near: [Edge], cutter: Int) -> Li
     progress = facing.progress(point)
 
     // An edge's far end is left to the next edge, which starts there.
-    if other.shape != edge.shape
-        or other.corner == edge.corner
+    if other.corner == edge.corner
         or progress >= facing.length_squared()
         or not points_at(arriving, edge.segment, facing)
         or not facing.is_near(point, cutter) {
       return none
     }
 
-    // It's the narrowest place only if no edge enters the circle that the line spans.
-    middle = banks.way_to(facing, point, vec2(0.0, 0.0)) / 2
-    radius = middle.length() - rounding
-    if near.any(third => banks.way_to(third.segment, point, middle).length() < radius) {
-      return none
-    }
-
-    Pinch {
+    pinch = Pinch {
       corner: edge.corner,
       facing: if progress <= 0 {
         place_of_corner(other.corner)
@@ -66,24 +69,21 @@ pub fn pinches_at(corners: [Point], edge: Edge, near: [Edge], cutter: Int) -> Li
         place_of_edge(other.corner)
       },
       hand: banks.outer_hand(arriving, edge.segment),
+      point,
+      way: banks.way_to(facing, point, vec2(0.0, 0.0)),
     }
+
+    if near.any(third => pinch.is_entered_by(third.segment)) { none } else { pinch }
   })
 }
 
 // Returns the places that have wood on this hand, in order.
-fn places_with_wood(
-  corners: [Point],
-  outline: Size,
-  cuts: Edges,
-  hand: Hand,
-  cutter: Int,
-) -> List<Int> {
+fn places_with_wood(corners: [Point], border: Edges, hand: Hand, cutter: Int) -> List<Int> {
   var places = List<Int>()
   for corner in 0..corners.size {
     before = previous(corners, corner)
     (arriving, leaving) = (geometry.edge(corners, before), geometry.edge(corners, corner))
-    near = cuts.near(leaving, cutter + 1)
-      .filter(other => other.shape == outline and other.corner != corner)
+    near = border.near(leaving, cutter + 1).filter(other => other.corner != corner)
     if banks.outer_hand(arriving, leaving) == hand {
       others = near.filter(other => other.corner != before).map(other => other.segment)
       if Bank.round(arriving, leaving, cutter).has_wood(others) {
@@ -107,15 +107,16 @@ fn Pinch.parts(self, wood: [Int]) -> Bool {
   next < high and (wood[0] < low or high < wood[wood.size - 1])
 }
 
-// Returns the corner of a pinch that has wood on both sides. The outline may not touch itself.
-pub fn find(shape: Shape, outline: Size, pinches: [Pinch], cuts: Edges, cutter: Int) -> Point? {
+// Returns the corner of a pinch that has wood on both sides. `border` has the shape's own edges,
+// which may not touch each other.
+pub fn find(shape: Shape, pinches: [Pinch], border: Edges, cutter: Int) -> Point? {
   corners = shape.corners
   for hand in Hand.all {
     // A piercing only has wood outside it.
     if shape.is_piercing and hand != banks.outside_hand(corners) { continue }
     on_hand = pinches.filter(pinch => pinch.hand == hand)
     if on_hand.is_empty() { continue }
-    wood = places_with_wood(corners, outline, cuts, hand, cutter)
+    wood = places_with_wood(corners, border, hand, cutter)
     if on_hand.first_where(pinch => pinch.parts(wood)) is some(neck) { return corners[neck.corner] }
   }
 

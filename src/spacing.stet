@@ -5,6 +5,7 @@ part spacing_proofs
 
 import vectors { vec2 }
 import ./banks
+import ./bounds { Bounds, Tree }
 import ./design { Panel }
 import ./distance
 import ./edges { Edge, Edges, edge_of }
@@ -44,139 +45,111 @@ fn are_within(one: Segment, other: Segment, twice: Int) -> Bool {
     )
 }
 
-// Returns the edges that leave no more than this much wood beside one.
-fn crowding(panel: Panel, cuts: Edges, edge: Edge, wood: Reach) -> List<Edge> {
-  claim every other in cuts.all {
-    if is_crowding(panel, edge, other, wood) { result.has(other) }
+// Returns the first edge of one shape that's no further than half of `twice` from the other shape.
+fn first_within(one: Edges, other: Edges, twice: Int) -> Segment? {
+  claim if result is none {
+    every edge in one.all {
+      every near in other.all { not distance.are_near(near.segment, edge.segment, twice / 2) }
+    }
   }
 
-  // No edge reaches further than an outline's, so those that are found for two outlines all count.
-  is_piercing = panel.cuts[edge.shape].is_piercing
-  cutter = panel.settings.cutter
-  var near = cuts.near(edge.segment, wood + if is_piercing { cutter.ceil_div(2) } else { cutter })
-  near.retain(other => {
-    not (is_piercing or panel.cuts[other.shape].is_piercing)
-      or are_within(
-        other.segment,
-        edge.segment,
-        twice_distance(panel, edge.shape, other.shape, wood),
-      )
-  })
-
-  near
+  reach = twice.ceil_div(2)
+  one.facing(other, reach)
+    .first_where(
+      edge => other.near(edge.segment, reach)
+        .any(near => are_within(near.segment, edge.segment, twice))
+    )?.segment
 }
 
-// Judges two edges that crowd each other.
-fn clash_between(panel: Panel, earlier: Edge, later: Edge) -> Clash? {
-  if earlier.shape != later.shape {
-    return :too_close(earlier.shape, later.shape, earlier.segment)
+// `borders` has each shape's own edges.
+fn clash_between(panel: Panel, borders: [Edges], first: Size, second: Size) -> Clash? {
+  (one, other) = (borders[first], borders[second])
+  safe = twice_distance(panel, first, second, panel.settings.safe_wood())
+  thin = try first_within(one, other, safe)
+
+  // The cutter may stray, but it may not.
+  for wood in [0, design.straying] {
+    if first_within(one, other, twice_distance(panel, first, second, wood)) is some(along) {
+      return :too_close(first, second, along)
+    }
   }
 
-  if not are_neighbours(earlier, later, panel.cuts[earlier.shape].corners.size)
-      and earlier.segment.comes_within(later.segment, 0) {
-    return :touches_itself(earlier.shape, earlier.segment)
-  }
-
-  none
+  :thin_strip(first, second, thin)
 }
 
-pub spec fn is_crowding(panel: Panel, edge: Edge, other: Edge, wood: Int) -> Bool {
-  edge.shape < panel.cuts.size
-    and other.shape < panel.cuts.size
-    and distance.are_near(
-      other.segment,
-      edge.segment,
-      wood + rules.taken_between(panel, edge.shape, other.shape),
-    )
-}
-
-// More than this much wood is left between this edge and those of all later shapes.
-pub spec fn is_apart(panel: Panel, all: [Edge], edge: Edge, wood: Int) -> Bool {
-  every other in all {
-    if other.shape > edge.shape { not is_crowding(panel, edge, other, wood) }
-  }
+// Returns the first edge that touches a later one, other than its neighbours.
+fn first_touch(border: Edges) -> Segment? {
+  border.all.first_where(edge => {
+    border.near(edge.segment, 0)
+      .any(other => other.corner > edge.corner and not are_neighbours(edge, other, border.all.size))
+  })?.segment
 }
 
 pub spec fn has_found_no_neck() -> Bool {
   every necks.find returned neck { neck is none }
 }
 
-// Returns a clash for each shape, or pair of them, that leaves no more than this much wood.
-fn clashes_with(panel: Panel, cuts: Edges, wood: Reach) -> Map<(Size, Size), Clash> {
-  claim if result.is_empty() {
-    every edge in cuts.all { is_apart(panel, cuts.all, edge, wood) }
+// Returns the corner of a neck that has no more than this much wood. `border` has the shape's own
+// edges, and `cuts` those of all the shapes.
+fn neck_of(panel: Panel, cuts: Edges, id: Size, border: Edges, wood: Reach) -> Point? {
+  claim if result is none { has_found_no_neck() }
+
+  shape = panel.cuts[id]
+  width = twice_distance(panel, id, id, wood) / 2
+  var pinches = List<Pinch>()
+  for edge in border.all {
+    corner = Segment { from: edge.segment.from, to: edge.segment.from }
+    for pinch in necks.pinches_at(shape.corners, edge, border.near(edge.segment, width), width) {
+      // A shape that's in a pinch, and leaves too little wood there, is reported in its place.
+      is_filled = cuts.near(corner, pinch.reach()).any(other => {
+        other.shape != id
+          and pinch.is_entered_by(other.segment)
+          and are_within(other.segment, edge.segment, twice_distance(panel, id, other.shape, wood))
+      })
+
+      if not is_filled { pinches.push(pinch) }
+    }
   }
 
+  necks.find(shape, pinches, border, width)
+}
+
+fn clash_within(panel: Panel, cuts: Edges, id: Size, border: Edges) -> Clash? {
+  claim if result is none { has_found_no_neck() }
+
+  if first_touch(border) is some(along) { return :touches_itself(id, along) }
+
+  // Each narrower cut leaves chips that a wider one would clear, and its necks are the worse. But
+  // the cutter doesn't reach a piercing's stalks, so it leaves no chips beyond them.
+  if not panel.cuts[id].is_piercing {
+    for wood in [0, design.straying] {
+      if neck_of(panel, cuts, id, border, wood) is some(corner) { return :neck(id, corner) }
+    }
+  }
+
+  :thin_neck(id, try neck_of(panel, cuts, id, border, panel.settings.safe_wood()))
+}
+
+// Returns at most one clash for each shape or pair of them. `cuts` has the shapes' edges.
+//
+// Shapes are compared a pair at a time. With a large setting, each edge is near a great many
+// others, and listing all of those would take minutes.
+pub fn clashes(panel: Panel, cuts: Edges) -> List<Clash> {
+  claim if result.is_empty() { rules.is_drawn_apart(panel) }
   claim if result.is_empty() { has_found_no_neck() }
 
-  var found = Map<(Size, Size), Clash>(), pinches = Map<Size, List<Pinch>>()
-  for at, edge in cuts.all {
-    invariant if found.is_empty() {
-      every done in 0..at { is_apart(panel, cuts.all, cuts.all[done], wood) }
-    }
-
-    near = crowding(panel, cuts, edge, wood)
-    for seen, other in near {
-      invariant if found.is_empty() {
-        (every done in 0..at { is_apart(panel, cuts.all, cuts.all[done], wood) })
-          and every done in 0..seen { near[done].shape <= edge.shape }
-      }
-
-      pair = (edge.shape, other.shape)
-      if (other.shape, other.corner) <= (edge.shape, edge.corner) or found.has(pair) { continue }
-      if clash_between(panel, edge, other) is some(clash) { found[pair] = clash }
-    }
-
-    // The cutter doesn't reach a piercing's stalks, so it leaves no chips beyond them.
-    shape = panel.cuts[edge.shape]
-    if shape.is_piercing and wood < panel.settings.safe_wood() { continue }
-    width = twice_distance(panel, edge.shape, edge.shape, wood) / 2
-    for pinch in necks.pinches_at(shape.corners, edge, near, width) {
-      pinches.get_or_insert(edge.shape, []).push(pinch)
-    }
-  }
-
-  for id, pinched in pinches {
-    if found.has((id, id)) { continue }
-    width = twice_distance(panel, id, id, wood) / 2
-    if necks.find(panel.cuts[id], id, pinched, cuts, width) is some(corner) {
-      found[(id, id)] = :neck(id, corner)
+  borders = panel.cuts.map(shape => Edges([shape]))
+  tree = Tree(panel.cuts.map(shape => Bounds.around(shape.corners)))
+  var found = List<Clash>()
+  for first, border in borders {
+    if clash_within(panel, cuts, first, border) is some(clash) { found.push(clash) }
+    near = tree.search(tree.items[first].grown(panel.settings.safe_distance()))
+    for second in near.filter(second => second > first).sorted() {
+      if clash_between(panel, borders, first, second) is some(clash) { found.push(clash) }
     }
   }
 
   found
-}
-
-// What a clash comes to if some wood is left, but not enough.
-fn Clash.as_thin_wood(self) -> Clash {
-  match self {
-    :too_close(first, second, along) => :thin_strip(first, second, along)
-    :neck(outline, at) => :thin_neck(outline, at)
-    :touches_itself(_, _) | :thin_strip(_, _, _) | :thin_neck(_, _) => self
-  }
-}
-
-// Returns at most one clash for each shape or pair of them. `cuts` has the shapes' edges.
-pub fn clashes(panel: Panel, cuts: Edges) -> List<Clash> {
-  claim if result.is_empty() {
-    every edge in cuts.all { is_apart(panel, cuts.all, edge, panel.settings.safe_wood()) }
-  }
-
-  claim if result.is_empty() { has_found_no_neck() }
-
-  var found = clashes_with(panel, cuts, panel.settings.safe_wood())
-  for _, edit clash in found { clash = clash.as_thin_wood() }
-
-  // Each narrower cut leaves chips that a wider one would clear, and its clashes are the worse. The
-  // cutter may stray, but it may not.
-  for wood in [design.straying, 0] {
-    invariant if found.is_empty() { has_found_no_neck() }
-
-    narrower = clashes_with(panel, cuts, wood)
-    for pair, clash in narrower { found[pair] = clash }
-  }
-
-  found.entry_list().sorted_by(entry => entry.key).map(entry => entry.value)
 }
 
 pub fn Clash.describe(self, panel: Panel) -> Text {

@@ -153,9 +153,11 @@ test "a slender, finely drawn leaf has no neck at its tips" {
   expect clashes_in(["leaf {points.join(" ")}"]).is_empty()
 }
 
-fn clashes_of(corners: geometry.Polygon, cutter: design.Length) -> List<Clash> {
+fn is_cut_through(corners: geometry.Polygon, cutter: design.Length) -> Bool {
   panel = Panel { name: "p", settings: Settings { cutter }, cuts: [Shape { name: "a", corners }] }
-  clashes_with(panel, Edges(panel.cuts), 0).values()
+  border = Edges(panel.cuts)
+  expect first_touch(border) is none
+  neck_of(panel, border, 0, border, 0) is not none
 }
 
 // Whether two of the pieces are on the same side of the outline.
@@ -169,18 +171,18 @@ fn judges_necks_rightly(seed: Int) -> Bool {
   var rng = random.new(seed)
   corners = wood.tangle(edit rng, 6, 46)
   cutter = 4 + rng.below(5)
-  found = clashes_of(corners, cutter)
+  has_one = is_cut_through(corners, cutter)
 
   // Cells are a fifth of a step apart, so the model is given that much benefit of the doubt.
   sheet = Sheet(wood.edges_of(corners), 52, 6, 5)
   radius = F64(cutter) / 2
-  if found.is_empty() {
+  if not has_one {
     expect not is_parted(corners, sheet.pieces(radius - 0.2, radius + 0.3))
   } else {
-    expect found is [:neck(_, _)] and is_parted(corners, sheet.pieces(radius + 0.1, radius + 0.1))
+    expect is_parted(corners, sheet.pieces(radius + 0.1, radius + 0.1))
   }
 
-  not found.is_empty()
+  has_one
 }
 
 test "a neck is reported just when a model of the wood falls apart" (seed: u32) {
@@ -194,10 +196,9 @@ test "random outlines come both with necks and without" {
 test "a neck is still found when the outline and the cutter are far larger" (seed: u32) {
   var rng = random.new(seed)
   corners = wood.tangle(edit rng, 6, 46)
-  if clashes_of(corners, 6).is_empty() { return }
+  if not is_cut_through(corners, 6) { return }
   for scale in [50, 3001, 300_000] {
-    expect clashes_of(corners.map(at => Point(at.x * scale, at.y * scale)), 6 * scale)
-      is [:neck(_, _)]
+    expect is_cut_through(corners.map(at => Point(at.x * scale, at.y * scale)), 6 * scale)
   }
 }
 

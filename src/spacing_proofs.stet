@@ -3,9 +3,9 @@ part of spacing
 
 // Outlines that are the safe distance apart keep the least wood between the tracks that follow
 // them.
-pub proof fn tracks_are_apart(panel: Panel, all: [Edge], order: [Size], tracks: [Track]) {
-  require edges.has_edges_of(all, panel.cuts) and rules.is_right(panel, order, tracks)
-  require every edge in all { is_apart(panel, all, edge, panel.settings.safe_wood()) }
+pub proof fn tracks_are_apart(panel: Panel, order: [Size], tracks: [Track]) {
+  require rules.is_right(panel, order, tracks)
+  require rules.is_drawn_apart(panel)
   claim rules.leaves_wood_between(panel, order, tracks)
 
   prove every later in 0..tracks.size {
@@ -19,22 +19,14 @@ pub proof fn tracks_are_apart(panel: Panel, all: [Edge], order: [Size], tracks: 
       }
     }
   } by {
-    two_are_apart(panel, all, order[earlier], tracks[earlier], order[later], tracks[later])
+    two_are_apart(panel, order[earlier], tracks[earlier], order[later], tracks[later])
   }
 }
 
-proof fn two_are_apart(
-  panel: Panel,
-  all: [Edge],
-  first: Size,
-  one: Track,
-  second: Size,
-  other: Track,
-) {
+proof fn two_are_apart(panel: Panel, first: Size, one: Track, second: Size, other: Track) {
   require first != second and first < panel.cuts.size and second < panel.cuts.size
   require not panel.cuts[first].is_piercing and not panel.cuts[second].is_piercing
-  require edges.has_edges_of(all, panel.cuts)
-  require every edge in all { is_apart(panel, all, edge, panel.settings.safe_wood()) }
+  require rules.is_drawn_apart(panel)
   require rules.follows(panel.cuts, first, one) and rules.follows(panel.cuts, second, other)
   claim rules.are_apart(one, other, panel.settings.cutter + panel.settings.least_wood)
 
@@ -49,7 +41,6 @@ proof fn two_are_apart(
   } by {
     strokes_are_apart(
       panel,
-      all,
       first,
       rules.stretch(one, a, a + 1),
       second,
@@ -58,18 +49,10 @@ proof fn two_are_apart(
   }
 }
 
-proof fn strokes_are_apart(
-  panel: Panel,
-  all: [Edge],
-  first: Size,
-  a: Segment,
-  second: Size,
-  b: Segment,
-) {
+proof fn strokes_are_apart(panel: Panel, first: Size, a: Segment, second: Size, b: Segment) {
   require first != second and first < panel.cuts.size and second < panel.cuts.size
   require not panel.cuts[first].is_piercing and not panel.cuts[second].is_piercing
-  require edges.has_edges_of(all, panel.cuts)
-  require every edge in all { is_apart(panel, all, edge, panel.settings.safe_wood()) }
+  require rules.is_drawn_apart(panel)
   require rules.keeps_to(panel.cuts, first, a) and rules.keeps_to(panel.cuts, second, b)
   claim not distance.are_near(a, b, panel.settings.cutter + panel.settings.least_wood)
 
@@ -89,7 +72,6 @@ proof fn strokes_are_apart(
       distance.edge_is_near(under_a.segment, a, 2, b, reach)
       distance.edge_is_near(under_b.segment, b, 2, under_a.segment, reach + 2)
       distance.is_mutual(under_a.segment, under_b.segment, reach + 4)
-      prove all.has(under_a) and all.has(under_b)
     }
   }
 }
