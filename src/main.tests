@@ -183,3 +183,26 @@ test "an order that's unknown, or given twice, is a mistake" with scenarios {
       == CommandResult { exit_code: 1, stderr: "lattice: in:3: order is given twice\n" }
   })
 }
+
+test "a file that can't be written is named, and so is the folder" with scenarios {
+  with_tool(() => {
+    scenarios.main_host().edit_disk(disk => { disk.max_file_size = 500 })
+    expect run_command("in --out cuts") == CommandResult {
+      exit_code: 3,
+      stderr: "lattice: couldn't make the new folder cuts: window.cut: it's too large\n",
+    }
+
+    expect io.list_names(".") == ["in", "other"]
+  })
+}
+
+test "so is a file whose name is too long" with scenarios {
+  name = "a".repeat(300)
+  with_tool(() => {
+    write_file("in", "panel {name}\npiercing p 20,20 30,20 30,30 20,30")
+    expect run_command("in --out cuts") == CommandResult {
+      exit_code: 3,
+      stderr: "lattice: couldn't make the new folder cuts: {name}.cut: the path or the operation is invalid\n",
+    }
+  })
+}
