@@ -186,13 +186,14 @@ test "an order that's unknown, or given twice, is a mistake" with scenarios {
 
 test "a file that can't be written is named, and so is the folder" with scenarios {
   with_tool(() => {
+    before = io.list_names(".")
     scenarios.main_host().edit_disk(disk => { disk.max_file_size = 500 })
     expect run_command("in --out cuts") == CommandResult {
       exit_code: 3,
       stderr: "lattice: couldn't make the new folder cuts: window.cut: it's too large\n",
     }
 
-    expect io.list_names(".") == ["in", "other"]
+    expect io.list_names(".") == before
   })
 }
 
@@ -204,5 +205,43 @@ test "so is a file whose name is too long" with scenarios {
       exit_code: 3,
       stderr: "lattice: couldn't make the new folder cuts: {name}.cut: the path or the operation is invalid\n",
     }
+  })
+}
+
+test "whichever change to the disk fails, the message names the folder as it was asked for"
+    with scenarios {
+  (folder, failing) = (each("cuts", "./cuts/", "card/cuts"), each(0..20))
+  with_tool(() => {
+    write_file("card/note", "")
+    before = io.list_names(".")
+    scenarios.main_host().edit_disk(disk => { disk.failing_changes = [failing] })
+    run = run_command("in --out {folder}")
+    if run.exit_code == 0 { return }
+    expect run.exit_code == 3 and run.stdout == ""
+    expect run.stderr.strip_prefix("lattice: couldn't make the new folder {folder}: ") is some(why)
+      and not why.contains("cuts")
+      and not why.is_blank()
+
+    // The last change only makes the finished folder durable, so that's whole if it's there.
+    if run.stderr.ends_with("{folder}: it may or may not have been done\n")
+        and read_file_bytes("{folder}/tile.cut") is not none {
+      expect starts_in("{folder}/window.cut").size == 2 and starts_in("{folder}/tile.cut").size == 1
+    } else {
+      expect io.list_names(".") == before and io.list_names("card") == ["note"]
+    }
+  })
+}
+
+test "whatever is in the way is named, unless it's the folder itself" with scenarios {
+  with_tool(() => {
+    write_file("card/cuts/note", "")
+    expect run_command("in --out card/cuts/").stderr
+      == "lattice: couldn't make the new folder card/cuts/: it already exists\n"
+    expect run_command("in --out no/cuts").stderr
+      == "lattice: couldn't make the new folder no/cuts: no such file or folder\n"
+
+    write_file(".partial-tree-of-new", "")
+    expect run_command("in --out new").stderr
+      .starts_with("lattice: couldn't make the new folder new: .partial-tree-of-new: ")
   })
 }
