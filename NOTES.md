@@ -2,6 +2,7 @@
 
 ## Open questions
 - Should a carving be refused if it passes through itself exactly at one of its corners, as `0,0 50,30 110,70 110,0 50,30 0,70` does? It's accepted, since the ticket only refuses a crossing "at a point that's the end of neither" edge. But it leaves as much unmarked as two swapped corners do.
+- Should a whole folder be removed if the disk fails just as it's put in place? It's left, with exit code 3, though the ticket says that nothing is left behind. The program can't then be sure that the folder is its own, and removing it could break rule 6.
 
 ## Rules that must always hold
 1. Every inner outline is cut before the outline that surrounds it.

@@ -47,6 +47,13 @@ fn save(folder: Path, files: [MachineFile]) {
   })
 }
 
+// The error's subject is the folder, by its path or its last name, or else the file at fault.
+fn describe_failed_save(folder: Str, e: error.Error) -> Text {
+  names_folder =
+    e.subject == folder or folder.split('/').filter(name => name != "").last() == e.subject[..]
+  "couldn't make the new folder {folder}: {if names_folder { "" } else { "{e.subject}: " }}{e}"
+}
+
 fn run(options: Options) {
   files = job.prepare(design.read(io.read_text(options.design.path())))
   if options.out is some(folder) { save(folder.path(), files) }
@@ -67,7 +74,8 @@ fn main() -> u8 {
         report(1, "no file was written")
       }
       io.Error(e) => report(2, "{e}")
-      error.Error(e) => report(3, "couldn't make the new folder {e.subject}: {e}")
+      error.Error(e) =>
+        report(3, describe_failed_save(options.out?.text() else panic("only a save fails so"), e))
       job.FailedCheck(e) => report(4, "a bug: the file for {e.panel} failed its check: {e.reason}")
     }
   }
