@@ -115,35 +115,34 @@ fn Node.search(self, area: Bounds, edit found: List<Size>) {
   }
 }
 
-fn Node.has_entry_in(self, area: Bounds) -> Bool {
-  claim every entry: Entry {
-    if holds(self, entry) and entry.bounds.meets(area) { result }
+spec fn has_near(node: Node, bounds: Bounds, margin: Int) -> Bool {
+  any entry: Entry {
+    holds(node, entry) and are_within(bounds, entry.bounds, margin)
+  }
+}
+
+fn Node.comes_near(self, area: Bounds, margin: Int) -> Bool {
+  claim every part: Bounds {
+    if covers(area, part) and has_near(self, part, margin) { result }
   }
 
-  @entries.any(entry => entry.bounds.meets(area))
-    or @children.any(child => child.bounds.meets(area) and child.has_entry_in(area))
+  grown = area.grown(margin)
+  @entries.any(entry => entry.bounds.meets(grown))
+    or @children.any(child => child.bounds.meets(grown) and child.comes_near(area, margin))
 }
 
 fn Node.search_near(self, other: Node, margin: Int, edit found: List<Size>) {
   claim every id in old found { found.has(id) }
   claim every entry: Entry {
-    every near: Entry {
-      if holds(self, entry)
-          and holds(other, near)
-          and are_within(entry.bounds, near.bounds, margin) {
-        found.has(entry.id)
-      }
-    }
+    if holds(self, entry) and has_near(other, entry.bounds, margin) { found.has(entry.id) }
   }
 
   for entry in @entries {
-    if other.has_entry_in(entry.bounds.grown(margin)) { found.push(entry.id) }
+    if other.comes_near(entry.bounds, margin) { found.push(entry.id) }
   }
 
   for child in @children {
-    if other.has_entry_in(child.bounds.grown(margin)) {
-      child.search_near(other, margin, edit found)
-    }
+    if other.comes_near(child.bounds, margin) { child.search_near(other, margin, edit found) }
   }
 }
 

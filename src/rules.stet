@@ -57,16 +57,20 @@ pub spec fn taken_between(panel: Panel, first: Size, second: Size) -> Int {
 // wood and 0.04 mm between any two.
 pub spec fn is_drawn_apart(panel: Panel) -> Bool {
   every later in 0..panel.cuts.size {
-    every earlier in 0..later {
-      every a in 0..panel.cuts[later].corners.size {
-        every b in 0..panel.cuts[earlier].corners.size {
-          not distance.are_near(
-            edge_of(panel.cuts, later, a).segment,
-            edge_of(panel.cuts, earlier, b).segment,
-            panel.settings.least_wood + 4 + taken_between(panel, earlier, later),
-          )
-        }
-      }
+    every earlier in 0..later { are_drawn_apart(panel, earlier, later) }
+  }
+}
+
+pub spec fn are_drawn_apart(panel: Panel, earlier: Size, later: Size) -> Bool {
+  require earlier < panel.cuts.size and later < panel.cuts.size
+
+  every a in 0..panel.cuts[later].corners.size {
+    every b in 0..panel.cuts[earlier].corners.size {
+      not distance.are_near(
+        edge_of(panel.cuts, later, a).segment,
+        edge_of(panel.cuts, earlier, b).segment,
+        panel.settings.least_wood + 4 + taken_between(panel, earlier, later),
+      )
     }
   }
 }

@@ -45,25 +45,49 @@ fn are_within(one: Segment, other: Segment, twice: Int) -> Bool {
     )
 }
 
+spec fn keeps_from(border: Edges, segment: Segment, reach: Int) -> Bool {
+  every edge in border.all { not distance.are_near(edge.segment, segment, reach) }
+}
+
+fn has_edge_within(border: Edges, segment: Segment, twice: Int) -> Bool {
+  claim result or keeps_from(border, segment, twice / 2)
+
+  border.near(segment, twice.ceil_div(2)).any(edge => are_within(edge.segment, segment, twice))
+}
+
 // Returns the first edge of one shape that's no further than half of `twice` from the other shape.
 fn first_within(one: Edges, other: Edges, twice: Int) -> Segment? {
   claim if result is none {
-    every edge in one.all {
-      every near in other.all { not distance.are_near(near.segment, edge.segment, twice / 2) }
-    }
+    every edge in one.all { keeps_from(other, edge.segment, twice / 2) }
   }
 
-  reach = twice.ceil_div(2)
-  one.facing(other, reach)
-    .first_where(
-      edge => other.near(edge.segment, reach)
-        .any(near => are_within(near.segment, edge.segment, twice))
-    )?.segment
+  one.facing(other, twice.ceil_div(2))
+    .first_where(edge => has_edge_within(other, edge.segment, twice))?.segment
 }
 
-// `borders` has each shape's own edges.
+// Each shape has its own edges.
+spec fn are_borders_of(borders: [Edges], panel: Panel) -> Bool {
+  borders.size == panel.cuts.size
+    and every id, shape in panel.cuts { edges.has_edges_of(borders[id].all, [shape]) }
+}
+
 fn clash_between(panel: Panel, borders: [Edges], first: Size, second: Size) -> Clash? {
+  proved require first < second < panel.cuts.size and are_borders_of(borders, panel)
+  claim if result is none { rules.are_drawn_apart(panel, first, second) }
+
   (one, other) = (borders[first], borders[second])
+  prove every a in 0..panel.cuts[first].corners.size {
+    one.all.has(Edge { ..edge_of(panel.cuts, first, a), shape: 0 })
+  } by {
+    prove one.all.has(edge_of([panel.cuts[first]], 0, a))
+  }
+
+  prove every b in 0..panel.cuts[second].corners.size {
+    other.all.has(Edge { ..edge_of(panel.cuts, second, b), shape: 0 })
+  } by {
+    prove other.all.has(edge_of([panel.cuts[second]], 0, b))
+  }
+
   safe = twice_distance(panel, first, second, panel.settings.safe_wood())
   thin = try first_within(one, other, safe)
 
@@ -130,6 +154,38 @@ fn clash_within(panel: Panel, cuts: Edges, id: Size, border: Edges) -> Clash? {
   :thin_neck(id, try neck_of(panel, cuts, id, border, panel.settings.safe_wood()))
 }
 
+// Returns a shape's clashes with the later ones, in order. The tree holds the shapes' bounds.
+fn clashes_after(panel: Panel, borders: [Edges], tree: Tree, first: Size) -> List<Clash> {
+  proved require first < panel.cuts.size and are_borders_of(borders, panel)
+  proved require tree.items == panel.cuts.map(shape => Bounds.around(shape.corners))
+  claim if result.is_empty() {
+    every second in first + 1..panel.cuts.size { rules.are_drawn_apart(panel, first, second) }
+  }
+
+  area = tree.items[first].grown(panel.settings.safe_distance())
+  prove every second in first + 1..panel.cuts.size {
+    if not tree.items[second].meets(area) { rules.are_drawn_apart(panel, first, second) }
+  } by {
+    far_ones_are_apart(panel, first, second)
+  }
+
+  later = tree.search(area).filter(second => first < second < panel.cuts.size).sorted()
+  prove every second in first + 1..panel.cuts.size {
+    later.has(second) or rules.are_drawn_apart(panel, first, second)
+  }
+
+  var found = List<Clash>()
+  for at, second in later {
+    invariant if found.is_empty() {
+      every done in 0..at { rules.are_drawn_apart(panel, first, later[done]) }
+    }
+
+    if clash_between(panel, borders, first, second) is some(clash) { found.push(clash) }
+  }
+
+  found
+}
+
 // Returns at most one clash for each shape or pair of them. `cuts` has the shapes' edges.
 //
 // Shapes are compared a pair at a time. With a large setting, each edge is near a great many
@@ -141,12 +197,15 @@ pub fn clashes(panel: Panel, cuts: Edges) -> List<Clash> {
   borders = panel.cuts.map(shape => Edges([shape]))
   tree = Tree(panel.cuts.map(shape => Bounds.around(shape.corners)))
   var found = List<Clash>()
-  for first, border in borders {
-    if clash_within(panel, cuts, first, border) is some(clash) { found.push(clash) }
-    near = tree.search(tree.items[first].grown(panel.settings.safe_distance()))
-    for second in near.filter(second => second > first).sorted() {
-      if clash_between(panel, borders, first, second) is some(clash) { found.push(clash) }
+  for id, border in borders {
+    invariant if found.is_empty() {
+      every first in 0..id {
+        every second in first + 1..panel.cuts.size { rules.are_drawn_apart(panel, first, second) }
+      }
     }
+
+    if clash_within(panel, cuts, id, border) is some(clash) { found.push(clash) }
+    found.append(clashes_after(panel, borders, tree, id))
   }
 
   found

@@ -1,5 +1,32 @@
-// Lemmas that carry the space between drawn outlines over to the paths in a file.
+// Lemmas about the space between drawn shapes, and that carry it over to the paths in a file.
 part of spacing
+
+proof fn far_ones_are_apart(panel: Panel, first: Size, second: Size) {
+  require first < second < panel.cuts.size
+  require not bounds.are_within(
+    Bounds.around(panel.cuts[first].corners),
+    Bounds.around(panel.cuts[second].corners),
+    panel.settings.safe_distance(),
+  )
+  claim rules.are_drawn_apart(panel, first, second)
+
+  spec reach = panel.settings.least_wood + 4 + rules.taken_between(panel, first, second)
+  prove every a in 0..panel.cuts[second].corners.size {
+    every b in 0..panel.cuts[first].corners.size {
+      not distance.are_near(
+        edge_of(panel.cuts, second, a).segment,
+        edge_of(panel.cuts, first, b).segment,
+        reach,
+      )
+    }
+  } by {
+    spec later = edge_of(panel.cuts, second, a).segment
+    spec earlier = edge_of(panel.cuts, first, b).segment
+    if distance.are_near(later, earlier, reach) {
+      distance.near_ones_overlap(later, earlier, reach)
+    }
+  }
+}
 
 // Outlines that are the safe distance apart keep the least wood between the tracks that follow
 // them.
