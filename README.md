@@ -66,6 +66,7 @@ All of the proofs are about the design as it was read. Reading it, which include
 - A panel gets no file if a shape has all of its corners inside a piercing.
 - The short moves that are worked out for an outline or a piercing add up to zero, and each fits in its two bytes. Turning them into bytes is checked on every run, as below.
 - Each outline gets just the required number of bridges. If the search for them fails on any piece, in any panel, nothing is written. It isn't proved to succeed whenever there's room.
+- A panel gets no file if any two edges of a carving are found to cross outside its fine tips, and the search misses no two. Whether two edges cross, and where the fine tips are, is only tested.
 - A panel gets no file if the search for necks and stalks reports one. Finding them is only tested.
 
 The proofs have their own definitions of *inside* and *near*, in src/inside.stet and src/distance.stet. The code is proved to agree with them.

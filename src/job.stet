@@ -43,6 +43,10 @@ fn piercing_problems(panel: Panel) -> List<Text> {
 }
 
 fn carving_problems(panel: Panel) -> List<Text> {
+  claim if result.is_empty() {
+    every carving in panel.carvings { crossings.find(carving) is none }
+  }
+
   panel.carvings.filter_map(
     carving => "the carving {carving.name} crosses itself, at {try crossings.find(carving)}"
   )
@@ -139,6 +143,11 @@ fn prepare_panel(panel: Panel) -> MachineFile {
   claim if succeeds { spacing.has_found_no_neck() }
   claim if succeeds {
     rules.is_drawn_apart(panel) and nesting.has_empty_piercings(panel.cuts)
+  }
+
+  // Nor for one with a carving that crosses itself, other than in a fine tip.
+  claim if succeeds {
+    every carving in panel.carvings { crossings.find(carving) is none }
   }
 
   // The file's very bytes were checked, against the order that puts inner outlines first.

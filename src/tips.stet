@@ -132,12 +132,13 @@ pub fn shortened(corners: Polygon) -> Polygon {
   Polygon.of(geometry.true_corners(moved)) else corners
 }
 
-// Returns the part of each edge that's in no fine tip, in shares of its length. It may be empty.
-pub fn stems(corners: Polygon) -> List<Stretch> {
-  var parts = List.filled(corners.size, Stretch { start: 0, end: 1 })
+// For each edge that's at least partly in a fine tip, returns the part that isn't, in shares of its
+// length. That may be empty.
+pub fn stems(corners: Polygon) -> Map<Size, Stretch> {
+  var parts = Map<Size, Stretch>()
   for tip in fine_tips(corners) {
     for number in tip.arriving..=tip.leaving {
-      edit part = parts[number.floor_mod(corners.size)]
+      edit part = parts.get_or_insert(number.floor_mod(corners.size), Stretch { start: 0, end: 1 })
       if number == tip.leaving {
         part.start = max(part.start, tip.meeting.on_leaving)
       } else {
