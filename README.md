@@ -85,8 +85,10 @@ The check doesn't look at how far apart an outline's bridges are, or at how much
 ## What's only tested
 - **That no piece comes loose, or hangs by less than `least-wood`.** The bridges are checked as above, but they only hold a piece that the cutter doesn't part at a neck. Tests cut a model of the wood along the decoded paths of random panels, and see that it's still in one piece, even with the widest cutter that a panel is accepted for, and even once all wood that's thinner than `least-wood` is taken away. The search for necks is compared with the same model. Whether `least-wood` is strong enough is for you to judge.
 - **That clearing takes all the wood that it has room for, frees no waste and keeps to its length.** Tests cut a model of the waste along the decoded paths of random piercings, and look for loose pieces at every moment.
+- **That bridges are as far apart as there's room for, and are only refused as a bunch if they have to be.** Tests compare them with a model that tries every hundredth of random outlines.
+- That only fine tips are left out of a shape. Tests draw random hearts, ogees, crescents and hairlines.
 - That `order` changes no path, bridge or refusal, and that the listing matches the file.
-- The C module; reading designs; refusing a shape that touches itself, or a piercing that's too narrow or too large; finding room for bridges, spreading them out and refusing a bunch; and that without bridges the bytes are the old writer's.
-- That each panel's checked bytes are saved under its name, that nothing is overwritten, and that a kill, a power cut or a second run leaves all of a design's files or none.
+- The C module; reading designs; refusing a shape that touches itself, or a piercing that's too narrow or too large; finding room for bridges; and that without bridges the bytes are the old writer's.
+- That each panel's checked bytes are saved under its name, that nothing is overwritten, what a failed save says, and that a kill, a power cut or a second run leaves all of a design's files or none.
 
 Nothing has been tried on a real machine, so try a file on scrap wood first.

@@ -66,3 +66,18 @@ timeout 30 "$PROGRAM" comb > listing
 comb '100005,20 100005,30 100016,30 100016,20' > comb
 timeout 30 "$PROGRAM" comb 2> errors && exit 1
 grep -q 'a neck of comb, at 10001[01],' errors
+
+# A border with 20,000 fine tips whose sides cross, as an outline and then as a carving.
+spikes() {
+  awk -v kind="$1" 'BEGIN {
+    print kind, "spikes 0,0 160010,0 160010,50"
+    for (x = 160000; x > 0; x -= 8) {
+      print x + 2 ",50", x ",55.5", x ".01,57", x ",59", x ",57", x ".01,55.5", x - 2 ",50"
+    }
+    print "0,50"
+  }'
+}
+{ echo 'panel border'; spikes outline; } > border
+timeout 30 "$PROGRAM" border > listing
+{ printf 'panel border\noutline f 0,100 90,100 90,190\n'; spikes carving; } > border
+timeout 30 "$PROGRAM" border > listing
