@@ -7,7 +7,7 @@ Writes the cutting files that rough out a pierced wooden screen, in place of the
 
 The folder has to be new or empty, and its parent has to exist. An empty one is replaced, so it can't be `.` or a link. For a memory card, name a new folder on it. The exit code is 1 if the design has a mistake or can't be cut, 2 for a wrong command or an unreadable design, 3 if the files can't be saved, and 4 if a file fails its check, which would be a bug.
 
-If saving fails, the message names the folder, the reason and any file that was at fault, and nothing is left behind. The one exception is a disk that fails just as the finished folder is put in place. The message then says that it "may or may not have been done", and if the folder is there, it's whole.
+If saving fails, the message names the folder, the reason and any file that was at fault, and nothing is left behind. But if the disk fails just as the finished folder is put in place, the message says that it "may or may not have been done", and if the folder is there, it's whole.
 
 ## A design
     # Each panel becomes a file. Its seven settings may be left out, and these are the defaults.
