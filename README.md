@@ -7,7 +7,7 @@ Writes the cutting files that rough out a pierced wooden screen, in place of the
 
 The folder has to be new or empty, and its parent has to exist. An empty one is replaced, so it can't be `.` or a link. For a memory card, name a new folder on it. The exit code is 1 if the design has a mistake or can't be cut, 2 for a wrong command or an unreadable design, 3 if the files can't be saved, and 4 if a file fails its check, which would be a bug.
 
-If saving fails, the message names the folder, the reason and any file that was at fault, and nothing is left behind. But if the disk fails just as the finished folder is put in place, the message says that it "may or may not have been done", and if the folder is there, it's whole.
+If saving fails, the message names the folder, the reason and any file that was at fault, and nothing is left behind. The one exception is a disk that fails just as the finished folder is put in place. The message then says that it "may or may not have been done", and the exit code is 3. If the folder is there, it stays, and it's whole.
 
 ## A design
     # Each panel becomes a file. Its seven settings may be left out, and these are the defaults.
@@ -25,7 +25,7 @@ If saving fails, the message names the folder, the reason and any file that was 
       piercing eye 85,75 93,85 85,95 77,85
       carving vine 10,10 100,10 100,22 10,22
 
-Lengths are in millimetres with up to two decimals, from 0 to 167772.15. An outline is the path of the cutter's centre, and closes by itself. Draw a curve as many short edges. A carving marks an area that bridges have to avoid, and isn't cut.
+Lengths are in millimetres, in whole hundredths from 0 to 167772.15. An outline is the path of the cutter's centre, and closes by itself. Draw a curve as many short edges. A carving marks an area that bridges have to avoid, and isn't cut.
 
 Use an **outline** for a piece that's kept, such as a frame or a medallion, and for a large opening with straight sides, where cutting round the waste is quicker than grinding it. Use a **piercing** for an opening that's too small or too round for bridges. It's written as an outline is, but is drawn as the opening's *finished edge*, and all that's inside is turned to dust.
 
@@ -35,7 +35,7 @@ A word that begins with # starts a comment, which runs to the end of its line. T
 
 An outline or a piercing may not touch itself, except in a *fine tip*, such as a finely drawn heart gets when its points are rounded. A tip is fine if its two sides meet or cross within 5 mm of its end, and keep within 0.02 mm of each other from there to that end. It may point in or out. The shape is judged and cut as if the tip had been drawn to end about where its sides last meet, going back from that end.
 
-A panel is refused if two of a carving's edges cross, at a point that's the end of neither, as they do when two corners are swapped. A carving may touch or run along itself, like a border drawn out and back. It may also cross in a fine tip, and it's never shortened.
+A panel is refused if two of a carving's edges cross, at a point that's the end of neither, as they do when two corners are swapped. A carving may touch or run along itself, like a border drawn out and back. It may also cross in a fine tip, and it's never shortened. A carving that passes through itself exactly at one of its corners is accepted, though it leaves as much unmarked as two swapped corners do.
 
 The *safe distance* is `cutter` + `least-wood` + 0.04 mm. The 0.04 mm is there because the cutter's moves are rounded, so each cut may stray by 0.02 mm. Outlines have to be more than the safe distance apart, and so do the two sides of a neck or of a bay's mouth. A tip or an arm may be thinner, if it's so all the way to its end.
 
