@@ -14,6 +14,15 @@ test "bridges are spread round the outline" {
     == ["7.5,0 to 13.5,0", "30,7.5 to 30,13.5", "22.5,30 to 16.5,30", "0,22.5 to 0,16.5"]
 }
 
+test "a tilted square gets a bridge in the middle of each side" {
+  expect gaps("bridges 4\noutline d 30,10 42.8,19.6 33.2,32.4 20.4,22.8") == [
+    "33.99,12.99 to 38.81,16.61",
+    "39.81,23.59 to 36.19,28.41",
+    "29.21,29.41 to 24.39,25.79",
+    "23.39,18.81 to 27.01,13.99",
+  ]
+}
+
 test "bridges keep to the edges that have no carving" {
   expect gaps("{square}\ncarving c 0,0 40,0 40,40 20,40 20,10 0,10")
     == ["13.49,30 to 7.49,30", "0,22.51 to 0,16.51"]

@@ -875,6 +875,17 @@ test "a carving may run along itself, or cross in a fine tip" {
     """
 }
 
+test "a carving may pass through itself at one of its corners" {
+  listing = listing_of("""
+    panel a
+    bridges 1
+    outline f 42,4 58,4 58,20 42,20
+    carving bow 0,0 50,30 110,70 110,0 50,30 0,70
+    """)
+
+  expect listing == "a.cut\n  1. f, raised from 47,4 to 53,4\n"
+}
+
 // Solves for the shares of two edges' lengths at which their lines meet.
 fn cross_by_hand(a: Segment, b: Segment) -> Bool {
   (run_a, rise_a) = (a.to.x - a.from.x, a.to.y - a.from.y)

@@ -124,6 +124,16 @@ test "nothing is overwritten" with scenarios {
   })
 }
 
+test "a folder that has some other file is left as it was" with scenarios {
+  with_tool(() => {
+    write_file("in", "panel a\npiercing p 20,20 40,20 40,40 20,40\n")
+    write_file("cuts/old.cut", "keep\n")
+    run = run_command("in --out cuts")
+    expect run.exit_code == 3 and run.stdout == "" and run.stderr.contains("already exists")
+    expect io.list_names("cuts") == ["old.cut"] and read_file("cuts/old.cut") == "keep\n"
+  })
+}
+
 test "whatever fails, there are all of the files or none" with scenarios {
   with_tool(() => check_all_or_nothing("in --out cuts"))
 }
@@ -243,5 +253,48 @@ test "whatever is in the way is named, unless it's the folder itself" with scena
     write_file(".partial-tree-of-new", "")
     expect run_command("in --out new").stderr
       .starts_with("lattice: couldn't make the new folder new: .partial-tree-of-new: ")
+  })
+}
+
+test "a design that's refused or has a mistake exits with 1, and lists nothing" with scenarios {
+  (lines, words) = each(
+    ("outline waist 10,10 100,10 100,50 55,13 10,50", "cut through a neck"),
+    ("cutter 0.5\npiercing p 10,10 110.01,10 110.01,30 10,30", "too large"),
+    (
+      "outline leaf 10,10 60,10 60,60 10,60\npiercing leaf 30,30 40,30 40,40 30,40",
+      "piercing leaf is given twice",
+    ),
+    (
+      "outline frame 10,10 100,10 100,100 10,100\n# outline hole 40,40 70,40\n  70,70 40,70",
+      "comment on line 3",
+    ),
+  )
+
+  with_tool(() => {
+    write_file("in", "panel a\n{lines}\n")
+    run = run_command("in")
+    expect run.exit_code == 1 and run.stdout == "" and run.stderr.contains(words)
+  })
+}
+
+test "a design from Windows, with comments and a spare zero, gives just its one file"
+    with scenarios {
+  drawn = [
+    "# A tile",
+    "panel tile",
+    "bridges 4",
+    "cutter 3.000",
+    "outline edge#1 28,20 36,20 # the base",
+    "  36,36 20,36",
+    "  20,20",
+  ]
+
+  with_tool(() => {
+    write_file("in", "{drawn.join("\r\n")}\r\n")
+    expect run_command("in --out cuts") == CommandResult {
+      stdout: "tile.cut\n  1. edge#1, raised from 36,25 to 36,31; 31,36 to 25,36; 20,31 to 20,25; 25,20 to 31,20\n",
+    }
+
+    expect io.list_names("cuts") == ["tile.cut"]
   })
 }
