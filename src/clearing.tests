@@ -8,15 +8,8 @@ fn area(corners: [Point]) -> F64 {
   F64(wood.edges_of(corners).sum(side => side.side(corners[0])).abs()) / 2
 }
 
-fn gap_between(a: Segment, b: Segment) -> F64 {
-  [(a, b.from), (a, b.to), (b, a.from), (b, a.to)]
-      .map(((segment, end)) => wood.distance(segment, F64(end.x), F64(end.y)))
-      .min_by(gap => gap)
-    else panic("they have ends")
-}
-
-// Judges the decoded path by each of the ticket's rules, on a sheet of `size` steps. Returns false
-// if the piercing is too narrow.
+// Judges the decoded path by README.md's rules for piercings, on a sheet of `size` steps. Returns
+// false if the piercing is too narrow.
 fn clears_rightly(corners: Polygon, settings: Settings, size: Int, cells: Size = 200) -> Bool {
   least = F64(settings.cutter) / 2 + F64(settings.allowance)
   found = route(Shape { name: "a", corners }, settings) else {
@@ -27,10 +20,10 @@ fn clears_rightly(corners: Polygon, settings: Settings, size: Int, cells: Size =
   [track] = Legacy.decode(writer.encode([found])) else panic("expected one track")
   expect track.strokes.last()?.to == track.start
 
-  (cuts, sides) = (waste.cuts_in(track), wood.edges_of(corners))
+  (cuts, sides) = (wood.cuts_in(track), wood.edges_of(corners))
   for cut in cuts {
     expect geometry.surrounds(corners, cut.to)
-    expect sides.all(side => gap_between(side, cut) >= least and not side.comes_within(cut, 0))
+    expect sides.all(side => wood.gap_between(side, cut) >= least and not side.comes_within(cut, 0))
   }
 
   model = Waste(cuts, settings.cutter, size, cells)

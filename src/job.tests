@@ -65,7 +65,7 @@ fn blob(edit rng: random.Rng, name: Text, x: Int, y: Int, radius: Int) -> Shape 
   Shape { name, corners }
 }
 
-fn random_panel(edit rng: random.Rng) -> Panel {
+fn concentric_panel(edit rng: random.Rng) -> Panel {
   outlines =
     List.filled_by(3, at => blob(edit rng, "{at}", 20_000, 20_000, [6000, 18_000, 2000][at]))
   carvings = List.filled_by(
@@ -95,7 +95,7 @@ fn count_bridges(track: Track) -> Int {
 // Returns false if the panel is refused. A failed check fails the test.
 fn cuts_rightly(seed: Int) -> Bool {
   var rng = random.new(seed)
-  panel = random_panel(edit rng)
+  panel = concentric_panel(edit rng)
   files = prepare([panel]) catch Refused(_) { return false }
   tracks = Legacy.decode(files[0].bytes)
   expect tracks.map(track => track.start) == [2, 0, 1].map(at => panel.cuts[at].corners[0])
@@ -115,19 +115,6 @@ test "most random panels aren't refused" {
   expect List.filled_by(40, seed => cuts_rightly(seed)).count(is_cut => is_cut) >= 25
 }
 
-fn cuts_in(file: MachineFile) -> List<Segment> {
-  var cuts = List<Segment>()
-  for track in Legacy.decode(file.bytes) {
-    var from = track.start
-    for stroke in track.strokes {
-      if stroke.is_cutting { cuts.push(Segment { from, to: stroke.to }) }
-      from = stroke.to
-    }
-  }
-
-  cuts
-}
-
 // Cuts a model of the wood along the decoded paths. Returns false if the panel is refused.
 fn holds_together(seed: Int) -> Bool {
   var rng = random.new(seed)
@@ -145,7 +132,9 @@ fn holds_together(seed: Int) -> Bool {
 
   // The moves and the model's cells are both rounded to whole steps.
   radius = F64(settings.cutter) / 2
-  expect Sheet(cuts_in(files[0]), 248, 10, 1).pieces(radius - 1.5, radius + 1).size == 1
+  expect Sheet(Legacy.decode(files[0].bytes).flat_map(track => wood.cuts_in(track)), 248, 10, 1)
+      .pieces(radius - 1.5, radius + 1).size
+    == 1
   true
 }
 
@@ -199,7 +188,9 @@ fn survives_widest_cutter(seed: Int) -> Bool {
 
     // The cutter has its full width here. Shavings of under four steps from a cut don't count.
     radius = F64(cutter) / 2
-    expect Sheet(cuts_in(files[0]), 262, 15, 2).pieces(radius, radius + 4).size == 1
+    expect Sheet(Legacy.decode(files[0].bytes).flat_map(track => wood.cuts_in(track)), 262, 15, 2)
+        .pieces(radius, radius + 4).size
+      == 1
     return true
   }
 
@@ -281,7 +272,9 @@ fn survives_snapping(seed: Int) -> Bool {
     settings = Settings { bridges, bridge_width: least_wood + 4, cutter, least_wood }
     files = prepare([Panel { name: "p", settings, cuts: outlines }]) catch Refused(_) { continue }
     radius = F64(cutter + least_wood) / 2
-    expect Sheet(cuts_in(files[0]), 262, 15, 2).pieces(radius, radius + 4).size == 1
+    expect Sheet(Legacy.decode(files[0].bytes).flat_map(track => wood.cuts_in(track)), 262, 15, 2)
+        .pieces(radius, radius + 4).size
+      == 1
     return true
   }
 
@@ -344,7 +337,7 @@ test "bridges may not all fit within a tenth of their outline" {
 }
 
 // A round piece in 120 sectors of 15.7 mm. Only those that are flat have room, for one bridge each.
-fn wheel(flats: [Int]) -> List<Point> {
+fn wheel_with_flats(flats: [Int]) -> List<Point> {
   var corners = List<Point>()
   for degrees in 0..360 {
     if degrees % 3 != 0 and flats.has(degrees / 3) { continue }
@@ -362,7 +355,7 @@ fn judges_bunches_rightly(seed: Int) -> Bool {
   var rng = random.new(seed)
   (base, width) = ([rng.below(120), 114][rng.below(2)], [12, 14, 24, 120][rng.below(4)])
   flats = Set.of(List.filled_by(1 + rng.below(5), _ => (base + rng.below(width)) % 120)).keys()
-  var corners = wheel(flats)
+  var corners = wheel_with_flats(flats)
   if rng.below(2) == 0 { corners.reverse() }
   panel = Panel {
     name: "p",
@@ -544,7 +537,7 @@ test "the largest settings don't overflow in a piercing" {
 // Scatters outlines and piercings, some of them in others. Returns false if the panel is refused.
 fn adds_piercings_rightly(seed: Int) -> Bool {
   var rng = random.new(seed)
-  plain = random_panel(edit rng)
+  plain = concentric_panel(edit rng)
   var panel = plain
   for name in ["x", "y"] {
     (x, y) = (8000 + rng.below(24_000), 8000 + rng.below(24_000))

@@ -31,11 +31,6 @@ test "a row is broken where it comes near the edge" {
     == ["2,3 28,3"]
 }
 
-fn distance_to(segments: [Segment], place: Vector) -> F64 {
-  segments.map(segment => wood.distance(segment, place.x, place.y)).min_by(distance => distance)
-    else F64.infinity()
-}
-
 test "a rim is at its depth, and misses no place that's at that depth" (seed: u32) {
   var rng = random.new(seed)
   size = [300, 10_000, 5_000_000][rng.below(3)]
@@ -51,7 +46,8 @@ test "a rim is at its depth, and misses no place that's at that depth" (seed: u3
   for stroke in strokes {
     (from, to) = (banks.offset(Point(0, 0), stroke.from), banks.offset(Point(0, 0), stroke.to))
     for share in [0.0, 0.3, 0.5, 1.0] {
-      expect -1.71 < distance_to(sides, from.mix(to, share)) - F64(depth) < 0.71
+      place = from.mix(to, share)
+      expect -1.71 < wood.distance_to(sides, place.x, place.y) - F64(depth) < 0.71
     }
   }
 
@@ -63,7 +59,8 @@ test "a rim is at its depth, and misses no place that's at that depth" (seed: u3
       else panic("it has sides")
 
     if geometry.surrounds(corners, point) and way.length() > F64(depth) {
-      expect distance_to(strokes, place + way * (1 - F64(depth) / way.length())) < 1.71
+      at_depth = place + way * (1 - F64(depth) / way.length())
+      expect wood.distance_to(strokes, at_depth.x, at_depth.y) < 1.71
     }
   }
 }

@@ -89,7 +89,7 @@ fn closest(places: [Place], perimeter: F64) -> F64 {
 }
 
 // A ring of short edges with a few flats, which are often close together.
-fn wheel(edit rng: random.Rng) -> List<Point> {
+fn small_ring(edit rng: random.Rng) -> List<Point> {
   (base, width) = (rng.below(120), [8, 12, 16, 120][rng.below(4)])
   var is_corner = List.filled(120, true)
   for _ in 0..rng.between(1, 4) {
@@ -116,12 +116,12 @@ fn sliver(edit rng: random.Rng, side: Segment) -> List<Point> {
   )
 }
 
-fn random_panel(edit rng: random.Rng) -> Panel {
+fn carved_piece(edit rng: random.Rng) -> Panel {
   (right, top) = (rng.between(130, 700), rng.between(130, 700))
   corners = geometry.true_corners(match rng.below(4) {
     0 => [Point(100, 100), Point(right, 100), Point(right, top), Point(100, top)]
     1 => wood.tangle(edit rng, 100, 400)
-    else => wheel(edit rng)
+    else => small_ring(edit rng)
   })
 
   var carvings = List<Shape>()
@@ -147,7 +147,7 @@ type Verdict = placed | no_room | hinge
 
 fn places_rightly(seed: Int) -> Verdict {
   var rng = random.new(seed)
-  panel = random_panel(edit rng)
+  panel = carved_piece(edit rng)
   sides = wood.edges_of(panel.cuts[0].corners)
   (free, perimeter) = (free_places(panel), sides.sum(side => side.length()))
   (count, cutter) = (panel.settings.bridges, F64(panel.settings.cutter))

@@ -312,12 +312,9 @@ fn strips_by_hand(panel: Panel) -> List<Clash> {
       taken = F64(panel.settings.cutter * [one, other].count(shape => not shape.is_piercing)) / 2
       for wood_left in [0, 4, panel.settings.least_wood + 4] {
         reach = taken + F64(wood_left) + 0.000_001
-        along = wood.edges_of(one.corners).first_where(a => wood.edges_of(other.corners).any(b => {
-          a.crosses(b)
-            or [(a, b.from), (a, b.to), (b, a.from), (b, a.to)].any(
-              ((side, end)) => wood.distance(side, F64(end.x), F64(end.y)) <= reach
-            )
-        })) else continue
+        along = wood.edges_of(one.corners).first_where(a => wood.edges_of(other.corners)
+            .any(b => { a.crosses(b) or wood.gap_between(a, b) <= reach }))
+          else continue
 
         found.push(
           if wood_left <= 4 {

@@ -47,13 +47,6 @@ fn Curve.at(self, angle: F64) -> Vector {
   }
 }
 
-fn distance_to(corners: [Point], point: Point) -> F64 {
-  wood.edges_of(corners)
-      .map(side => wood.distance(side, F64(point.x), F64(point.y)))
-      .min_by(distance => distance)
-    else panic("it has sides")
-}
-
 // Returns whether the curve had to be shortened.
 fn cuts_curve(seed: Int) -> Bool {
   var rng = random.new(seed)
@@ -70,9 +63,13 @@ fn cuts_curve(seed: Int) -> Bool {
 
   // Nothing is added, and only the tips are left out.
   corners = panel.cuts[0].corners
-  for corner in corners { expect distance_to(points, corner) < 1.5 }
+  (drawn_sides, read_sides) = (wood.edges_of(points), wood.edges_of(corners))
+  for corner in corners {
+    expect wood.distance_to(drawn_sides, F64(corner.x), F64(corner.y)) < 1.5
+  }
+
   for point in points {
-    expect distance_to(corners, point) < 1.5
+    expect wood.distance_to(read_sides, F64(point.x), F64(point.y)) < 1.5
       or [0, count / 2].any(end => banks.offset(points[end], point).length() <= 500)
   }
 

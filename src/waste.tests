@@ -2,21 +2,10 @@
 // when the cutter first reaches each cell. It shares no geometry with the code that routes the
 // cutter.
 import ./geometry { Point, Segment }
-import ./legacy { Track }
 import ./wood
 
 // Cells are `pitch` steps apart. `cut_at` counts cuts, with the share of the one that's under way.
 pub type Waste { side: Size, pitch: F64, radius: F64, cut_at: List<F64> }
-
-pub fn cuts_in(track: Track) -> List<Segment> {
-  var cuts: List<Segment> = [Segment { from: track.start, to: track.start }], from = track.start
-  for stroke in track.strokes {
-    if stroke.is_cutting { cuts.push(Segment { from, to: stroke.to }) }
-    from = stroke.to
-  }
-
-  cuts
-}
 
 fn Waste.place(self, cell: Int) -> (F64, F64) {
   (F64(cell % @side) * @pitch, F64(cell / @side) * @pitch)

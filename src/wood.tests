@@ -2,6 +2,7 @@
 // fine grid, and sees what still hangs together. It shares no geometry with the program.
 import random
 import ./geometry { Point, Polygon, Segment }
+import ./legacy { Track }
 
 // `clearance` has each cell's distance from the nearest cut, in steps, wherever that's small.
 pub type Sheet { side: Size, cells_per_step: Size, clearance: List<F64> }
@@ -16,6 +17,29 @@ pub fn distance(cut: Segment, x: F64, y: F64) -> F64 {
   }
 
   ((px - share * dx).powi(2) + (py - share * dy).powi(2)).sqrt()
+}
+
+pub fn distance_to(segments: [Segment], x: F64, y: F64) -> F64 {
+  segments.map(segment => distance(segment, x, y)).min_by(gap => gap) else F64.infinity()
+}
+
+// The segments may not cross.
+pub fn gap_between(a: Segment, b: Segment) -> F64 {
+  [(a, b.from), (a, b.to), (b, a.from), (b, a.to)]
+      .map(((segment, end)) => distance(segment, F64(end.x), F64(end.y)))
+      .min_by(gap => gap)
+    else panic("they have ends")
+}
+
+// Returns where the cutter is lowered, which it is at the start.
+pub fn cuts_in(track: Track) -> List<Segment> {
+  var cuts: List<Segment> = [Segment { from: track.start, to: track.start }], from = track.start
+  for stroke in track.strokes {
+    if stroke.is_cutting { cuts.push(Segment { from, to: stroke.to }) }
+    from = stroke.to
+  }
+
+  cuts
 }
 
 // The cuts have to keep `margin` from the sheet's sides, and distances over that aren't measured.
