@@ -1,10 +1,9 @@
 import random
 import ./design { Settings, Shape }
+import ./designs { blob, concentric_panel, listing_of, prepare_text }
 import ./geometry { Point, Segment }
 import ./legacy { Damaged, Track }
 import ./wood { Sheet }
-
-fn prepare_text(text: Str) -> List<MachineFile> { prepare(design.read(text)) }
 
 const frame = "outline frame 0,0 90,0 90,90 0,90"
 const window = "panel window\n{frame}\noutline hole 30,30 60,30 60,60 30,60"
@@ -47,40 +46,6 @@ test "bytes that the old decoder can't read fail the check" {
     panel: "window",
     reason: "the file is cut short at byte 4",
   }
-}
-
-// A polygon whose corners go round a point, each between half of the radius and all of it away.
-fn blob(edit rng: random.Rng, name: Text, x: Int, y: Int, radius: Int) -> Shape {
-  count = 5 + rng.below(4)
-  turn = rng.float()
-  corners = List.filled_by(count, at => {
-    angle = (360 * (F64(at) + turn) / F64(count)).to_radians()
-    reach = F64(radius) * (1 + rng.float()) / 2
-    Point(
-      x + (reach * angle.cos()).to_int_clamped(-radius, radius),
-      y + (reach * angle.sin()).to_int_clamped(-radius, radius),
-    )
-  })
-
-  Shape { name, corners }
-}
-
-fn concentric_panel(edit rng: random.Rng) -> Panel {
-  outlines =
-    List.filled_by(3, at => blob(edit rng, "{at}", 20_000, 20_000, [6000, 18_000, 2000][at]))
-  carvings = List.filled_by(
-    rng.below(4),
-    at => blob(edit rng, "{at}", 12_000 + rng.below(16_000), 12_000 + rng.below(16_000), 4000),
-  )
-  settings = Settings {
-    bridges: 1 + rng.below(5),
-    bridge_width: [1, 3, 127, 300][rng.below(4)],
-    cutter: [1, 2, 50, 300][rng.below(4)],
-    clearance: 1 + rng.below(500),
-    least_wood: [1, 2, 100, 200][rng.below(4)],
-  }
-
-  Panel { name: "p", settings, cuts: outlines, carvings }
 }
 
 fn count_bridges(track: Track) -> Int {
@@ -206,14 +171,13 @@ test "most tangled panels are cut by some cutter, and survive the widest" {
 }
 
 test "a bridge doesn't go on an arm that's too thin to hold the piece" {
-  [file] = prepare_text("""
+  listing = listing_of("""
     panel a
       bridges 1
       outline f 10,17 17,10 30,10 37,17 37,23.45 140,23.45 140,26.55 37,26.55 37,33 30,40 17,40 10,33
     """)
-    else panic("expected one file")
 
-  expect file.listing == "a.cut\n  1. f, raised from 10,28 to 10,22\n"
+  expect listing == "a.cut\n  1. f, raised from 10,28 to 10,22\n"
 }
 
 test "a piece may not hang by a thin neck" {
@@ -238,7 +202,7 @@ test "a thin strip between two outlines is refused" {
 }
 
 test "each panel has its own least wood, and a strip that's just over it takes bridges" {
-  files = prepare_text("""
+  listing = listing_of("""
     panel fine
       bridges 4
       least-wood 0.5
@@ -250,7 +214,7 @@ test "each panel has its own least wood, and a strip that's just over it takes b
       outline right 40.1,20 56.1,20 56.1,36 40.1,36
     """)
 
-  expect files.map(file => file.listing).join("") == """
+  expect listing == """
     fine.cut
       1. left, raised from 25,20 to 31,20; 36,25 to 36,31; 31,36 to 25,36; 20,31 to 20,25
       2. right, raised from 44.6,20 to 50.6,20; 55.6,25 to 55.6,31; 50.6,36 to 44.6,36; 39.6,31 to 39.6,25
@@ -305,15 +269,14 @@ test "a wide cutter's bridge may not reach into carving" {
 }
 
 test "a bridge goes on the edge where its side is clear of carving" {
-  [file] = prepare_text("""
+  listing = listing_of("""
     panel a
       bridges 1
       outline f 20,20 36,20 36,36 20,36
       carving c 10,26.4 46,26.4 46,29.4 10,29.4
     """)
-    else panic("expected one file")
 
-  expect file.listing == "a.cut\n  1. f, raised from 31,36 to 25,36\n"
+  expect listing == "a.cut\n  1. f, raised from 31,36 to 25,36\n"
 }
 
 // A 500 mm frame that's carved all round, apart from two gaps along its first edge.
@@ -332,7 +295,7 @@ test "bridges may not all fit within a tenth of their outline" {
   }
 
   expect prepare_text(carved_frame(331)).size == 1
-  expect prepare_text(carved_frame(339))[0].listing
+  expect listing_of(carved_frame(339))
     == "a.cut\n  1. f, raised from 145.51,10 to 151.51,10; 348.49,10 to 354.49,10\n"
 }
 
@@ -388,8 +351,6 @@ test "random wheels come both with hinges and without" {
     <= List.filled_by(60, seed => judges_bunches_rightly(seed)).count(is_hinge => is_hinge)
     <= 45
 }
-
-fn listing_of(text: Str) -> Text { prepare_text(text).map(file => file.listing).join("") }
 
 test "a round piercing and a small star are cleared before their frame" {
   listing = listing_of("""

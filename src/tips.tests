@@ -3,17 +3,12 @@ import random
 import vectors { vec2 }
 import ./banks { Vector }
 import ./design { Panel, Shape }
+import ./designs { problems_of }
 import ./geometry { Point }
-import ./job { Refused }
 import ./wood
 
 fn panel_with(kind: Str, points: [Point]) -> Panel {
   design.read("panel p\n{kind} a {points.map(point => "{point}").join(" ")}")[0]
-}
-
-fn problems_of(panel: Panel) -> List<Text> {
-  _ = job.prepare([panel]) catch Refused(refused) { return refused.problems }
-  []
 }
 
 fn on_grid(origin: Point, place: Vector) -> Point {
