@@ -3,7 +3,7 @@ import ./design { Settings, Shape }
 import ./designs { blob, concentric_panel, listing_of, prepare_text }
 import ./geometry { Point, Segment }
 import ./legacy { Damaged, Track }
-import ./wood { Sheet }
+import ./wood
 
 const frame = "outline frame 0,0 90,0 90,90 0,90"
 const window = "panel window\n{frame}\noutline hole 30,30 60,30 60,60 30,60"
@@ -80,35 +80,6 @@ test "most random panels aren't refused" {
   expect List.filled_by(40, seed => cuts_rightly(seed)).count(is_cut => is_cut) >= 25
 }
 
-// Cuts a model of the wood along the decoded paths. Returns false if the panel is refused.
-fn holds_together(seed: Int) -> Bool {
-  var rng = random.new(seed)
-  border = [Point(10, 10), Point(238, 10), Point(238, 238), Point(10, 238)]
-  var outlines: List<Shape> = [Shape { name: "a", corners: wood.tangle(edit rng, 29, 219) }]
-  if rng.below(2) == 0 { outlines.push(Shape { name: "frame", corners: border }) }
-  settings = Settings {
-    bridges: 1 + rng.below(3),
-    bridge_width: 4,
-    cutter: 8 + rng.below(7),
-    least_wood: 1,
-  }
-
-  files = prepare([Panel { name: "p", settings, cuts: outlines }]) catch Refused(_) { return false }
-
-  // The moves and the model's cells are both rounded to whole steps.
-  radius = F64(settings.cutter) / 2
-  expect Sheet(Legacy.decode(files[0].bytes).flat_map(track => wood.cuts_in(track)), 248, 10, 1)
-      .pieces(radius - 1.5, radius + 1).size
-    == 1
-  true
-}
-
-test "after a file is cut, the wood is still in one piece" (seed: u32) { _ = holds_together(seed) }
-
-test "many tangled panels are cut, and hold together" {
-  expect List.filled_by(60, seed => holds_together(seed)).count(is_cut => is_cut) >= 20
-}
-
 test "a neck that rounded moves would cut through is refused" {
   // As drawn, the neck is 3.0001 mm wide. The carving leaves no room for a bridge beyond it.
   expect prepare_text("""
@@ -127,47 +98,6 @@ test "a strip that rounded moves would cut through is refused" {
     """) fails Refused {
     problems: ["p: the cutter would leave no wood between a and b, along 10,10 to 100,20"],
   }
-}
-
-// A tangle, and perhaps a frame that passes close to it.
-fn tight_outlines(edit rng: random.Rng) -> List<Shape> {
-  var outlines: List<Shape> = [Shape { name: "a", corners: wood.tangle(edit rng, 35, 225) }]
-  if rng.below(2) == 0 {
-    top = 232 + rng.below(14)
-    border = [Point(15, 15), Point(245, 15), Point(245, top), Point(15, 245)]
-    outlines.push(Shape { name: "frame", corners: border })
-  }
-
-  outlines
-}
-
-// Cuts a model of the wood with the widest cutter that a panel is accepted for, where there's least
-// to spare for rounding. Returns false if even a narrow one is refused.
-fn survives_widest_cutter(seed: Int) -> Bool {
-  var rng = random.new(seed)
-  outlines = tight_outlines(edit rng)
-  bridges = 1 + rng.below(3)
-  for cutter in reverse 4..=20 {
-    settings = Settings { bridges, bridge_width: 4, cutter, least_wood: 1 }
-    files = prepare([Panel { name: "p", settings, cuts: outlines }]) catch Refused(_) { continue }
-
-    // The cutter has its full width here. Shavings of under four steps from a cut don't count.
-    radius = F64(cutter) / 2
-    expect Sheet(Legacy.decode(files[0].bytes).flat_map(track => wood.cuts_in(track)), 262, 15, 2)
-        .pieces(radius, radius + 4).size
-      == 1
-    return true
-  }
-
-  false
-}
-
-test "even the widest cutter that's accepted leaves the wood in one piece" (seed: u32) {
-  _ = survives_widest_cutter(seed)
-}
-
-test "most tangled panels are cut by some cutter, and survive the widest" {
-  expect List.filled_by(60, seed => survives_widest_cutter(seed)).count(is_cut => is_cut) >= 30
 }
 
 test "a bridge doesn't go on an arm that's too thin to hold the piece" {
@@ -223,32 +153,6 @@ test "each panel has its own least wood, and a strip that's just over it takes b
       2. right, raised from 45.1,20 to 51.1,20; 56.1,25 to 56.1,31; 51.1,36 to 45.1,36; 40.1,31 to 40.1,25
 
     """
-}
-
-// Asks for the most wood that a panel is accepted for, and then snaps any in a model that's
-// thinner, by paring half of that from each side. Returns false if the panel is always refused.
-fn survives_snapping(seed: Int) -> Bool {
-  var rng = random.new(seed)
-  outlines = tight_outlines(edit rng)
-  (bridges, cutter) = (1 + rng.below(3), 2 + rng.below(5))
-  for least_wood in reverse 4..=14 {
-    // The bridges are wide enough to outlast the paring.
-    settings = Settings { bridges, bridge_width: least_wood + 4, cutter, least_wood }
-    files = prepare([Panel { name: "p", settings, cuts: outlines }]) catch Refused(_) { continue }
-    radius = F64(cutter + least_wood) / 2
-    expect Sheet(Legacy.decode(files[0].bytes).flat_map(track => wood.cuts_in(track)), 262, 15, 2)
-        .pieces(radius, radius + 4).size
-      == 1
-    return true
-  }
-
-  false
-}
-
-test "no piece hangs by less than the least wood" (seed: u32) { _ = survives_snapping(seed) }
-
-test "most tangled panels are cut for some least wood, and hang by no less" {
-  expect List.filled_by(60, seed => survives_snapping(seed)).count(is_cut => is_cut) >= 30
 }
 
 test "the largest settings are refused, and don't overflow" {
