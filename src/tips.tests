@@ -2,29 +2,15 @@ import math { pi, tau }
 import random
 import vectors { vec2 }
 import ./banks { Vector }
-import ./design { Panel, Shape }
-import ./designs { problems_of }
+import ./design { Panel }
+import ./designs { listing_of, prepare_text, problems_of }
 import ./geometry { Point }
+import ./hairlines { hairline, heading, on_grid, plain, redrawn }
+import ./job { Refused }
 import ./wood
 
 fn panel_with(kind: Str, points: [Point]) -> Panel {
   design.read("panel p\n{kind} a {points.map(point => "{point}").join(" ")}")[0]
-}
-
-fn on_grid(origin: Point, place: Vector) -> Point {
-  [x, y] = [place.x, place.y].map(steps => steps.round().to_int() else panic("it's finite"))
-    else panic("expected two")
-
-  Point(origin.x + x, origin.y + y)
-}
-
-fn heading(angle: F64) -> Vector { vec2(angle.cos(), angle.sin()) }
-
-// The same ring, from any of its points and either way round.
-fn redrawn(edit rng: random.Rng, points: [Point]) -> List<Point> {
-  start = rng.below(points.size)
-  ring = points[start..] + points[..start]
-  if rng.chance(0.5) { ring.reversed() } else { ring }
 }
 
 type Curve = heart | ogee | crescent
@@ -80,30 +66,6 @@ test "many of those curves have fine tips" {
   expect List.filled_by(30, seed => cuts_curve(seed)).count(is_shortened => is_shortened) >= 10
 }
 
-// Goes out from the base and back, along a bent line. On the way back it strays by up to two steps.
-fn hairline(edit rng: random.Rng, base: Point, way: Vector, length: F64) -> List<Point> {
-  (count, bend) = (rng.between(1, 12), 0.3 * rng.float())
-  out = List.filled_by(count, at => {
-    share = F64(at + 1) / F64(count)
-    on_grid(base, way.rotate(heading(bend * share)) * length * share)
-  })
-
-  back = out.reversed().map(point => {
-    (across, up) = [(0, 0), (0, 0), (1, 1), (-1, 1), (0, -2), (2, 0), (-1, 0)][rng.below(7)]
-    Point(point.x + across, point.y + up)
-  })
-
-  [base] + out + back + [base]
-}
-
-const plain: List<Point> = [
-  Point(2000, 2000),
-  Point(9000, 2300),
-  Point(8000, 9000),
-  Point(5000, 6000),
-  Point(2500, 8000),
-]
-
 // Gives one of the plain shape's corners a hairline, which points in or out.
 fn with_hairline(edit rng: random.Rng, length: F64) -> List<Point> {
   at = rng.below(plain.size)
@@ -117,22 +79,6 @@ test "a shape with a fine tip is read as if it had been drawn without" (seed: u3
   drawn = with_hairline(edit rng, F64(rng.between(60, 497)))
   corners = panel_with(each("outline", "piercing"), drawn).cuts[0].corners
   expect corners.sorted_by(corner => corner.x) == plain.sorted_by(corner => corner.x)
-}
-
-fn carved_with(points: [Point]) -> Panel {
-  var panel = panel_with("outline", [Point(0, 20_000), Point(4000, 20_000), Point(0, 24_000)])
-  panel.carvings.push(Shape { name: "c", corners: geometry.true_corners(points) })
-  panel
-}
-
-test "a carving may cross in a fine tip, but that excuses no other crossing" (seed: u32) {
-  var rng = random.new(seed)
-  tip = hairline(edit rng, plain[0], vec2(-1.0, 0.0), F64(rng.between(60, 497)))
-  expect problems_of(carved_with(redrawn(edit rng, tip + plain[1..]))) == []
-
-  swapped = tip + [plain[2], plain[1]] + plain[3..]
-  expect problems_of(carved_with(redrawn(edit rng, swapped))) is [problem]
-    and problem.contains("c crosses itself")
 }
 
 test "a longer hairline is refused, however many points it has" (seed: u32) {
@@ -197,21 +143,56 @@ test "a carving is never shortened" {
   expect design.read(text)[0].carvings[0].corners == drawn[..]
 }
 
-fn carving_problems(points: Str) -> List<Text> {
-  problems_of(design.read("panel p\noutline f 50,50 90,50 90,90\ncarving c {points}")[0])
+test "fine tips are cut, whether they point in or out, and whether their sides meet or cross" {
+  listing = listing_of("""
+    panel tips
+    bridges 1
+    outline ogee 20,20 36,20 36,30 28,38 28,40 28,38 20,30
+    piercing out 50,20 60,20 60,24 63,25 67.9,25 63,25 60,26 60,30 50,30
+    piercing in 80,20 100,20 100,40 92,40 90,33 90,31 90,33 88,40 80,40
+    piercing crossed 40,45 50,45 58,50 60,50.01 62,50 60,50 58,50.01 50,55 40,55
+    """)
+
+  expect listing == """
+    tips.cut
+      1. ogee, raised from 25,20 to 31,20
+      2. out, cleared
+      3. in, cleared
+      4. crossed, cleared
+
+    """
 }
 
-test "a carving's tip may only cross where it's fine" {
-  drawn = "10,10 20,20 TIP 20,20.02 10,30"
-  expect carving_problems(drawn.replace("TIP", "22,20.02 26,20.01 22,20")) == []
-  expect carving_problems(drawn.replace("TIP", "22,20.02 26.01,20.01 22,20"))
-    == ["p: the carving c crosses itself, at 21,20.01"]
-  expect carving_problems(drawn.replace("TIP", "24,20.04 24,20"))
-    == ["p: the carving c crosses itself, at 21.33,20.01"]
+test "a finely drawn heart is cleared" {
+  listing = listing_of("""
+    panel a
+    piercing heart 100,106.25 100,106.31 100.02,106.49 100.06,106.79 100.15,107.2 100.29,107.7
+      100.49,108.29 100.76,108.94 101.12,109.64 101.56,110.36 102.1,111.09 102.72,111.81
+      103.43,112.49 104.23,113.12 105.11,113.68 106.06,114.14 107.07,114.51 108.14,114.76
+      109.24,114.89 110.36,114.89 111.5,114.76 112.62,114.49 113.72,114.1 114.77,113.58
+      115.77,112.95 116.69,112.21 117.53,111.37 118.26,110.44 118.87,109.45 119.36,108.39
+      119.71,107.29 119.93,106.16 120,105 119.93,103.83 119.71,102.66 119.36,101.49 118.87,100.33
+      118.26,99.19 117.53,98.07 116.69,96.97 115.77,95.89 114.77,94.84 113.72,93.8 112.62,92.79
+      111.5,91.8 110.36,90.82 109.24,89.86 108.14,88.92 107.07,87.99 106.06,87.08 105.11,86.2
+      104.23,85.33 103.43,84.49 102.72,83.69 102.1,82.92 101.56,82.2 101.12,81.52 100.76,80.91
+      100.49,80.36 100.29,79.88 100.15,79.48 100.06,79.17 100.02,78.94 100,78.8 100,78.75 100,78.8
+      99.98,78.94 99.94,79.17 99.85,79.48 99.71,79.88 99.51,80.36 99.24,80.91 98.88,81.52 98.44,82.2
+      97.9,82.92 97.28,83.69 96.57,84.49 95.77,85.33 94.89,86.2 93.94,87.08 92.93,87.99 91.86,88.92
+      90.76,89.86 89.64,90.82 88.5,91.8 87.38,92.79 86.28,93.8 85.23,94.84 84.23,95.89 83.31,96.97
+      82.47,98.07 81.74,99.19 81.13,100.33 80.64,101.49 80.29,102.66 80.07,103.83 80,105
+      80.07,106.16 80.29,107.29 80.64,108.39 81.13,109.45 81.74,110.44 82.47,111.37 83.31,112.21
+      84.23,112.95 85.23,113.58 86.28,114.1 87.38,114.49 88.5,114.76 89.64,114.89 90.76,114.89
+      91.86,114.76 92.93,114.51 93.94,114.14 94.89,113.68 95.77,113.12 96.57,112.49 97.28,111.81
+      97.9,111.09 98.44,110.36 98.88,109.64 99.24,108.94 99.51,108.29 99.71,107.7 99.85,107.2
+      99.94,106.79 99.98,106.49 100,106.31
+    """)
+
+  expect listing == "a.cut\n  1. heart, cleared\n"
 }
 
-test "an edge that runs on into a fine tip may only be crossed within that tip" {
-  drawn = "10,20 24,20 20,20 20,30 30,30 30,10 X,10 X,21 20,25 10,25"
-  expect carving_problems(drawn.replace("X", "22")) == []
-  expect carving_problems(drawn.replace("X", "18")) == ["p: the carving c crosses itself, at 18,20"]
+test "sides that meet over 5 mm from their end are still a touch" {
+  expect prepare_text("""
+    panel a
+    piercing out 50,20 60,20 60,24 63,25 68.1,25 63,25 60,26 60,30 50,30
+    """) fails Refused { problems: ["a: out touches itself, along 60,24 to 63,25"] }
 }
