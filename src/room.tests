@@ -1,4 +1,6 @@
 import ./design { Settings, Shape }
+import ./designs { listing_of, prepare_text }
+import ./job { Refused }
 
 // The roomy spans of a square's first edge, which runs from 0,20 to 100,20.
 fn spans_beside(others: Str) -> List<(Int, Int)> {
@@ -17,6 +19,37 @@ test "carving shades the part of an edge where a bridge's side would be within t
 
 test "an edge that's deep inside carving has no room" {
   expect spans_beside("carving c 0,0 200,0 200,200 0,200") == []
+}
+
+test "a wide cutter's bridge may not reach into carving" {
+  expect prepare_text("""
+    panel a
+      cutter 12
+      bridges 1
+      outline f 20,20 120,20 120,120 20,120
+      carving c 25.1,25.1 114.9,25.1 114.9,114.9 25.1,114.9
+    """) fails Refused { problems: ["a: f has room for 0 bridges, and needs 1"] }
+}
+
+test "a bridge goes on the edge where its side is clear of carving" {
+  listing = listing_of("""
+    panel a
+      bridges 1
+      outline f 20,20 36,20 36,36 20,36
+      carving c 10,26.4 46,26.4 46,29.4 10,29.4
+    """)
+
+  expect listing == "a.cut\n  1. f, raised from 31,36 to 25,36\n"
+}
+
+test "a bridge doesn't go on an arm that's too thin to hold the piece" {
+  listing = listing_of("""
+    panel a
+      bridges 1
+      outline f 10,17 17,10 30,10 37,17 37,23.45 140,23.45 140,26.55 37,26.55 37,33 30,40 17,40 10,33
+    """)
+
+  expect listing == "a.cut\n  1. f, raised from 10,28 to 10,22\n"
 }
 
 type Small = Int where 0 <= it <= 150
