@@ -14,72 +14,103 @@ pub data NoRoom { room_for: Size }
 // The bridges would all be in one bunch.
 pub data Hinge {}
 
-// Fits as many bridges as possible into the spans, with `spacing` between them. Returns where each
-// starts, and its margin.
-fn pack(spans: [Span], length: Int, spacing: Int) -> List<(Int, Int)> {
-  pitch = length + spacing
-  var packed = List<(Int, Int)>(), free_from = 0
-  for at, span in spans {
-    start = max(span.start, free_from)
-    if span.end - start < length { continue }
-    count = (span.end - start + spacing) / pitch
-
-    // Centres the row in its span, as far as that takes no room from the next span.
-    limit = if spans.get(at + 1) is some(next) {
-      min(span.end, next.start - spacing)
-    } else {
-      span.end
-    }
-
-    first = start + max(limit + spacing - start - count * pitch, 0) / 2
-    free_from = first + count * pitch
-    for from in first..free_from by pitch {
-      packed.push((from, min(from - span.start, span.end - from - length)))
-    }
-  }
-
-  packed
+// A gap of `length` may start anywhere from `first` to `last`, on the edge that begins at `origin`.
+// The next has to start at least `pitch` further on, so one that starts after `last_free` crowds
+// the span beyond.
+data Lane {
+  edge: Edge,
+  origin: Int,
+  first: Int,
+  last: Int,
+  last_free: Int,
+  length: Int,
+  pitch: Int,
 }
 
-// One of the bridges that `pack` fits. `margin` is its distance from the nearer end of its span.
-data Slot { start: Int, margin: Int }
+// Returns a lane for each of an edge's spans that's long enough. Gaps are `spacing` apart.
+fn lanes_in(edge: Edge, origin: Int, spans: [Span], length: Int, spacing: Int) -> List<Lane> {
+  pitch = length + spacing
+  var lanes = List<Lane>()
+  for at, span in spans {
+    (first, last) = (origin + span.start, origin + span.end - length)
+    if last < first { continue }
+    last_free = if spans.get(at + 1) is some(next) {
+      min(last, origin + next.start - pitch)
+    } else {
+      last
+    }
 
-// A gap of `length` may start anywhere from `first` to `last`, on the edge that begins at `origin`.
-// The next has to start at least `pitch` further on.
-data Lane { edge: Edge, origin: Int, first: Int, last: Int, length: Int, pitch: Int }
+    lanes.push(Lane { edge, origin, first, last, last_free, length, pitch })
+  }
+
+  lanes
+}
 
 // The room on an outline, in order. Places are in steps along the outline from its first corner,
 // and may go on round it again.
-data Ring { lanes: List<Lane>, slots: List<Slot>, perimeter: Int }
+data Ring { lanes: List<Lane>, perimeter: Int }
 
-// `spans_on` is given each edge, and the length of a gap on it.
-fn Ring.new(board: Board, outline: Size, spans_on: fn(Edge, Int) -> List<Span>) -> Ring {
+// Returns how far along the outline each corner is, and lastly the whole way round.
+fn distances_along(corners: Polygon) -> List<F64> {
+  var distances: List<F64> = [0]
+  for corner in 0..corners.size {
+    distances.push(distances[corner] + geometry.edge(corners, corner).length())
+  }
+
+  distances
+}
+
+// How closely a bridge may approach cuts and carving.
+type Fit = with_a_step_to_spare | to_the_limit
+
+fn Ring.new(board: Board, outline: Size, fit: Fit) -> Ring {
   settings = board.panel.settings
   corners = board.panel.cuts[outline].corners
-  var lanes = List<Lane>(), slots = List<Slot>(), around = 0.0
+  distances = distances_along(corners)
+  var lanes = List<Lane>()
   for corner in 0..corners.size {
     edge = Edge { shape: outline, corner, segment: geometry.edge(corners, corner) }
 
     // On a slope, rounding both ends to the grid can shorten a distance by nearly two steps.
-    allowance = if edge.segment.is_sloping() { 2 } else { 0 }
-    (length, spacing) = (settings.gap() + allowance, settings.cutter + allowance)
-    if edge.segment.length_squared() > length * length {
-      origin = room.whole(around.round())
-      spans = spans_on(edge, length)
-      for span in spans.filter(span => span.end - span.start >= length) {
-        (first, last) = (origin + span.start, origin + span.end - length)
-        lanes.push(Lane { edge, origin, first, last, length, pitch: length + spacing })
-      }
+    shortening = if edge.segment.is_sloping() { 2 } else { 0 }
+    (length, spacing) = (settings.gap() + shortening, settings.cutter + shortening)
+    if edge.segment.length_squared() <= length * length { continue }
 
-      for (from, margin) in pack(spans, length, spacing) {
-        slots.push(Slot { start: origin + from, margin })
-      }
+    spans = match fit {
+      :with_a_step_to_spare => board.spans_with_a_step_to_spare(edge)
+      :to_the_limit => board.spans_to_the_limit(edge, length)
     }
 
-    around += edge.segment.length()
+    lanes.append(lanes_in(edge, room.whole(distances[corner].round()), spans, length, spacing))
   }
 
-  Ring { lanes, slots, perimeter: room.whole(around.round()) }
+  Ring { lanes, perimeter: room.whole(distances[corners.size].round()) }
+}
+
+// Returns the starts of as many bridges as fit, in order. Each lane's row of them is centred, as
+// far as that takes no room from the next.
+fn Ring.packed(self) -> List<Int> {
+  var starts = List<Int>(), free_from = 0
+  for lane in @lanes {
+    earliest = max(lane.first, free_from)
+    if earliest > lane.last { continue }
+    row_length = (lane.last - earliest) / lane.pitch * lane.pitch
+    first = earliest + max(lane.last_free - earliest - row_length, 0) / 2
+    free_from = first + row_length + lane.pitch
+    for start in first..free_from by lane.pitch { starts.push(start) }
+  }
+
+  starts
+}
+
+// Returns the first of the starts that's furthest from the nearer end of its lane.
+fn Ring.roomiest(self, starts: [Int]) -> Int {
+  require not starts.is_empty()
+
+  starts.max_by(start => {
+    lane = @lane_at(start)
+    min(start - lane.first, lane.last - start)
+  }) else panic("there are starts")
 }
 
 // Returns the first start that isn't before this place.
@@ -126,20 +157,25 @@ fn Ring.walk(self, count: BridgeCount, from: Int, spacing: Int) -> List<Int>? {
   none
 }
 
-// Chooses the starts whose closest two are furthest apart, since bridges in a bunch act as a hinge.
-// Where several choices are as good, it begins at the slot with the most margin, or soonest after.
-fn Ring.spread(self, count: BridgeCount) -> List<Int> {
-  require count <= @slots.size
-  claim result.size == count
+// Returns as many starts as are given, with the closest two as far apart as they can be, since
+// bridges in a bunch act as a hinge. Where several choices are as good, it begins at `from`, or
+// soonest after.
+fn Ring.spread(self, starts: [Int], from: Int) -> List<Int> {
+  require not starts.is_empty()
+  claim result.size == starts.size
 
-  from = (@slots.min_by(slot => -slot.margin) else panic("there are slots")).start
-  var widest = 0, too_wide = @perimeter / count + 1
+  var best = copy starts, widest = 0, too_wide = @perimeter / starts.size + 1
   while too_wide - widest > 1 {
     spacing = (widest + too_wide) / 2
-    if @walk(count, from, spacing) is none { too_wide = spacing } else { widest = spacing }
+    if @walk(starts.size, from, spacing) is some(wider) {
+      best = wider
+      widest = spacing
+    } else {
+      too_wide = spacing
+    }
   }
 
-  @walk(count, from, widest) else panic("the slots show that there's room")
+  best
 }
 
 // Moves the two ends of a bunch as far out as they can go, which brings no two bridges closer than
@@ -169,15 +205,10 @@ fn Ring.bridges_at(self, starts: [Int]) -> List<Bridge> {
   })
 }
 
-// Whether two or more bridges all fit within a tenth of their outline. They have to be in order.
+// Whether the bridges all fit within a tenth of their outline. They have to be in order.
 fn is_hinge(corners: Polygon, bridges: [Bridge]) -> Bool {
-  if bridges.size < 2 { return false }
-  var to_corner = List<F64>(), perimeter = 0.0
-  for corner in 0..corners.size {
-    to_corner.push(perimeter)
-    perimeter += geometry.edge(corners, corner).length()
-  }
-
+  to_corner = distances_along(corners)
+  perimeter = to_corner[corners.size]
   starts = bridges.map(
     bridge => to_corner[bridge.corner]
       + Segment { from: corners[bridge.corner], to: bridge.gap.from }.length()
@@ -193,26 +224,28 @@ fn is_hinge(corners: Polygon, bridges: [Bridge]) -> Bool {
   10 * shortest <= perimeter
 }
 
-fn ring_for(board: Board, outline: Size, count: BridgeCount) -> Ring {
-  // A lone bridge has no other to keep away from, so it leaves a step to spare if it can.
-  if count == 1 {
-    roomy = Ring(board, outline, (edge, _) => board.roomy_spans(edge))
-    if not roomy.slots.is_empty() { return roomy }
+// A lone bridge has no other to keep away from, so it goes where it has the most room.
+fn place_one(board: Board, outline: Size) -> List<Bridge> {
+  claim if succeeds { result.size == 1 }
+
+  for fit in [Fit.with_a_step_to_spare, :to_the_limit] {
+    ring = Ring(board, outline, fit)
+    packed = ring.packed()
+    if not packed.is_empty() { return ring.bridges_at([ring.roomiest(packed)]) }
   }
 
-  Ring(board, outline, (edge, length) => board.free_spans(edge, length))
+  fail NoRoom { room_for: 0 }
 }
 
-// Returns the outline's bridges, in the order that the cutter reaches them.
-pub fn place(board: Board, outline: Size) -> List<Bridge> {
-  claim if succeeds { result.size == board.panel.settings.bridges }
+fn place_several(board: Board, outline: Size, count: BridgeCount) -> List<Bridge> {
+  claim if succeeds { result.size == count }
 
-  count = board.panel.settings.bridges
-  ring = ring_for(board, outline, count)
-  if ring.slots.size < count { fail NoRoom { room_for: ring.slots.size } }
+  ring = Ring(board, outline, :to_the_limit)
+  packed = ring.packed()
+  if packed.size < count { fail NoRoom { room_for: packed.size } }
 
   corners = board.panel.cuts[outline].corners
-  starts = ring.spread(count)
+  starts = ring.spread(packed[..count], from: ring.roomiest(packed))
   spread = ring.bridges_at(starts)
   if not is_hinge(corners, spread) { return spread }
 
@@ -220,6 +253,14 @@ pub fn place(board: Board, outline: Size) -> List<Bridge> {
   stretched = ring.bridges_at(ring.stretched(starts))
   if is_hinge(corners, stretched) { fail Hinge {} }
   stretched
+}
+
+// Returns the outline's bridges, in the order that the cutter reaches them.
+pub fn place(board: Board, outline: Size) -> List<Bridge> {
+  claim if succeeds { result.size == board.panel.settings.bridges }
+
+  count = board.panel.settings.bridges
+  if count == 1 { place_one(board, outline) } else { place_several(board, outline, count) }
 }
 
 // The way round an outline from its first corner. The bridges have to be in order.

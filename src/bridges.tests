@@ -59,6 +59,12 @@ test "a tenth of an outline is of its true length, however finely it's drawn" {
   expect is_hinge(corners, [first, second]) == (end == 541)
 }
 
+const any_edge = Edge {
+  shape: 0,
+  corner: 0,
+  segment: Segment { from: Point(0, 0), to: Point(1, 0) },
+}
+
 type Step = Int where 1 <= it <= 20
 
 test "packing fits as many as trying each step does" (
@@ -82,20 +88,21 @@ test "packing fits as many as trying each step does" (
     }
   }
 
-  starts = pack(spans, length, spacing).map(slot => slot.0)
+  starts = Ring { lanes: lanes_in(any_edge, 0, spans, length, spacing), perimeter: end }.packed()
   expect starts.size == most
   expect starts.all(from => spans.any(span => span.start <= from and from + length <= span.end))
   for later in 1..starts.size { expect starts[later] - starts[later - 1] >= length + spacing }
 }
 
+test "a row of bridges keeps from the next span, even one that's too short for a bridge" {
+  spans = [Span { start: 0, end: 30 }, Span { start: 32, end: each(35, 42) }]
+  expect Ring { lanes: lanes_in(any_edge, 0, spans, 10, 12), perimeter: 100 }.packed()[0] == 5
+}
+
 // Each lane is given by its first and last starts.
-fn ring_of(lanes: [(Int, Int)], perimeter: Int, margins: [Int]) -> Ring {
-  edge = Edge { shape: 0, corner: 0, segment: Segment { from: Point(0, 0), to: Point(1, 0) } }
-  Ring {
-    lanes: lanes.map(((first, last)) => Lane { edge, origin: 0, first, last, length: 1, pitch: 1 }),
-    slots: List.filled_by(lanes.size, at => Slot { start: lanes[at].0, margin: margins[at] }),
-    perimeter,
-  }
+fn ring_of(lanes: [(Int, Int)], perimeter: Int) -> Ring {
+  spans = lanes.map(((first, last)) => Span { start: first, end: last + 1 })
+  Ring { lanes: lanes_in(any_edge, 0, spans, 1, 0), perimeter }
 }
 
 test "no three starts are further apart than the three that are chosen" (
@@ -106,8 +113,9 @@ test "no three starts are further apart than the three that are chosen" (
     List.filled_by(8, at => (steps[..at].sum(), steps[..at].sum() + widths[at] % steps[at] / 2))
   perimeter = steps.sum()
   free = List.filled_by(perimeter, at => at).filter(at => lanes.any(lane => lane.0 <= at <= lane.1))
-  [a, b, c] = ring_of(lanes, perimeter, steps.map(step => Int(step))).spread(3)
-    else panic("expected three starts")
+  ring = ring_of(lanes, perimeter)
+  [a, b, c] =
+    ring.spread(ring.packed()[..3], from: lanes[each(0..8)].0) else panic("expected three starts")
   expect [a, b, c].all(start => free.has(start % perimeter))
   for k, third in free {
     for j, second in free[..k] {
@@ -125,10 +133,10 @@ fn closest(perimeter: Int, first: Int, second: Int, third: Int) -> Int {
 test "a bunch's ends go out to whatever room there is, and keep apart" {
   lanes = [(0, 0), (10, 10), (20, 20)]
   bunch = each([0, 10, 20], [10, 20, 1000])
-  expect ring_of(lanes + [(200, 300)], 1000, [0; 4]).stretched(bunch) == [1000, 1010, 1300]
-  expect ring_of(lanes + [(700, 800)], 1000, [0; 4]).stretched(bunch) == [700, 1010, 1020]
-  expect ring_of(lanes + [(30, 60), (950, 960)], 1000, [0; 5]).stretched(bunch) == [950, 1010, 1060]
-  expect ring_of(lanes + [(490, 500), (520, 530)], 1000, [0; 5]).stretched([10, 20, 1000])
+  expect ring_of(lanes + [(200, 300)], 1000).stretched(bunch) == [1000, 1010, 1300]
+  expect ring_of(lanes + [(700, 800)], 1000).stretched(bunch) == [700, 1010, 1020]
+  expect ring_of(lanes + [(30, 60), (950, 960)], 1000).stretched(bunch) == [950, 1010, 1060]
+  expect ring_of(lanes + [(490, 500), (520, 530)], 1000).stretched([10, 20, 1000])
     == [520, 1010, 1020]
 }
 

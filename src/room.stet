@@ -91,13 +91,13 @@ fn Board.unshaded(self, edge: Segment, obstacles: [Obstacle], spare: F64) -> Lis
 }
 
 // Returns the parts of an edge where the cutter may be raised with a step to spare, in order.
-pub fn Board.roomy_spans(self, edge: Edge) -> List<Span> {
+pub fn Board.spans_with_a_step_to_spare(self, edge: Edge) -> List<Span> {
   @unshaded(edge.segment, @obstacles(edge), F64(slack))
 }
 
 // Returns all the parts of an edge where the cutter may be raised for `length`, in order. Two may
 // overlap, by less than that.
-pub fn Board.free_spans(self, edge: Edge, length: Int) -> List<Span> {
+pub fn Board.spans_to_the_limit(self, edge: Edge, length: Int) -> List<Span> {
   obstacles = @obstacles(edge)
   spans = @unshaded(edge.segment, obstacles, rounding)
   if not edge.segment.is_sloping() { return spans }

@@ -2,10 +2,10 @@ import ./design { Settings, Shape }
 import ./designs { listing_of, prepare_text }
 import ./job { Refused }
 
-// The roomy spans of a square's first edge, which runs from 0,20 to 100,20.
+// The spans with a step to spare on a square's first edge, which runs from 0,20 to 100,20.
 fn spans_beside(others: Str) -> List<(Int, Int)> {
   board = Board(design.read("panel p\noutline a 0,20 100,20 100,120 0,120\n{others}")[0])
-  board.roomy_spans(board.cuts.all[0]).map(span => (span.start, span.end))
+  board.spans_with_a_step_to_spare(board.cuts.all[0]).map(span => (span.start, span.end))
 }
 
 test "a bare edge is free, apart from its corners" { expect spans_beside("") == [(405, 9595)] }
@@ -54,7 +54,7 @@ test "a bridge doesn't go on an arm that's too thin to hold the piece" {
 
 type Small = Int where 0 <= it <= 150
 
-test "the roomy spans agree with a look at each step" (
+test "the spans with a step to spare agree with a look at each step" (
   xs: [Small; 6],
   ys: [Small; 6],
   reach: Small,
@@ -71,7 +71,7 @@ test "the roomy spans agree with a look at each step" (
   })
 
   edge = board.cuts.all[0]
-  spans = board.roomy_spans(edge)
+  spans = board.spans_with_a_step_to_spare(edge)
   for distance in 0..=whole(edge.segment.length().floor()) {
     point = edge.segment.point_at(distance)
 
@@ -103,7 +103,7 @@ test "a gap is clear wherever it starts in a free span, though its ends are roun
   })
 
   edge = board.cuts.all[0]
-  for span in board.free_spans(edge, 10) {
+  for span in board.spans_to_the_limit(edge, 10) {
     for start in span.start..=span.end - 10 {
       gap = edge.segment.part(start, 10)
       expect not geometry.edge(carving, 0).comes_within(gap, 8)
