@@ -87,31 +87,28 @@ fn Ring.new(board: Board, outline: Size, fit: Fit) -> Ring {
   Ring { lanes, perimeter: room.whole(distances[corners.size].round()) }
 }
 
-// Returns the starts of as many bridges as fit, in order. Each lane's row of them is centred, as
-// far as that takes no room from the next.
-fn Ring.packed(self) -> List<Int> {
-  var starts = List<Int>(), free_from = 0
+// A start for a bridge, and its distance from the nearer end of its lane.
+data Slot { start: Int, margin: Int }
+
+// Fits as many bridges as possible, in order, which shows how many there's room for and where one
+// has the most. Each lane's row of them is centred, as far as that takes no room from the next.
+fn Ring.packed(self) -> List<Slot> {
+  var slots = List<Slot>(), free_from = 0
   for lane in @lanes {
     earliest = max(lane.first, free_from)
     if earliest > lane.last { continue }
     row_length = (lane.last - earliest) / lane.pitch * lane.pitch
     first = earliest + max(lane.last_free - earliest - row_length, 0) / 2
     free_from = first + row_length + lane.pitch
-    for start in first..free_from by lane.pitch { starts.push(start) }
+    for start in first..free_from by lane.pitch {
+      slots.push(Slot { start, margin: min(start - lane.first, lane.last - start) })
+    }
   }
 
-  starts
+  slots
 }
 
-// Returns the first of the starts that's furthest from the nearer end of its lane.
-fn Ring.roomiest(self, starts: [Int]) -> Int {
-  require not starts.is_empty()
-
-  starts.max_by(start => {
-    lane = @lane_at(start)
-    min(start - lane.first, lane.last - start)
-  }) else panic("there are starts")
-}
+fn roomiest(slots: [Slot]) -> Int? { slots.max_by(slot => slot.margin)?.start }
 
 // Returns the first start that isn't before this place.
 fn Ring.first_from(self, place: Int) -> Int {
@@ -230,8 +227,7 @@ fn place_one(board: Board, outline: Size) -> List<Bridge> {
 
   for fit in [Fit.with_a_step_to_spare, :to_the_limit] {
     ring = Ring(board, outline, fit)
-    packed = ring.packed()
-    if not packed.is_empty() { return ring.bridges_at([ring.roomiest(packed)]) }
+    if roomiest(ring.packed()) is some(start) { return ring.bridges_at([start]) }
   }
 
   fail NoRoom { room_for: 0 }
@@ -242,10 +238,11 @@ fn place_several(board: Board, outline: Size, count: BridgeCount) -> List<Bridge
 
   ring = Ring(board, outline, :to_the_limit)
   packed = ring.packed()
+  from = roomiest(packed) else fail NoRoom { room_for: 0 }
   if packed.size < count { fail NoRoom { room_for: packed.size } }
 
   corners = board.panel.cuts[outline].corners
-  starts = ring.spread(packed[..count], from: ring.roomiest(packed))
+  starts = ring.spread(packed[..count].map(slot => slot.start), from)
   spread = ring.bridges_at(starts)
   if not is_hinge(corners, spread) { return spread }
 

@@ -89,6 +89,7 @@ test "packing fits as many as trying each step does" (
   }
 
   starts = Ring { lanes: lanes_in(any_edge, 0, spans, length, spacing), perimeter: end }.packed()
+    .map(slot => slot.start)
   expect starts.size == most
   expect starts.all(from => spans.any(span => span.start <= from and from + length <= span.end))
   for later in 1..starts.size { expect starts[later] - starts[later - 1] >= length + spacing }
@@ -96,7 +97,7 @@ test "packing fits as many as trying each step does" (
 
 test "a row of bridges keeps from the next span, even one that's too short for a bridge" {
   spans = [Span { start: 0, end: 30 }, Span { start: 32, end: each(35, 42) }]
-  expect Ring { lanes: lanes_in(any_edge, 0, spans, 10, 12), perimeter: 100 }.packed()[0] == 5
+  expect Ring { lanes: lanes_in(any_edge, 0, spans, 10, 12), perimeter: 100 }.packed()[0].start == 5
 }
 
 // Each lane is given by its first and last starts.
@@ -114,8 +115,8 @@ test "no three starts are further apart than the three that are chosen" (
   perimeter = steps.sum()
   free = List.filled_by(perimeter, at => at).filter(at => lanes.any(lane => lane.0 <= at <= lane.1))
   ring = ring_of(lanes, perimeter)
-  [a, b, c] =
-    ring.spread(ring.packed()[..3], from: lanes[each(0..8)].0) else panic("expected three starts")
+  [a, b, c] = ring.spread(lanes[..3].map(lane => lane.0), from: lanes[each(0..8)].0)
+    else panic("expected three starts")
   expect [a, b, c].all(start => free.has(start % perimeter))
   for k, third in free {
     for j, second in free[..k] {
