@@ -11,6 +11,7 @@ import ./legacy { Track }
 import ./room { Board }
 import ./rules
 
+// The messages follow the file's format, which calls every path an outline.
 pub table Fault | message: Str {
   wrong_count   | "it has the wrong number of outlines"
   cut_twice     | "an outline is cut twice"
@@ -33,10 +34,10 @@ fn is_closed(track: Track) -> Bool {
 }
 
 // Whether a gap lies along the edge that it's listed with, and that's an edge of this outline.
-spec fn is_placed(outlines: [Shape], outline: Size, edge: Edge, gap: Segment) -> Bool {
-  outline < outlines.size
-    and edge.corner < outlines[outline].corners.size
-    and edge == edge_of(outlines, outline, edge.corner)
+spec fn is_placed(shapes: [Shape], outline: Size, edge: Edge, gap: Segment) -> Bool {
+  outline < shapes.size
+    and edge.corner < shapes[outline].corners.size
+    and edge == edge_of(shapes, outline, edge.corner)
     and rules.lies_along(gap, edge.segment)
 }
 
@@ -54,26 +55,24 @@ spec fn lists_bridges(gaps: [(Edge, Segment)], track: Track, limit: Int) -> Bool
 }
 
 // Follows a track round its outline, corner by corner. Returns where the cutter was raised.
-fn follow(track: Track, outlines: [Shape], outline: Size) -> List<(Edge, Segment)> {
-  proved require outline < outlines.size
-  claim if succeeds { rules.follows(outlines, outline, track) }
-  claim if succeeds { rules.goes_round_once(outlines, outline, track) }
+fn follow(track: Track, shapes: [Shape], outline: Size) -> List<(Edge, Segment)> {
+  proved require outline < shapes.size
+  claim if succeeds { rules.follows(shapes, outline, track) }
+  claim if succeeds { rules.goes_round_once(shapes, outline, track) }
   claim if succeeds { result.size == rules.lifts(track, track.strokes.size) }
   claim if succeeds { lists_bridges(result, track, track.strokes.size + 1) }
   claim if succeeds {
-    every found in result { is_placed(outlines, outline, found.0, found.1) }
+    every found in result { is_placed(shapes, outline, found.0, found.1) }
   }
 
-  corners = outlines[outline].corners
+  corners = shapes[outline].corners
   if track.start != corners[0] { fail Fault.off_outline }
 
   var gaps = List<(Edge, Segment)>(), at = track.start, corner = 0, lifted_at: Point? = none
   spec var first = 0
   for done, stroke in track.strokes {
     invariant 0 <= corner <= corners.size and at == rules.position(track, done)
-    invariant if corner < corners.size {
-      rules.is_at(at, edge_of(outlines, outline, corner).segment)
-    }
+    invariant if corner < corners.size { rules.is_at(at, edge_of(shapes, outline, corner).segment) }
 
     invariant every passed in 0..min(corner + 1, corners.size) {
       corners[passed] == track.start
@@ -81,14 +80,14 @@ fn follow(track: Track, outlines: [Shape], outline: Size) -> List<(Edge, Segment
     }
 
     invariant corner == rules.edges_done(corners, track, done)
-    invariant every earlier in 0..done { rules.goes_on(outlines, outline, track, earlier) }
+    invariant every earlier in 0..done { rules.goes_on(shapes, outline, track, earlier) }
 
     invariant (lifted_at is not none) == rules.is_raised(track, done - 1)
     invariant if lifted_at is some(from) {
       0 <= first < done
         and corner < corners.size
         and from == rules.position(track, first)
-        and rules.is_at(from, edge_of(outlines, outline, corner).segment)
+        and rules.is_at(from, edge_of(shapes, outline, corner).segment)
         and not rules.is_raised(track, first - 1)
         and every raised in first..done { rules.is_raised(track, raised) }
     }
@@ -119,7 +118,7 @@ fn follow(track: Track, outlines: [Shape], outline: Size) -> List<(Edge, Segment
     if at == segment.to {
       if not stroke.is_cutting { fail Fault.near_cut }
       corner += 1
-      proof if corner < corners.size { starts_on_edge(edge_of(outlines, outline, corner).segment) }
+      proof if corner < corners.size { starts_on_edge(edge_of(shapes, outline, corner).segment) }
     }
   }
 
@@ -142,14 +141,14 @@ fn check_bridge(board: Board, edge: Edge, gap: Segment) {
 
   settings = board.panel.settings
   if gap.length_squared() < settings.gap() * settings.gap() { fail Fault.short_bridge }
-  near = board.cuts.near(gap, settings.safe_distance())
-  if near.any(other => other != edge and not board.panel.cuts[other.shape].is_piercing) {
+  near = board.shape_edges.near(gap, settings.safe_distance())
+  if near.any(other => other != edge and not board.panel.shapes[other.shape].is_piercing) {
     fail Fault.near_cut
   }
 
-  prove every other in board.cuts.all {
+  prove every other in board.shape_edges.all {
     other == edge
-      or (other.shape < board.panel.cuts.size and board.panel.cuts[other.shape].is_piercing)
+      or (other.shape < board.panel.shapes.size and board.panel.shapes[other.shape].is_piercing)
       or not distance.are_near(other.segment, gap, settings.cutter + settings.least_wood + 4)
   }
 
@@ -160,11 +159,11 @@ fn check_bridge(board: Board, edge: Edge, gap: Segment) {
 }
 
 fn check_track(board: Board, outline: Size, track: Track) {
-  proved require outline < board.panel.cuts.size
+  proved require outline < board.panel.shapes.size
   claim if succeeds { rules.cuts_outline(board.panel, outline, track) }
 
   if not is_closed(track) { fail Fault.not_closed }
-  gaps = follow(track, board.panel.cuts, outline)
+  gaps = follow(track, board.panel.shapes, outline)
   if gaps.size != board.panel.settings.bridges { fail Fault.bridge_count }
   for at, (edge, gap) in gaps {
     invariant every done in 0..at { rules.is_sound(board.panel, outline, gaps[done].1) }
@@ -231,58 +230,59 @@ fn check_lowered(piercing: Shape, border: Edges, settings: Settings, part: Segme
   if not goes_on and not goes_round(piercing.corners, part.from) { fail Fault.outside }
 }
 
-fn check_each_once(outlines: [Shape], order: [Size]) {
-  claim if succeeds { rules.has_each_once(outlines, order) }
+fn check_each_once(shapes: [Shape], order: [Size]) {
+  claim if succeeds { rules.has_each_once(shapes, order) }
 
-  if order.size != outlines.size { fail Fault.wrong_count }
-  var is_cut = List.filled(outlines.size, false)
+  if order.size != shapes.size { fail Fault.wrong_count }
+  var is_cut = List.filled(shapes.size, false)
   for id in order {
     if is_cut[id] { fail Fault.cut_twice }
     is_cut[id] = true
   }
 }
 
-fn check_outwards(outlines: [Shape], order: [Size], tracks: [Track]) {
-  proved require rules.has_each_once(outlines, order) and tracks.size == order.size
-  claim if succeeds { rules.goes_outwards(outlines, order, tracks) }
+fn check_outwards(shapes: [Shape], order: [Size], tracks: [Track]) {
+  proved require rules.has_each_once(shapes, order) and tracks.size == order.size
+  claim if succeeds { rules.goes_outwards(shapes, order, tracks) }
 
-  tree = Tree(order.map(id => Bounds.around(outlines[id].corners)))
+  tree = Tree(order.map(id => Bounds.around(shapes[id].corners)))
   for later, track in tracks {
     invariant every done in 0..later {
       every earlier in 0..done {
-        not inside.is_inside(outlines[order[earlier]].corners, tracks[done].start)
+        not inside.is_inside(shapes[order[earlier]].corners, tracks[done].start)
       }
     }
 
     prove every earlier in 0..later {
-      if inside.is_inside(outlines[order[earlier]].corners, track.start) {
+      if inside.is_inside(shapes[order[earlier]].corners, track.start) {
         tree.items[earlier].meets(Bounds.at(track.start))
       }
     } by {
-      inside.lies_between_corners(outlines[order[earlier]].corners, track.start)
+      inside.lies_between_corners(shapes[order[earlier]].corners, track.start)
     }
 
     is_late = tree.search(Bounds.at(track.start))
-      .any(earlier => earlier < later and goes_round(outlines[order[earlier]].corners, track.start))
+      .any(earlier => earlier < later and goes_round(shapes[order[earlier]].corners, track.start))
 
     if is_late { fail Fault.too_late }
   }
 }
 
-// Fails unless the tracks cut every outline once, from the inside out, with its bridges, and keep
-// within each piercing. `order` says which shape each track is meant to be, and isn't trusted.
+// Fails unless the tracks cut every shape once, from the inside out, leave each outline its
+// bridges, and keep within each piercing. `order` says which shape each track is meant to be, and
+// isn't trusted.
 pub fn check(board: Board, order: [Size], tracks: [Track]) {
   claim if succeeds { rules.is_right(board.panel, order, tracks) }
 
   if tracks.size != order.size { fail Fault.wrong_count }
-  check_each_once(board.panel.cuts, order)
+  check_each_once(board.panel.shapes, order)
   for at, id in order {
-    if board.panel.cuts[id].is_piercing {
-      check_clearing(board.panel.cuts[id], board.panel.settings, tracks[at])
+    if board.panel.shapes[id].is_piercing {
+      check_clearing(board.panel.shapes[id], board.panel.settings, tracks[at])
     } else {
       check_track(board, id, tracks[at])
     }
   }
 
-  check_outwards(board.panel.cuts, order, tracks)
+  check_outwards(board.panel.shapes, order, tracks)
 }

@@ -1,18 +1,18 @@
-// Finds where the cutter leaves wood beside an outline. The wood's border, or bank, runs straight
-// beside each edge and curves round the outside of each corner, wherever no other edge's cut
-// takes it away.
+// Finds where a cut of some width leaves wood beside a shape. The wood's border, or bank, runs
+// straight beside each edge and curves round the outside of each corner, wherever no other edge's
+// cut takes it away.
 import vectors { Vec2, vec2 }
 import ./geometry { Point, Polygon, Segment }
 
 pub type Vector = Vec2<F64>
 
-// The sides of an outline, as seen by the cutter on its way round.
+// The sides of a shape, as seen on the way round it.
 pub table Hand | sign: F64 {
   left         | 1
   right        | -1
 }
 
-// The side on which the outline bends away at this corner.
+// The side on which the shape bends away at this corner.
 pub fn outer_hand(arriving: Segment, leaving: Segment) -> Hand {
   if arriving.side(leaving.to) > 0 { :right } else { :left }
 }
@@ -35,8 +35,8 @@ pub fn way_to(segment: Segment, origin: Point, place: Vector) -> Vector {
   start + run * (-start.dot(run) / run.length_squared()).clamp(0, 1)
 }
 
-// A bank lies this many steps beyond the cutter's reach, so a slot that's exactly as wide as the
-// cutter has none. It has to be under half a step, since a bridge may stand on a sliver one step
+// A bank lies this many steps beyond the cut, so a slot that's exactly as wide as the cut
+// has none. It has to be under half a step, since a bridge may stand on a sliver one step
 // wide.
 const depth = 0.25
 
@@ -46,15 +46,15 @@ const finest = 0.01
 // It moves by `run` along an edge, or swings by the angle `turn` round a corner.
 pub type Bank { origin: Point, radius: F64, heading: F64, run: Vector, turn: F64 }
 
-pub fn Bank.beside(edge: Segment, hand: Hand, cutter: Int) -> Bank {
+pub fn Bank.beside(edge: Segment, hand: Hand, width: Int) -> Bank {
   run = offset(edge.from, edge.to)
   heading = (run.x * hand.sign).atan2(-run.y * hand.sign)
-  Bank { origin: edge.from, radius: F64(cutter) / 2 + depth, heading, run, turn: 0 }
+  Bank { origin: edge.from, radius: F64(width) / 2 + depth, heading, run, turn: 0 }
 }
 
 // The bank on the outer hand of the corner between two edges.
-pub fn Bank.round(arriving: Segment, leaving: Segment, cutter: Int) -> Bank {
-  before = Bank.beside(arriving, outer_hand(arriving, leaving), cutter)
+pub fn Bank.round(arriving: Segment, leaving: Segment, width: Int) -> Bank {
+  before = Bank.beside(arriving, outer_hand(arriving, leaving), width)
   after = offset(leaving.from, leaving.to)
   turn = before.run.cross(after).atan2(before.run.dot(after))
   Bank { ..before, origin: leaving.from, run: vec2(0.0, 0.0), turn }

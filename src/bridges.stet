@@ -65,7 +65,7 @@ type Fit = with_a_step_to_spare | to_the_limit
 
 fn Ring.new(board: Board, outline: Size, fit: Fit) -> Ring {
   settings = board.panel.settings
-  corners = board.panel.cuts[outline].corners
+  corners = board.panel.shapes[outline].corners
   distances = distances_along(corners)
   var lanes = List<Lane>()
   for corner in 0..corners.size {
@@ -241,7 +241,7 @@ fn place_several(board: Board, outline: Size, count: BridgeCount) -> List<Bridge
   from = roomiest(packed) else fail NoRoom { room_for: 0 }
   if packed.size < count { fail NoRoom { room_for: packed.size } }
 
-  corners = board.panel.cuts[outline].corners
+  corners = board.panel.shapes[outline].corners
   starts = ring.spread(packed[..count].map(slot => slot.start), from)
   spread = ring.bridges_at(starts)
   if not is_hinge(corners, spread) { return spread }

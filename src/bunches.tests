@@ -49,7 +49,7 @@ fn judges_bunches_rightly(seed: Int) -> Bool {
   panel = Panel {
     name: "p",
     settings: Settings { bridges: flats.size },
-    cuts: [Shape { name: "w", corners }],
+    shapes: [Shape { name: "w", corners }],
   }
 
   // Twelve sectors are a tenth of the wheel, and a bridge is in the middle of its sector.

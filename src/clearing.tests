@@ -79,7 +79,7 @@ test "most random piercings have room for the cutter" {
 }
 
 fn corners_of(points: Str) -> Polygon {
-  design.read("panel p\noutline a {points}")[0].cuts[0].corners
+  design.read("panel p\noutline a {points}")[0].shapes[0].corners
 }
 
 test "a square is cleared in rows and then round its rim" {

@@ -41,11 +41,11 @@ pub fn Settings.inset(self) -> Reach { @allowance + @cutter.ceil_div(2) }
 // An outline is drawn as the path of the cutter's centre, and a piercing as its finished edge.
 pub data Shape { name: Text, corners: Polygon, is_piercing: Bool = false }
 
-// `cuts` has the outlines and the piercings together, in the design's order.
+// `shapes` has all that's cut, the outlines and the piercings together, in the design's order.
 pub data Panel {
   name: Text,
   settings: Settings = Settings {},
-  cuts: List<Shape> = [],
+  shapes: List<Shape> = [],
   carvings: List<Shape> = [],
 }
 
@@ -178,7 +178,7 @@ fn read_panel(heading: Statement, body: [Statement]) -> Panel {
         } else {
           // Outlines and piercings share their names.
           used.add(if shape.is_piercing { "outline {shape.name}" } else { "piercing {shape.name}" })
-          panel.cuts.push(shape)
+          panel.shapes.push(shape)
         }
 
         continue
@@ -196,7 +196,7 @@ fn read_panel(heading: Statement, body: [Statement]) -> Panel {
     keyword.use_once(edit used, keyword.text)
   }
 
-  if panel.cuts.is_empty() { fail heading.keyword.mistake("{panel.name} has no outline") }
+  if panel.shapes.is_empty() { fail heading.keyword.mistake("{panel.name} has no outline") }
   panel
 }
 

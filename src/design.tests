@@ -31,14 +31,18 @@ test "a design has panels, each with its own settings and shapes" {
         least_wood: 75,
         allowance: 120,
       },
-      cuts: [Shape { name: "frame", corners: [Point(0, 0), Point(10025, 0), Point(10025, 5050)] }],
+      shapes: [
+        Shape { name: "frame", corners: [Point(0, 0), Point(10025, 0), Point(10025, 5050)] },
+      ],
       carvings: [
         Shape { name: "कमल", corners: [Point(100, 100), Point(200, 100), Point(200, 200)] },
       ],
     },
     Panel {
       name: "side",
-      cuts: [Shape { name: "frame", corners: [Point(0, 0), Point(max_position, 0), Point(0, 1)] }],
+      shapes: [
+        Shape { name: "frame", corners: [Point(0, 0), Point(max_position, 0), Point(0, 1)] },
+      ],
     },
   ]
 }
@@ -136,10 +140,10 @@ test "the points of an outline whose first line is commented out don't join the 
 }
 
 test "a # in a name doesn't hide the points after it" {
-  expect read("panel a\noutline hole#1 3,3 6,3\n7,4 6,6 3,6")[0].cuts == [
+  expect read("panel a\noutline hole#1 3,3 6,3\n7,4 6,6 3,6")[0].shapes == [
     Shape {
       name: "hole#1",
-      corners: read("panel a\noutline t 3,3 6,3 7,4 6,6 3,6")[0].cuts[0].corners,
+      corners: read("panel a\noutline t 3,3 6,3 7,4 6,6 3,6")[0].shapes[0].corners,
     },
   ]
 }
@@ -188,7 +192,7 @@ fn reads_as_drawn(seed: Int) {
       lines.push(if index < hidden { "{mark}{line}" } else { line })
     }
 
-    if hidden == 0 and keyword != "carving" { panel.cuts.push(shape) }
+    if hidden == 0 and keyword != "carving" { panel.shapes.push(shape) }
     if hidden == 0 and keyword == "carving" { panel.carvings.push(shape) }
     if 0 < hidden < written.size { has_stray_points = true }
   }

@@ -46,5 +46,5 @@ pub fn concentric_panel(edit rng: random.Rng) -> Panel {
     least_wood: [1, 2, 100, 200][rng.below(4)],
   }
 
-  Panel { name: "p", settings, cuts: outlines, carvings }
+  Panel { name: "p", settings, shapes: outlines, carvings }
 }

@@ -133,11 +133,11 @@ pub fn edge_before(corners: [Point], at: Size) -> Segment {
 
 // Whether the polygon winds round the point. A point on an edge may count either way.
 pub fn surrounds(corners: [Point], point: Point) -> Bool {
-  claim if not inside.is_on_outline(corners, point) { result == inside.is_inside(corners, point) }
+  claim if not inside.is_on_border(corners, point) { result == inside.is_inside(corners, point) }
 
   var turns = 0
   for at in 0..corners.size {
-    invariant if corners.size > 0 and not inside.is_on_outline(corners, point) {
+    invariant if corners.size > 0 and not inside.is_on_border(corners, point) {
       turns
         == inside.passes_over(corners, at, point)
           + inside.upper_right(inside.corner_at(corners, at), point)
@@ -145,7 +145,7 @@ pub fn surrounds(corners: [Point], point: Point) -> Bool {
     }
 
     segment = edge(corners, at)
-    proof if not inside.is_on_outline(corners, point) {
+    proof if not inside.is_on_border(corners, point) {
       inside.enters_quarter(segment.from, segment.to, point, segment.side(point))
     }
 

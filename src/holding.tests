@@ -21,7 +21,7 @@ fn stays_in_one_piece(
   cells_per_step: Size = 2,
 ) -> Bool {
   for trial in trials {
-    panel = Panel { name: "p", settings: trial.settings, cuts: outlines }
+    panel = Panel { name: "p", settings: trial.settings, shapes: outlines }
     files = job.prepare([panel]) catch Refused(_) { continue }
     cuts = Legacy.decode(files[0].bytes).flat_map(track => wood.cuts_in(track))
     expect Sheet(cuts, size, margin, cells_per_step).pieces(trial.radius, trial.solid).size == 1

@@ -22,7 +22,7 @@ pub spec fn is_on_edge(from: Point, to: Point, point: Point) -> Bool {
     and min(from.y, to.y) <= point.y <= max(from.y, to.y)
 }
 
-pub spec fn is_on_outline(corners: [Point], point: Point) -> Bool {
+pub spec fn is_on_border(corners: [Point], point: Point) -> Bool {
   any at in 0..corners.size { is_on_edge(corners[at], corner_at(corners, at + 1), point) }
 }
 
@@ -42,9 +42,9 @@ pub spec fn passes_over(corners: [Point], count: Int, point: Point) -> Int {
     + pass_over(corners[count - 1], corner_at(corners, count), point)
 }
 
-// An outline that goes round a point passes over it more often one way than the other.
+// A shape that goes round a point passes over it more often one way than the other.
 pub spec fn is_inside(corners: [Point], point: Point) -> Bool {
-  not is_on_outline(corners, point) and passes_over(corners, corners.size, point) != 0
+  not is_on_border(corners, point) and passes_over(corners, corners.size, point) != 0
 }
 
 // 1 if the corner is in the quarter of the plane that's above the point and to its right.
@@ -66,7 +66,7 @@ pub proof fn enters_quarter(from: Point, to: Point, point: Point, side: Int) {
     }
 }
 
-// What's inside an outline has some of its corners on each side.
+// What's inside a shape has some of its corners on each side.
 pub proof fn lies_between_corners(corners: [Point], point: Point) {
   require is_inside(corners, point)
   claim any corner in corners { corner.x < point.x }
@@ -87,7 +87,7 @@ spec fn upper_left(corner: Point, point: Point) -> Int {
 
 // If all the corners are to one side, the passes depend only on where a path starts and ends.
 proof fn passes_cancel(corners: [Point], count: Int, point: Point) {
-  require 0 <= count <= corners.size and corners.size > 0 and not is_on_outline(corners, point)
+  require 0 <= count <= corners.size and corners.size > 0 and not is_on_border(corners, point)
   claim if every corner in corners { corner.x <= point.x } {
     passes_over(corners, count, point) == 0
   }

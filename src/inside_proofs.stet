@@ -114,7 +114,7 @@ proof fn passes_differ(corners: [Point], count: Int, path: Segment) {
 pub proof fn stays_on_its_side(corners: [Point], path: Segment, reach: Reach) {
   require corners.size > 0
   require every at in 0..corners.size { not distance.are_near(side_of(corners, at), path, reach) }
-  claim not is_on_outline(corners, path.from)
+  claim not is_on_border(corners, path.from)
   claim is_inside(corners, path.to) == is_inside(corners, path.from)
 
   spec back = Segment { from: path.to, to: path.from }

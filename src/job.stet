@@ -27,18 +27,18 @@ pub type MachineFile {
 
 // Describes each piercing that's too large to clear, and each shape that clearing would destroy.
 fn piercing_problems(panel: Panel) -> List<Text> {
-  claim if result.is_empty() { nesting.has_empty_piercings(panel.cuts) }
+  claim if result.is_empty() { nesting.has_empty_piercings(panel.shapes) }
 
   large =
-    panel.cuts.filter(shape => shape.is_piercing and clearing.is_too_large(shape, panel.settings))
+    panel.shapes.filter(shape => shape.is_piercing and clearing.is_too_large(shape, panel.settings))
   large.map(
     shape => "{shape.name} is too large to clear, at over {clearing.most_cutters} times the cutter's width"
   )
-    + nesting.inside_piercings(panel.cuts).map(
+    + nesting.inside_piercings(panel.shapes).map(
       ((
         inner,
         outer,
-      )) => "{panel.cuts[inner].name} is inside the piercing {panel.cuts[outer].name}, and would be ground away"
+      )) => "{panel.shapes[inner].name} is inside the piercing {panel.shapes[outer].name}, and would be ground away"
     )
 }
 
@@ -59,11 +59,11 @@ data TooNarrow {}
 
 fn plan_cut(board: Board, id: Size) -> Plan {
   claim if succeeds { bridges.place never failed }
-  claim if succeeds and not board.panel.cuts[id].is_piercing {
+  claim if succeeds and not board.panel.shapes[id].is_piercing {
     result.bridges.size == board.panel.settings.bridges
   }
 
-  shape = board.panel.cuts[id]
+  shape = board.panel.shapes[id]
   if shape.is_piercing {
     route = clearing.route(shape, board.panel.settings) else fail TooNarrow {}
     return Plan { route, bridges: [] }
@@ -76,15 +76,15 @@ fn plan_cut(board: Board, id: Size) -> Plan {
 // Returns a plan for each outline and piercing.
 fn plan_cuts(board: Board) -> List<Plan> {
   claim if succeeds { bridges.place never failed }
-  claim if succeeds { result.size == board.panel.cuts.size }
+  claim if succeeds { result.size == board.panel.shapes.size }
   claim if succeeds {
     every id, plan in result {
-      board.panel.cuts[id].is_piercing or plan.bridges.size == board.panel.settings.bridges
+      board.panel.shapes[id].is_piercing or plan.bridges.size == board.panel.settings.bridges
     }
   }
 
   var plans = List<Plan>(), problems = List<Text>()
-  for id, shape in board.panel.cuts {
+  for id, shape in board.panel.shapes {
     plan = plan_cut(board, id) catch e {
       problems.push(match e {
         bridges.NoRoom(lack) => "{shape.name} has room for {lack.room_for.with_noun("bridge", "bridges")}, and needs {board.panel.settings.bridges}"
@@ -106,8 +106,8 @@ fn list_cuts(name: Str, panel: Panel, order: [Size], plans: [Plan]) -> Text {
   var listing = "{name}\n"
   for at, id in order {
     gaps = plans[id].bridges.map(bridge => "{bridge.gap}").join("; ")
-    how = if panel.cuts[id].is_piercing { "cleared" } else { "raised from {gaps}" }
-    listing.add("  {at + 1}. {panel.cuts[id].name}, {how}\n")
+    how = if panel.shapes[id].is_piercing { "cleared" } else { "raised from {gaps}" }
+    listing.add("  {at + 1}. {panel.shapes[id].name}, {how}\n")
   }
 
   listing
@@ -135,14 +135,14 @@ fn prepare_panel(panel: Panel) -> MachineFile {
 
   // No file is made for a panel in which a clash or a neck was found.
   claim if succeeds {
-    any spacing.clashes(judged, cuts) returned found {
-      judged == panel and edges.has_edges_of(cuts.all, panel.cuts) and found.is_empty()
+    any spacing.clashes(judged, searched) returned found {
+      judged == panel and edges.has_edges_of(searched.all, panel.shapes) and found.is_empty()
     }
   }
 
   claim if succeeds { spacing.has_found_no_neck() }
   claim if succeeds {
-    rules.is_drawn_apart(panel) and nesting.has_empty_piercings(panel.cuts)
+    rules.is_drawn_apart(panel) and nesting.has_empty_piercings(panel.shapes)
   }
 
   // Nor for one with a carving that crosses itself, other than in a fine tip.
@@ -174,7 +174,7 @@ fn prepare_panel(panel: Panel) -> MachineFile {
   }
 
   board = Board(panel)
-  problems = spacing.clashes(panel, board.cuts).map(clash => clash.describe(panel))
+  problems = spacing.clashes(panel, board.shape_edges).map(clash => clash.describe(panel))
     + piercing_problems(panel)
     + carving_problems(panel)
   if not problems.is_empty() { fail Refused { problems } }

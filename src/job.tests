@@ -61,7 +61,7 @@ fn cuts_rightly(seed: Int) -> Bool {
   panel = concentric_panel(edit rng)
   files = prepare([panel]) catch Refused(_) { return false }
   tracks = Legacy.decode(files[0].bytes)
-  expect tracks.map(track => track.start) == [2, 0, 1].map(at => panel.cuts[at].corners[0])
+  expect tracks.map(track => track.start) == [2, 0, 1].map(at => panel.shapes[at].corners[0])
   for track in tracks {
     expect track.strokes.last()?.to == track.start
     expect count_bridges(track) == panel.settings.bridges

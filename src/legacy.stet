@@ -4,7 +4,7 @@ import ./geometry { Point }
 // The cutter goes straight to a point, either through the wood or raised above it.
 pub data Stroke { to: Point, is_cutting: Bool }
 
-// Where the cutter goes for one outline.
+// Where the cutter goes for one shape.
 pub data Track { start: Point, strokes: List<Stroke> }
 
 pub data Damaged { offset: Size, reason: Text }

@@ -1,20 +1,21 @@
-// Finds where an outline is pinched to the cutter's width, as an hourglass is, or where it nearly
-// closes round a bay. The cutter would part the wood there, and one part might have no bridge.
-// A thin stalk in a piercing is found as the neck that a cutter would make if it were that thin.
+// Finds where a shape is pinched to some width, as an hourglass is, or where it nearly closes round
+// a bay. A cut of that width along its edges would part the wood there, and one part might have no
+// bridge. The width needn't be the cutter's: one that includes the least wood finds thin necks, and
+// a piercing's thin stalks.
 import vectors { vec2 }
 import ./banks { Bank, Hand, Vector }
 import ./design { Shape }
 import ./edges { Edge, Edges }
 import ./geometry { Point, Reach, Segment }
 
-// An outline's corners and edges are numbered together, in the order that the cutter meets them.
+// A shape's corners and edges are numbered together, in the order that they're drawn.
 fn place_of_corner(corner: Size) -> Int { 2 * corner }
 fn place_of_edge(corner: Size) -> Int { 2 * corner + 1 }
 
 fn previous(corners: [Point], corner: Size) -> Size { (corner + corners.size - 1) % corners.size }
 
-// A line from a corner to the place that faces it, where the outline is at its narrowest and the
-// cutter takes all the wood. Any way from one piece of wood to another on that hand crosses one.
+// A line from a corner to the place that faces it, where the shape is at its narrowest and the
+// cut takes all the wood. Any way from one piece of wood to another on that hand crosses one.
 // The line starts at `point`, and runs along `way`.
 pub type Pinch { corner: Size, facing: Int, hand: Hand, point: Point, way: Vector }
 
@@ -44,9 +45,9 @@ fn points_at(arriving: Segment, leaving: Segment, facing: Segment) -> Bool {
   })
 }
 
-// Returns the pinches at the corner that an edge leaves. `near` has the shape's edges within the
-// cutter's width of that edge.
-pub fn pinches_at(corners: [Point], edge: Edge, near: [Edge], cutter: Int) -> List<Pinch> {
+// Returns the pinches at the corner that an edge leaves. `near` has the shape's edges within
+// `width` of that edge.
+pub fn pinches_at(corners: [Point], edge: Edge, near: [Edge], width: Int) -> List<Pinch> {
   point = edge.segment.from
   arriving = geometry.edge_before(corners, edge.corner)
   near.filter_map(other => {
@@ -57,7 +58,7 @@ pub fn pinches_at(corners: [Point], edge: Edge, near: [Edge], cutter: Int) -> Li
     if other.corner == edge.corner
         or progress >= facing.length_squared()
         or not points_at(arriving, edge.segment, facing)
-        or not facing.is_near(point, cutter) {
+        or not facing.is_near(point, width) {
       return none
     }
 
@@ -78,20 +79,20 @@ pub fn pinches_at(corners: [Point], edge: Edge, near: [Edge], cutter: Int) -> Li
 }
 
 // Returns the places that have wood on this hand, in order.
-fn places_with_wood(corners: [Point], border: Edges, hand: Hand, cutter: Int) -> List<Int> {
+fn places_with_wood(corners: [Point], border: Edges, hand: Hand, width: Int) -> List<Int> {
   var places = List<Int>()
   for corner in 0..corners.size {
     before = previous(corners, corner)
     (arriving, leaving) = (geometry.edge(corners, before), geometry.edge(corners, corner))
-    near = border.near(leaving, cutter + 1).filter(other => other.corner != corner)
+    near = border.near(leaving, width + 1).filter(other => other.corner != corner)
     if banks.outer_hand(arriving, leaving) == hand {
       others = near.filter(other => other.corner != before).map(other => other.segment)
-      if Bank.round(arriving, leaving, cutter).has_wood(others) {
+      if Bank.round(arriving, leaving, width).has_wood(others) {
         places.push(place_of_corner(corner))
       }
     }
 
-    if Bank.beside(leaving, hand, cutter).has_wood(near.map(other => other.segment)) {
+    if Bank.beside(leaving, hand, width).has_wood(near.map(other => other.segment)) {
       places.push(place_of_edge(corner))
     }
   }
@@ -109,14 +110,14 @@ fn Pinch.parts(self, wood: [Int]) -> Bool {
 
 // Returns the corner of a pinch that has wood on both sides. `border` has the shape's own edges,
 // which may not touch each other.
-pub fn find(shape: Shape, pinches: [Pinch], border: Edges, cutter: Int) -> Point? {
+pub fn find(shape: Shape, pinches: [Pinch], border: Edges, width: Int) -> Point? {
   corners = shape.corners
   for hand in Hand.all {
     // A piercing only has wood outside it.
     if shape.is_piercing and hand != banks.outside_hand(corners) { continue }
     on_hand = pinches.filter(pinch => pinch.hand == hand)
     if on_hand.is_empty() { continue }
-    wood = places_with_wood(corners, border, hand, cutter)
+    wood = places_with_wood(corners, border, hand, width)
     if on_hand.first_where(pinch => pinch.parts(wood)) is some(neck) { return corners[neck.corner] }
   }
 

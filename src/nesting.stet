@@ -1,5 +1,5 @@
-// Finds which outlines enclose others, and orders the cuts from the inside out. A piercing
-// takes its turn as an outline does.
+// Finds which shapes enclose others, and orders them from the inside out. A piercing takes its turn
+// as an outline does.
 import ./bounds { Bounds, Tree }
 import ./design { Panel, Shape }
 import ./geometry
@@ -14,27 +14,29 @@ pub spec fn encloses(outer: Shape, inner: Shape) -> Bool {
 // For shapes that don't touch, this says as much as `encloses` does.
 spec fn has_first_corner(outer: Shape, inner: Shape) -> Bool {
   inside.is_inside(outer.corners, inner.corners[0])
-    or inside.is_on_outline(outer.corners, inner.corners[0])
+    or inside.is_on_border(outer.corners, inner.corners[0])
 }
 
 // A shape that's nearer, or as near and drawn earlier, is only passed over if it has to wait for
 // another that's still uncut.
-spec fn goes_to_nearest(cuts: [Shape], order: [Size]) -> Bool {
-  require every id in order { id < cuts.size }
+spec fn goes_to_nearest(shapes: [Shape], order: [Size]) -> Bool {
+  require every id in order { id < shapes.size }
 
-  starts = cuts.map(shape => shape.corners[0])
+  starts = shapes.map(shape => shape.corners[0])
   every later in 0..order.size {
     every turn in 0..later {
       pool.goes_first(starts, tour.place_after(starts, order[..turn]), order[turn], order[later])
-        or any between in turn..later { has_first_corner(cuts[order[later]], cuts[order[between]]) }
+        or any between in turn..later {
+          has_first_corner(shapes[order[later]], shapes[order[between]])
+        }
     }
   }
 }
 
-pub spec fn has_empty_piercings(cuts: [Shape]) -> Bool {
-  every inner in 0..cuts.size {
-    every outer in 0..cuts.size {
-      not (cuts[outer].is_piercing and encloses(cuts[outer], cuts[inner]))
+pub spec fn has_empty_piercings(shapes: [Shape]) -> Bool {
+  every inner in 0..shapes.size {
+    every outer in 0..shapes.size {
+      not (shapes[outer].is_piercing and encloses(shapes[outer], shapes[inner]))
     }
   }
 }
@@ -56,31 +58,29 @@ fn is_within(inner: Bounds, outer: Bounds) -> Bool {
     and outer.bottom < inner.bottom <= inner.top < outer.top
 }
 
-// Returns the positions of the outlines around this one. The tree holds the outlines' bounds.
-fn enclosers(outlines: [Shape], tree: Tree, inner: Size) -> List<Size> {
-  proved require inner < outlines.size
-  proved require tree.items == outlines.map(outline => Bounds.around(outline.corners))
+// Returns the positions of the shapes around this one. The tree holds the shapes' bounds.
+fn enclosers(shapes: [Shape], tree: Tree, inner: Size) -> List<Size> {
+  proved require inner < shapes.size
+  proved require tree.items == shapes.map(shape => Bounds.around(shape.corners))
   claim every outer in result {
-    outer < outlines.size and tree.items[outer].left < tree.items[inner].left
+    outer < shapes.size and tree.items[outer].left < tree.items[inner].left
   }
 
-  claim every outer in result { has_first_corner(outlines[outer], outlines[inner]) }
-  claim every outer in 0..outlines.size {
-    if encloses(outlines[outer], outlines[inner]) { result.has(outer) }
+  claim every outer in result { has_first_corner(shapes[outer], shapes[inner]) }
+  claim every outer in 0..shapes.size {
+    if encloses(shapes[outer], shapes[inner]) { result.has(outer) }
   }
 
-  prove every outer in 0..outlines.size {
-    if encloses(outlines[outer], outlines[inner]) {
-      is_within(tree.items[inner], tree.items[outer])
-    }
+  prove every outer in 0..shapes.size {
+    if encloses(shapes[outer], shapes[inner]) { is_within(tree.items[inner], tree.items[outer]) }
   } by {
-    bounds_are_nested(outlines[outer], outlines[inner])
+    bounds_are_nested(shapes[outer], shapes[inner])
   }
 
-  // Outlines that don't touch are nested or apart, so one point of the inner one tells which.
+  // Shapes that don't touch are nested or apart, so one point of the inner one tells which.
   tree.search(tree.items[inner]).filter(outer => {
     is_within(tree.items[inner], tree.items[outer])
-      and geometry.surrounds(outlines[outer].corners, outlines[inner].corners[0])
+      and geometry.surrounds(shapes[outer].corners, shapes[inner].corners[0])
   })
 }
 
@@ -92,23 +92,23 @@ fn has_every_corner(outer: Shape, inner: Shape) -> Bool {
 }
 
 // Returns the positions of each shape that's inside a piercing, and of that piercing.
-pub fn inside_piercings(cuts: [Shape]) -> List<(Size, Size)> {
-  claim if result.is_empty() { has_empty_piercings(cuts) }
+pub fn inside_piercings(shapes: [Shape]) -> List<(Size, Size)> {
+  claim if result.is_empty() { has_empty_piercings(shapes) }
 
   var found = List<(Size, Size)>()
-  if not cuts.any(shape => shape.is_piercing) { return found }
-  tree = Tree(cuts.map(shape => Bounds.around(shape.corners)))
-  for inner in 0..cuts.size {
+  if not shapes.any(shape => shape.is_piercing) { return found }
+  tree = Tree(shapes.map(shape => Bounds.around(shape.corners)))
+  for inner in 0..shapes.size {
     invariant if found.is_empty() {
       every done in 0..inner {
-        every outer in 0..cuts.size {
-          not (cuts[outer].is_piercing and encloses(cuts[outer], cuts[done]))
+        every outer in 0..shapes.size {
+          not (shapes[outer].is_piercing and encloses(shapes[outer], shapes[done]))
         }
       }
     }
 
-    piercings = enclosers(cuts, tree, inner)
-      .filter(outer => cuts[outer].is_piercing and has_every_corner(cuts[outer], cuts[inner]))
+    piercings = enclosers(shapes, tree, inner)
+      .filter(outer => shapes[outer].is_piercing and has_every_corner(shapes[outer], shapes[inner]))
 
     found.append(piercings.sorted().map(outer => (inner, outer)))
   }
@@ -116,7 +116,7 @@ pub fn inside_piercings(cuts: [Shape]) -> List<(Size, Size)> {
   found
 }
 
-// Returns a depth that's greater than that of each of the outer outlines.
+// Returns a depth that's greater than that of each of the outer shapes.
 fn depth_inside(outers: [Size], depths: [Int]) -> Int {
   claim every outer in outers { result > depths[outer] }
 
@@ -125,7 +125,7 @@ fn depth_inside(outers: [Size], depths: [Int]) -> Int {
   depth
 }
 
-// An outline reaches further left than anything inside it, so going from left to right finds its
+// A shape reaches further left than anything inside it, so going from left to right finds its
 // depth before theirs.
 fn depths_from(outers: [List<Size>], bounds: [Bounds]) -> List<Int> {
   proved require outers.size == bounds.size
@@ -153,24 +153,24 @@ fn depths_from(outers: [List<Size>], bounds: [Bounds]) -> List<Int> {
   found
 }
 
-// Returns how many outlines each one is inside.
-pub fn depths(outlines: [Shape]) -> List<Int> {
-  claim result.size == outlines.size
-  claim every inner in 0..outlines.size {
-    every outer in 0..outlines.size {
-      if encloses(outlines[outer], outlines[inner]) { result[inner] > result[outer] }
+// Returns how many shapes each one is inside.
+pub fn depths(shapes: [Shape]) -> List<Int> {
+  claim result.size == shapes.size
+  claim every inner in 0..shapes.size {
+    every outer in 0..shapes.size {
+      if encloses(shapes[outer], shapes[inner]) { result[inner] > result[outer] }
     }
   }
 
-  tree = Tree(outlines.map(outline => Bounds.around(outline.corners)))
-  depths_from(List.filled_by(outlines.size, inner => enclosers(outlines, tree, inner)), tree.items)
+  tree = Tree(shapes.map(shape => Bounds.around(shape.corners)))
+  depths_from(List.filled_by(shapes.size, inner => enclosers(shapes, tree, inner)), tree.items)
 }
 
 fn positions(count: Size) -> List<Size> { List.filled_by(count, id => id) }
 
-fn deepest_first(outlines: [Shape]) -> List<Size> {
-  depth = depths(outlines)
-  positions(outlines.size).sorted_by(id => -depth[id])
+fn deepest_first(shapes: [Shape]) -> List<Size> {
+  depth = depths(shapes)
+  positions(shapes.size).sorted_by(id => -depth[id])
 }
 
 // A shape that's never ready would have an uncut one inside it, and so on without end, though each
@@ -195,21 +195,19 @@ proof fn gets_its_turn(outers: [List<Size>], bounds: [Bounds], order: [Size], id
   }
 }
 
-fn nearest_first(outlines: [Shape]) -> List<Size> {
-  claim result.size == outlines.size and every id in result { id < outlines.size }
-  claim every id in 0..outlines.size { result.has(id) }
+fn nearest_first(shapes: [Shape]) -> List<Size> {
+  claim result.size == shapes.size and every id in result { id < shapes.size }
+  claim every id in 0..shapes.size { result.has(id) }
   claim every later in 0..result.size {
-    every earlier in 0..later {
-      not encloses(outlines[result[earlier]], outlines[result[later]])
-    }
+    every earlier in 0..later { not encloses(shapes[result[earlier]], shapes[result[later]]) }
   }
 
-  claim goes_to_nearest(outlines, result)
+  claim goes_to_nearest(shapes, result)
 
-  tree = Tree(outlines.map(outline => Bounds.around(outline.corners)))
-  outers = List.filled_by(outlines.size, inner => enclosers(outlines, tree, inner))
-  order = tour.nearest_first(outlines.map(outline => outline.corners[0]), outers)
-  prove every id in 0..outlines.size { order.has(id) } by {
+  tree = Tree(shapes.map(shape => Bounds.around(shape.corners)))
+  outers = List.filled_by(shapes.size, inner => enclosers(shapes, tree, inner))
+  order = tour.nearest_first(shapes.map(shape => shape.corners[0]), outers)
+  prove every id in 0..shapes.size { order.has(id) } by {
     gets_its_turn(outers, tree.items, order, id)
   }
 
@@ -217,28 +215,28 @@ fn nearest_first(outlines: [Shape]) -> List<Size> {
     every earlier in 0..later { order[earlier] != order[later] }
   }
 
-  proof pigeonhole_in_range(order, id => id, 0, outlines.size)
-  proof pigeonhole(range_list(0, outlines.size), id => id, order.map(id => Int(id)))
+  proof pigeonhole_in_range(order, id => id, 0, shapes.size)
+  proof pigeonhole(range_list(0, shapes.size), id => id, order.map(id => Int(id)))
   order
 }
 
 // Returns the positions of a panel's shapes, in the order to cut them.
 pub fn cut_order(panel: Panel) -> List<Size> {
-  // Every outline is cut, and just once.
-  claim result.size == panel.cuts.size and every id in result { id < panel.cuts.size }
-  claim every id in 0..panel.cuts.size { result.has(id) }
+  // Every shape is cut, and just once.
+  claim result.size == panel.shapes.size and every id in result { id < panel.shapes.size }
+  claim every id in 0..panel.shapes.size { result.has(id) }
 
-  // Nothing is cut after an outline that surrounds it.
+  // Nothing is cut after a shape that surrounds it.
   claim every later in 0..result.size {
     every earlier in 0..later {
-      not encloses(panel.cuts[result[earlier]], panel.cuts[result[later]])
+      not encloses(panel.shapes[result[earlier]], panel.shapes[result[later]])
     }
   }
 
-  claim if panel.settings.order == :nearest { goes_to_nearest(panel.cuts, result) }
+  claim if panel.settings.order == :nearest { goes_to_nearest(panel.shapes, result) }
 
   match panel.settings.order {
-    :drawn => deepest_first(panel.cuts)
-    :nearest => nearest_first(panel.cuts)
+    :drawn => deepest_first(panel.shapes)
+    :nearest => nearest_first(panel.shapes)
   }
 }

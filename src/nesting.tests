@@ -4,7 +4,7 @@ import ./geometry { Point, Segment }
 
 fn names_in_order(shapes: Str) -> Text {
   panel = design.read("panel p\n{shapes}")[0]
-  cut_order(panel).map(id => panel.cuts[id].name).join(" ")
+  cut_order(panel).map(id => panel.shapes[id].name).join(" ")
 }
 
 test "the deepest outlines come first, and equals stay as drawn" {
@@ -68,7 +68,7 @@ test "shuffled outlines are found at the depths where they were drawn" (seed: u3
   rng.shuffle(edit outlines)
   expect depths(outlines) == outlines.map(outline => outline.name.size - 1)
 
-  panel = Panel { name: "p", settings: Settings { order: each(Order.all) }, cuts: outlines }
+  panel = Panel { name: "p", settings: Settings { order: each(Order.all) }, shapes: outlines }
   names = cut_order(panel).map(id => outlines[id].name)
   for at, name in names {
     expect not names[at + 1..].any(later => later.starts_with(name))
@@ -102,7 +102,7 @@ test "the nearest order is the one that a look at every shape finds" (seed: u32)
   }
 
   rng.shuffle(edit outlines)
-  panel = Panel { name: "p", settings: Settings { order: :nearest }, cuts: outlines }
+  panel = Panel { name: "p", settings: Settings { order: :nearest }, shapes: outlines }
   expect cut_order(panel).map(id => outlines[id].name) == nearest_by_hand(outlines)
 }
 

@@ -177,7 +177,7 @@ fn scattered_panel(edit rng: random.Rng) -> Panel {
   }
 
   rng.shuffle(edit cuts)
-  Panel { name: "p", cuts }
+  Panel { name: "p", shapes: cuts }
 }
 
 // Pairs each path with its line in the listing, without the number, and sorts them by name.

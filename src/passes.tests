@@ -2,7 +2,7 @@ import random
 import ./design { Shape }
 import ./wood
 
-fn shape(points: Str) -> Shape { design.read("panel p\noutline a {points}")[0].cuts[0] }
+fn shape(points: Str) -> Shape { design.read("panel p\noutline a {points}")[0].shapes[0] }
 
 fn show(passes: [Pass]) -> List<Text> { passes.map(pass => pass.map(point => "{point}").join(" ")) }
 

@@ -157,14 +157,14 @@ fn adds_piercings_rightly(seed: Int) -> Bool {
   for name in ["x", "y"] {
     (x, y) = (8000 + rng.below(24_000), 8000 + rng.below(24_000))
     shape = blob(edit rng, name, x, y, min(80 * panel.settings.cutter, 1500))
-    panel.cuts.insert(rng.below(panel.cuts.size + 1), Shape { ..shape, is_piercing: true })
+    panel.shapes.insert(rng.below(panel.shapes.size + 1), Shape { ..shape, is_piercing: true })
   }
 
   panel.settings.allowance = rng.below(min(10 * panel.settings.cutter, 100))
   [file] = (job.prepare([panel]) catch Refused(_) { return false }) else panic("expected one file")
   tracks = Legacy.decode(file.bytes)
   names = file.listing.lines()[1..].map(line => line.trim().cut(' ').1?.first_bytes(1) else "")
-  shapes = names.filter_map(name => panel.cuts.first_where(shape => shape.name == name))
+  shapes = names.filter_map(name => panel.shapes.first_where(shape => shape.name == name))
   expect shapes.size == 5 and tracks.size == 5
 
   // The outlines are cut just as they are without the piercings, and after those inside them.

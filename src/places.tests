@@ -37,7 +37,7 @@ fn keeps_from(side: Segment, from: Int, to: Int, obstacle: Segment, reach: Int) 
 
 fn free_places(panel: Panel) -> List<Place> {
   settings = panel.settings
-  sides = wood.edges_of(panel.cuts[0].corners)
+  sides = wood.edges_of(panel.shapes[0].corners)
   borders = panel.carvings.flat_map(carving => wood.edges_of(carving.corners))
   var places = List<Place>()
   for corner, side in sides {
@@ -140,7 +140,7 @@ fn carved_piece(edit rng: random.Rng) -> Panel {
     least_wood: rng.between(1, 3),
   }
 
-  Panel { name: "p", settings, cuts: [Shape { name: "a", corners }], carvings }
+  Panel { name: "p", settings, shapes: [Shape { name: "a", corners }], carvings }
 }
 
 type Verdict = placed | no_room | hinge
@@ -148,7 +148,7 @@ type Verdict = placed | no_room | hinge
 fn places_rightly(seed: Int) -> Verdict {
   var rng = random.new(seed)
   panel = carved_piece(edit rng)
-  sides = wood.edges_of(panel.cuts[0].corners)
+  sides = wood.edges_of(panel.shapes[0].corners)
   (free, perimeter) = (free_places(panel), sides.sum(side => side.length()))
   (count, cutter) = (panel.settings.bridges, F64(panel.settings.cutter))
 

@@ -10,18 +10,18 @@ import ./shadows
 // A panel, made ready for searching.
 pub type Board {
   pub readonly panel: Panel,
-  pub readonly cuts: Edges,
+  pub readonly shape_edges: Edges,
   pub readonly carving_edges: Edges,
   carving_bounds: Tree,
 }
-  claim edges.has_edges_of(@cuts.all, @panel.cuts)
+  claim edges.has_edges_of(@shape_edges.all, @panel.shapes)
   claim edges.has_edges_of(@carving_edges.all, @panel.carvings)
   claim @carving_bounds.items == @panel.carvings.map(carving => Bounds.around(carving.corners))
 
 pub fn Board.new(panel: Panel) -> Board {
   Board {
     panel,
-    cuts: Edges(panel.cuts),
+    shape_edges: Edges(panel.shapes),
     carving_edges: Edges(panel.carvings),
     carving_bounds: Tree(panel.carvings.map(carving => Bounds.around(carving.corners))),
   }
@@ -66,8 +66,8 @@ const rounding = 0.000_001
 fn Board.obstacles(self, edge: Edge) -> List<Obstacle> {
   from_cuts = @panel.settings.safe_distance()
   from_carving = @panel.settings.carving_distance()
-  other_cuts = @cuts.near(edge.segment, from_cuts + slack)
-    .filter(other => other != edge and not @panel.cuts[other.shape].is_piercing)
+  other_cuts = @shape_edges.near(edge.segment, from_cuts + slack)
+    .filter(other => other != edge and not @panel.shapes[other.shape].is_piercing)
   carvings = @carving_edges.near(edge.segment, from_carving + slack)
   other_cuts.map(other => Obstacle { segment: other.segment, reach: from_cuts })
     + carvings.map(other => Obstacle { segment: other.segment, reach: from_carving })

@@ -5,7 +5,7 @@ import ./job { Refused }
 // The spans with a step to spare on a square's first edge, which runs from 0,20 to 100,20.
 fn spans_beside(others: Str) -> List<(Int, Int)> {
   board = Board(design.read("panel p\noutline a 0,20 100,20 100,120 0,120\n{others}")[0])
-  board.spans_with_a_step_to_spare(board.cuts.all[0]).map(span => (span.start, span.end))
+  board.spans_with_a_step_to_spare(board.shape_edges.all[0]).map(span => (span.start, span.end))
 }
 
 test "a bare edge is free, apart from its corners" { expect spans_beside("") == [(405, 9595)] }
@@ -66,11 +66,11 @@ test "the spans with a step to spare agree with a look at each step" (
   board = Board(Panel {
     name: "p",
     settings: Settings { cutter: 3, clearance, least_wood: 2 },
-    cuts: [Shape { name: "a", corners: outline }],
+    shapes: [Shape { name: "a", corners: outline }],
     carvings: [Shape { name: "c", corners: carving }],
   })
 
-  edge = board.cuts.all[0]
+  edge = board.shape_edges.all[0]
   spans = board.spans_with_a_step_to_spare(edge)
   for distance in 0..=whole(edge.segment.length().floor()) {
     point = edge.segment.point_at(distance)
@@ -98,16 +98,16 @@ test "a gap is clear wherever it starts in a free span, though its ends are roun
   board = Board(Panel {
     name: "p",
     settings: Settings { cutter: 3, clearance: 6, least_wood: 2 },
-    cuts: [Shape { name: "a", corners: [Point(100, 100), far, Point(100, 400)] }],
+    shapes: [Shape { name: "a", corners: [Point(100, 100), far, Point(100, 400)] }],
     carvings: [Shape { name: "c", corners: carving }],
   })
 
-  edge = board.cuts.all[0]
+  edge = board.shape_edges.all[0]
   for span in board.spans_to_the_limit(edge, 10) {
     for start in span.start..=span.end - 10 {
       gap = edge.segment.part(start, 10)
       expect not geometry.edge(carving, 0).comes_within(gap, 8)
-      expect board.cuts.near(gap, 9) == [edge]
+      expect board.shape_edges.near(gap, 9) == [edge]
     }
   }
 }

@@ -9,44 +9,44 @@ import ./legacy { Track }
 
 // `order` says which outline or piercing each track cuts.
 pub spec fn is_right(panel: Panel, order: [Size], tracks: [Track]) -> Bool {
-  has_each_once(panel.cuts, order)
+  has_each_once(panel.shapes, order)
     and tracks.size == order.size
-    and goes_outwards(panel.cuts, order, tracks)
+    and goes_outwards(panel.shapes, order, tracks)
     and every at in 0..order.size {
-      if panel.cuts[order[at]].is_piercing {
-        clears_piercing(panel.cuts[order[at]], panel.settings, tracks[at])
+      if panel.shapes[order[at]].is_piercing {
+        clears_piercing(panel.shapes[order[at]], panel.settings, tracks[at])
       } else {
         cuts_outline(panel, order[at], tracks[at])
       }
     }
 }
 
-// Every outline has one turn.
-pub spec fn has_each_once(outlines: [Shape], order: [Size]) -> Bool {
-  order.size == outlines.size
-    and (every id in order { id < outlines.size })
+// Every shape has one turn.
+pub spec fn has_each_once(shapes: [Shape], order: [Size]) -> Bool {
+  order.size == shapes.size
+    and (every id in order { id < shapes.size })
     and every later in 0..order.size {
       every earlier in 0..later { order[earlier] != order[later] }
     }
 }
 
-// The cutter never starts inside an outline that it has already cut.
-pub spec fn goes_outwards(outlines: [Shape], order: [Size], tracks: [Track]) -> Bool {
-  require has_each_once(outlines, order) and tracks.size == order.size
+// The cutter never starts inside a shape that it has already cut.
+pub spec fn goes_outwards(shapes: [Shape], order: [Size], tracks: [Track]) -> Bool {
+  require has_each_once(shapes, order) and tracks.size == order.size
 
   every later in 0..order.size {
     every earlier in 0..later {
-      not inside.is_inside(outlines[order[earlier]].corners, tracks[later].start)
+      not inside.is_inside(shapes[order[earlier]].corners, tracks[later].start)
     }
   }
 }
 
 // How much of the space between two shapes the cutter takes, in whole steps.
 pub spec fn taken_between(panel: Panel, first: Size, second: Size) -> Int {
-  require first < panel.cuts.size and second < panel.cuts.size
+  require first < panel.shapes.size and second < panel.shapes.size
 
-  if panel.cuts[first].is_piercing and panel.cuts[second].is_piercing { return 0 }
-  if panel.cuts[first].is_piercing or panel.cuts[second].is_piercing {
+  if panel.shapes[first].is_piercing and panel.shapes[second].is_piercing { return 0 }
+  if panel.shapes[first].is_piercing or panel.shapes[second].is_piercing {
     return panel.settings.cutter / 2
   }
 
@@ -56,19 +56,19 @@ pub spec fn taken_between(panel: Panel, first: Size, second: Size) -> Int {
 // Once the outlines are cut and the piercings carved to their edges, there's more than the least
 // wood and 0.04 mm between any two.
 pub spec fn is_drawn_apart(panel: Panel) -> Bool {
-  every later in 0..panel.cuts.size {
+  every later in 0..panel.shapes.size {
     every earlier in 0..later { are_drawn_apart(panel, earlier, later) }
   }
 }
 
 pub spec fn are_drawn_apart(panel: Panel, earlier: Size, later: Size) -> Bool {
-  require earlier < panel.cuts.size and later < panel.cuts.size
+  require earlier < panel.shapes.size and later < panel.shapes.size
 
-  every a in 0..panel.cuts[later].corners.size {
-    every b in 0..panel.cuts[earlier].corners.size {
+  every a in 0..panel.shapes[later].corners.size {
+    every b in 0..panel.shapes[earlier].corners.size {
       not distance.are_near(
-        edge_of(panel.cuts, later, a).segment,
-        edge_of(panel.cuts, earlier, b).segment,
+        edge_of(panel.shapes, later, a).segment,
+        edge_of(panel.shapes, earlier, b).segment,
         panel.settings.least_wood + 4 + taken_between(panel, earlier, later),
       )
     }
@@ -77,12 +77,12 @@ pub spec fn are_drawn_apart(panel: Panel, earlier: Size, later: Size) -> Bool {
 
 // Between any two outlines' tracks there's room for the cutter, and for more than the least wood.
 pub spec fn leaves_wood_between(panel: Panel, order: [Size], tracks: [Track]) -> Bool {
-  require has_each_once(panel.cuts, order) and tracks.size == order.size
+  require has_each_once(panel.shapes, order) and tracks.size == order.size
 
   every later in 0..tracks.size {
     every earlier in 0..later {
-      panel.cuts[order[earlier]].is_piercing
-        or panel.cuts[order[later]].is_piercing
+      panel.shapes[order[earlier]].is_piercing
+        or panel.shapes[order[later]].is_piercing
         or are_apart(
           tracks[earlier],
           tracks[later],
@@ -101,11 +101,11 @@ pub spec fn are_apart(one: Track, other: Track, reach: Int) -> Bool {
 }
 
 pub spec fn cuts_outline(panel: Panel, outline: Size, track: Track) -> Bool {
-  require outline < panel.cuts.size
+  require outline < panel.shapes.size
 
   position(track, track.strokes.size) == track.start
-    and follows(panel.cuts, outline, track)
-    and goes_round_once(panel.cuts, outline, track)
+    and follows(panel.shapes, outline, track)
+    and goes_round_once(panel.shapes, outline, track)
     and has_bridges(panel, outline, track)
 }
 
@@ -177,24 +177,21 @@ pub spec fn lies_along(part: Segment, edge: Segment) -> Bool {
   is_at(part.from, edge) and is_at(part.to, edge)
 }
 
-pub spec fn keeps_to(outlines: [Shape], outline: Size, part: Segment) -> Bool {
-  require outline < outlines.size
+pub spec fn keeps_to(shapes: [Shape], outline: Size, part: Segment) -> Bool {
+  require outline < shapes.size
 
-  any corner in 0..outlines[outline].corners.size {
-    lies_along(part, edge_of(outlines, outline, corner).segment)
+  any corner in 0..shapes[outline].corners.size {
+    lies_along(part, edge_of(shapes, outline, corner).segment)
   }
 }
 
 // The track reaches every corner, and each of its strokes lies along one edge.
-pub spec fn follows(outlines: [Shape], outline: Size, track: Track) -> Bool {
-  require outline < outlines.size
+pub spec fn follows(shapes: [Shape], outline: Size, track: Track) -> Bool {
+  require outline < shapes.size
 
-  (every corner in outlines[outline].corners {
+  (every corner in shapes[outline].corners {
     corner == track.start or any stroke in track.strokes { stroke.to == corner }
-  })
-    and every at in 0..track.strokes.size {
-      keeps_to(outlines, outline, stretch(track, at, at + 1))
-    }
+  }) and every at in 0..track.strokes.size { keeps_to(shapes, outline, stretch(track, at, at + 1)) }
 }
 
 // How many edges are finished after this many strokes, taking them in the order that they're drawn.
@@ -217,23 +214,23 @@ pub spec fn heads_along(part: Segment, edge: Segment) -> Bool {
       > 0
 }
 
-pub spec fn goes_on(outlines: [Shape], outline: Size, track: Track, at: Int) -> Bool {
-  require outline < outlines.size and 0 <= at < track.strokes.size
+pub spec fn goes_on(shapes: [Shape], outline: Size, track: Track, at: Int) -> Bool {
+  require outline < shapes.size and 0 <= at < track.strokes.size
 
-  corner = edges_done(outlines[outline].corners, track, at)
-  corner < outlines[outline].corners.size
-    and heads_along(stretch(track, at, at + 1), edge_of(outlines, outline, corner).segment)
+  corner = edges_done(shapes[outline].corners, track, at)
+  corner < shapes[outline].corners.size
+    and heads_along(stretch(track, at, at + 1), edge_of(shapes, outline, corner).segment)
 }
 
 // Each stroke goes forwards on the first edge that isn't finished, so no edge is left out, and the
 // cutter never comes back to cut a bridge that it has passed over.
-pub spec fn goes_round_once(outlines: [Shape], outline: Size, track: Track) -> Bool {
-  require outline < outlines.size
+pub spec fn goes_round_once(shapes: [Shape], outline: Size, track: Track) -> Bool {
+  require outline < shapes.size
 
-  corners = outlines[outline].corners
+  corners = shapes[outline].corners
   track.start == corners[0]
     and edges_done(corners, track, track.strokes.size) == corners.size
-    and every at in 0..track.strokes.size { goes_on(outlines, outline, track, at) }
+    and every at in 0..track.strokes.size { goes_on(shapes, outline, track, at) }
 }
 
 pub spec fn is_raised(track: Track, at: Int) -> Bool {
@@ -253,7 +250,7 @@ pub spec fn is_bridge(track: Track, first: Int, end: Int) -> Bool {
 }
 
 pub spec fn has_bridges(panel: Panel, outline: Size, track: Track) -> Bool {
-  require outline < panel.cuts.size
+  require outline < panel.shapes.size
 
   lifts(track, track.strokes.size) == panel.settings.bridges
     and every end in 0..=track.strokes.size {
@@ -265,12 +262,12 @@ pub spec fn has_bridges(panel: Panel, outline: Size, track: Track) -> Bool {
 
 // A bridge lies along one edge of its outline, and keeps clear of all the others and of carving.
 pub spec fn is_sound(panel: Panel, outline: Size, gap: Segment) -> Bool {
-  require outline < panel.cuts.size
+  require outline < panel.shapes.size
 
   is_long_enough(panel, gap)
     and is_clear_of_carving(panel, gap)
-    and any corner in 0..panel.cuts[outline].corners.size {
-      lies_along(gap, edge_of(panel.cuts, outline, corner).segment)
+    and any corner in 0..panel.shapes[outline].corners.size {
+      lies_along(gap, edge_of(panel.shapes, outline, corner).segment)
         and is_clear_of_cuts(panel, gap, outline, corner)
     }
 }
@@ -334,12 +331,12 @@ pub spec fn is_clear_of_cuts(
   own_outline: Size,
   own_corner: Size,
 ) -> Bool {
-  every id in 0..panel.cuts.size {
-    every corner in 0..panel.cuts[id].corners.size {
+  every id in 0..panel.shapes.size {
+    every corner in 0..panel.shapes[id].corners.size {
       (id == own_outline and corner == own_corner)
-        or panel.cuts[id].is_piercing
+        or panel.shapes[id].is_piercing
         or not distance.are_near(
-          edge_of(panel.cuts, id, corner).segment,
+          edge_of(panel.shapes, id, corner).segment,
           gap,
           panel.settings.cutter + panel.settings.least_wood + 4,
         )

@@ -17,10 +17,10 @@ import ./rules
 // Outlines and piercings are given by their positions in the panel.
 pub type Clash =
   | too_close(first: Size, second: Size, along: Segment)
-  | touches_itself(outline: Size, along: Segment)
-  | neck(outline: Size, at: Point)
+  | touches_itself(shape: Size, along: Segment)
+  | neck(shape: Size, at: Point)
   | thin_strip(first: Size, second: Size, along: Segment)
-  | thin_neck(outline: Size, at: Point)
+  | thin_neck(shape: Size, at: Point)
 
 fn are_neighbours(earlier: Edge, later: Edge, corner_count: Size) -> Bool {
   later.corner - earlier.corner == 1 or later.corner - earlier.corner == corner_count - 1
@@ -30,7 +30,7 @@ fn are_neighbours(earlier: Edge, later: Edge, corner_count: Size) -> Bool {
 // outline's cut takes half of the cutter's width from it, and a piercing is carved to its edge.
 fn twice_distance(panel: Panel, first: Size, second: Size, wood: Reach) -> Int {
   taken =
-    [first, second].map(id => if panel.cuts[id].is_piercing { 0 } else { panel.settings.cutter })
+    [first, second].map(id => if panel.shapes[id].is_piercing { 0 } else { panel.settings.cutter })
   2 * wood + taken[0] + taken[1]
 }
 
@@ -67,25 +67,25 @@ fn first_within(one: Edges, other: Edges, twice: Int) -> Segment? {
 
 // Each shape has its own edges.
 spec fn are_borders_of(borders: [Edges], panel: Panel) -> Bool {
-  borders.size == panel.cuts.size
-    and every id, shape in panel.cuts { edges.has_edges_of(borders[id].all, [shape]) }
+  borders.size == panel.shapes.size
+    and every id, shape in panel.shapes { edges.has_edges_of(borders[id].all, [shape]) }
 }
 
 fn clash_between(panel: Panel, borders: [Edges], first: Size, second: Size) -> Clash? {
-  proved require first < second < panel.cuts.size and are_borders_of(borders, panel)
+  proved require first < second < panel.shapes.size and are_borders_of(borders, panel)
   claim if result is none { rules.are_drawn_apart(panel, first, second) }
 
   (one, other) = (borders[first], borders[second])
-  prove every a in 0..panel.cuts[first].corners.size {
-    one.all.has(Edge { ..edge_of(panel.cuts, first, a), shape: 0 })
+  prove every a in 0..panel.shapes[first].corners.size {
+    one.all.has(Edge { ..edge_of(panel.shapes, first, a), shape: 0 })
   } by {
-    prove one.all.has(edge_of([panel.cuts[first]], 0, a))
+    prove one.all.has(edge_of([panel.shapes[first]], 0, a))
   }
 
-  prove every b in 0..panel.cuts[second].corners.size {
-    other.all.has(Edge { ..edge_of(panel.cuts, second, b), shape: 0 })
+  prove every b in 0..panel.shapes[second].corners.size {
+    other.all.has(Edge { ..edge_of(panel.shapes, second, b), shape: 0 })
   } by {
-    prove other.all.has(edge_of([panel.cuts[second]], 0, b))
+    prove other.all.has(edge_of([panel.shapes[second]], 0, b))
   }
 
   safe = twice_distance(panel, first, second, panel.settings.safe_wood())
@@ -118,7 +118,7 @@ pub spec fn has_found_no_neck() -> Bool {
 fn neck_of(panel: Panel, cuts: Edges, id: Size, border: Edges, wood: Reach) -> Point? {
   claim if result is none { has_found_no_neck() }
 
-  shape = panel.cuts[id]
+  shape = panel.shapes[id]
   width = twice_distance(panel, id, id, wood) / 2
   var pinches = List<Pinch>()
   for edge in border.all {
@@ -145,7 +145,7 @@ fn clash_within(panel: Panel, cuts: Edges, id: Size, border: Edges) -> Clash? {
 
   // Each narrower cut leaves chips that a wider one would clear, and its necks are the worse. But
   // the cutter doesn't reach a piercing's stalks, so it leaves no chips beyond them.
-  if not panel.cuts[id].is_piercing {
+  if not panel.shapes[id].is_piercing {
     for wood in [0, design.straying] {
       if neck_of(panel, cuts, id, border, wood) is some(corner) { return :neck(id, corner) }
     }
@@ -156,21 +156,21 @@ fn clash_within(panel: Panel, cuts: Edges, id: Size, border: Edges) -> Clash? {
 
 // Returns a shape's clashes with the later ones, in order. The tree holds the shapes' bounds.
 fn clashes_after(panel: Panel, borders: [Edges], tree: Tree, first: Size) -> List<Clash> {
-  proved require first < panel.cuts.size and are_borders_of(borders, panel)
-  proved require tree.items == panel.cuts.map(shape => Bounds.around(shape.corners))
+  proved require first < panel.shapes.size and are_borders_of(borders, panel)
+  proved require tree.items == panel.shapes.map(shape => Bounds.around(shape.corners))
   claim if result.is_empty() {
-    every second in first + 1..panel.cuts.size { rules.are_drawn_apart(panel, first, second) }
+    every second in first + 1..panel.shapes.size { rules.are_drawn_apart(panel, first, second) }
   }
 
   area = tree.items[first].grown(panel.settings.safe_distance())
-  prove every second in first + 1..panel.cuts.size {
+  prove every second in first + 1..panel.shapes.size {
     if not tree.items[second].meets(area) { rules.are_drawn_apart(panel, first, second) }
   } by {
     far_ones_are_apart(panel, first, second)
   }
 
-  later = tree.search(area).filter(second => first < second < panel.cuts.size).sorted()
-  prove every second in first + 1..panel.cuts.size {
+  later = tree.search(area).filter(second => first < second < panel.shapes.size).sorted()
+  prove every second in first + 1..panel.shapes.size {
     later.has(second) or rules.are_drawn_apart(panel, first, second)
   }
 
@@ -194,13 +194,13 @@ pub fn clashes(panel: Panel, cuts: Edges) -> List<Clash> {
   claim if result.is_empty() { rules.is_drawn_apart(panel) }
   claim if result.is_empty() { has_found_no_neck() }
 
-  borders = panel.cuts.map(shape => Edges([shape]))
-  tree = Tree(panel.cuts.map(shape => Bounds.around(shape.corners)))
+  borders = panel.shapes.map(shape => Edges([shape]))
+  tree = Tree(panel.shapes.map(shape => Bounds.around(shape.corners)))
   var found = List<Clash>()
   for id, border in borders {
     invariant if found.is_empty() {
       every first in 0..id {
-        every second in first + 1..panel.cuts.size { rules.are_drawn_apart(panel, first, second) }
+        every second in first + 1..panel.shapes.size { rules.are_drawn_apart(panel, first, second) }
       }
     }
 
@@ -213,12 +213,11 @@ pub fn clashes(panel: Panel, cuts: Edges) -> List<Clash> {
 
 pub fn Clash.describe(self, panel: Panel) -> Text {
   match self {
-    :too_close(first, second, along) => "the cutter would leave no wood between {panel.cuts[first].name} and {panel.cuts[second].name}, along {along}"
-    :touches_itself(outline, along) => "{panel.cuts[outline].name} touches itself, along {along}"
-    :neck(outline, at) =>
-      "the cutter would cut through a neck of {panel.cuts[outline].name}, at {at}"
-    :thin_strip(first, second, along) => "there would be too little wood between {panel.cuts[first].name} and {panel.cuts[second].name}, along {along}"
-    :thin_neck(outline, at) =>
-      "there would be too little wood at a neck of {panel.cuts[outline].name}, at {at}"
+    :too_close(first, second, along) => "the cutter would leave no wood between {panel.shapes[first].name} and {panel.shapes[second].name}, along {along}"
+    :touches_itself(shape, along) => "{panel.shapes[shape].name} touches itself, along {along}"
+    :neck(shape, at) => "the cutter would cut through a neck of {panel.shapes[shape].name}, at {at}"
+    :thin_strip(first, second, along) => "there would be too little wood between {panel.shapes[first].name} and {panel.shapes[second].name}, along {along}"
+    :thin_neck(shape, at) =>
+      "there would be too little wood at a neck of {panel.shapes[shape].name}, at {at}"
   }
 }

@@ -4,7 +4,7 @@ import ./wood { Sheet }
 
 fn clashes_among(lines: [Text]) -> List<Text> {
   panel = design.read("panel p\n{lines.join("\n")}")[0]
-  clashes(panel, Edges(panel.cuts)).map(clash => clash.describe(panel))
+  clashes(panel, Edges(panel.shapes)).map(clash => clash.describe(panel))
 }
 
 fn clashes_in(shapes: [Str]) -> List<Text> { clashes_among(shapes.map(shape => "outline {shape}")) }
@@ -154,8 +154,8 @@ test "a slender, finely drawn leaf has no neck at its tips" {
 }
 
 fn is_cut_through(corners: geometry.Polygon, cutter: design.Length) -> Bool {
-  panel = Panel { name: "p", settings: Settings { cutter }, cuts: [Shape { name: "a", corners }] }
-  border = Edges(panel.cuts)
+  panel = Panel { name: "p", settings: Settings { cutter }, shapes: [Shape { name: "a", corners }] }
+  border = Edges(panel.shapes)
   expect first_touch(border) is none
   neck_of(panel, border, 0, border, 0) is not none
 }
@@ -275,8 +275,8 @@ fn judges_stalks_rightly(seed: Int) -> Bool {
   var rng = random.new(seed)
   corners = wood.tangle(edit rng, 6, 46)
   settings = Settings { least_wood: 1 + rng.below(4) }
-  panel = Panel { name: "p", settings, cuts: [Shape { name: "a", corners, is_piercing: true }] }
-  found = clashes(panel, Edges(panel.cuts))
+  panel = Panel { name: "p", settings, shapes: [Shape { name: "a", corners, is_piercing: true }] }
+  found = clashes(panel, Edges(panel.shapes))
 
   // Half of a stalk is pared from each side of all the wood, and the waste is left out.
   sheet = Sheet(wood.edges_of(corners), 52, 6, 5)
@@ -306,9 +306,9 @@ test "random piercings come both with thin stalks and without" {
 // Compares every edge of each shape with every edge of each later one, in floats.
 fn strips_by_hand(panel: Panel) -> List<Clash> {
   var found = List<Clash>()
-  for first, one in panel.cuts {
-    for second in first + 1..panel.cuts.size {
-      other = panel.cuts[second]
+  for first, one in panel.shapes {
+    for second in first + 1..panel.shapes.size {
+      other = panel.shapes[second]
       taken = F64(panel.settings.cutter * [one, other].count(shape => not shape.is_piercing)) / 2
       for wood_left in [0, 4, panel.settings.least_wood + 4] {
         reach = taken + F64(wood_left) + 0.000_001
@@ -346,7 +346,7 @@ test "strips are those that a look at every two edges finds, however large the s
     least_wood: 1 + rng.below([9, 300][rng.below(2)]),
   }
 
-  panel = Panel { name: "p", settings, cuts }
+  panel = Panel { name: "p", settings, shapes: cuts }
   expect clashes(panel, Edges(cuts))
       .filter(clash => clash is :too_close(_, _, _) | :thin_strip(_, _, _))
     == strips_by_hand(panel)

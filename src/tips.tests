@@ -43,7 +43,7 @@ fn cuts_curve(seed: Int) -> Bool {
   expect problems_of(panel) == []
 
   // Nothing is added, and only the tips are left out.
-  corners = panel.cuts[0].corners
+  corners = panel.shapes[0].corners
   (drawn_sides, read_sides) = (wood.edges_of(points), wood.edges_of(corners))
   for corner in corners {
     expect wood.distance_to(drawn_sides, F64(corner.x), F64(corner.y)) < 1.5
@@ -77,7 +77,7 @@ fn with_hairline(edit rng: random.Rng, length: F64) -> List<Point> {
 test "a shape with a fine tip is read as if it had been drawn without" (seed: u32) {
   var rng = random.new(seed)
   drawn = with_hairline(edit rng, F64(rng.between(60, 497)))
-  corners = panel_with(each("outline", "piercing"), drawn).cuts[0].corners
+  corners = panel_with(each("outline", "piercing"), drawn).shapes[0].corners
   expect corners.sorted_by(corner => corner.x) == plain.sorted_by(corner => corner.x)
 }
 
@@ -90,7 +90,7 @@ test "a longer hairline is refused, however many points it has" (seed: u32) {
 
 // Returns an outline's corners as they're read.
 fn read_as(points: Str) -> Text {
-  design.read("panel p\noutline a {points}")[0].cuts[0].corners.map(point => "{point}").join(" ")
+  design.read("panel p\noutline a {points}")[0].shapes[0].corners.map(point => "{point}").join(" ")
 }
 
 test "a fine tip may be just 5 mm long and 0.02 mm wide" {

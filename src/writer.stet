@@ -5,7 +5,7 @@ import ./legacy { Stroke }
 const max_move = 127
 const escape: u8 = 0x80
 
-// The way round one outline. It starts where its last stroke ends, so it can't be left open.
+// The cutter's way over one shape. It starts where its last stroke ends, so it can't be left open.
 pub type Route = List<Stroke> where it.size > 0
 
 data Move { dx: Int, dy: Int, is_cutting: Bool }
@@ -63,7 +63,7 @@ fn add_moves(edit moves: List<Move>, from: Point, stroke: Stroke) {
 fn start_of(route: Route) -> Point { route[route.size - 1].to }
 
 fn moves_along(route: Route) -> List<Move> {
-  // An outline's moves bring the cutter back exactly to where it started.
+  // A route's moves bring the cutter back exactly to where it started.
   claim result.sum(move => move.dx) == 0 and result.sum(move => move.dy) == 0
   claim every move in result { is_short(move) }
 
@@ -76,7 +76,7 @@ fn moves_along(route: Route) -> List<Move> {
   moves
 }
 
-fn add_outline(edit file: List<u8>, route: Route) {
+fn add_route(edit file: List<u8>, route: Route) {
   start = start_of(route)
   file.extend([escape, 'S'])
   for position in [start.x, start.y] { file.extend(u32(position).be_bytes()[1..]) }
@@ -97,7 +97,7 @@ fn add_outline(edit file: List<u8>, route: Route) {
 
 pub fn encode(routes: [Route]) -> List<u8> {
   var file = copy "JALI".bytes
-  for route in routes { add_outline(edit file, route) }
+  for route in routes { add_route(edit file, route) }
   file.extend([escape, 'Z'])
   file
 }
