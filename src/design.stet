@@ -51,6 +51,9 @@ pub data Panel {
 
 pub data Mistake { line: Int, message: Text }
 
+// The keywords that draw something.
+type Kind = outline | piercing | carving
+
 data Word { line: Int, text: Str }
 
 // A keyword with the words after it, including any lines of points below it.
@@ -69,9 +72,7 @@ fn statements(text: Str) -> List<Statement> {
   for index, line in text.lines() {
     words = words_before_comment(line).map(word => Word { line: index + 1, text: word })
     first = words.first() else {
-      if ["outline", "piercing", "carving"].any(keyword => line.contains(keyword)) {
-        hidden_shape_line = index + 1
-      }
+      if Kind.all.any(kind => line.contains(kind.name)) { hidden_shape_line = index + 1 }
 
       continue
     }
@@ -144,56 +145,67 @@ fn Statement.panel_name(self) -> Text {
   word.text
 }
 
-fn Statement.shape(self) -> Shape {
+fn Statement.shape(self, kind: Kind) -> Shape {
   name = @arguments.first() else fail @keyword.mistake("expected a name, and then points")
   if name.text.has(',') { fail name.mistake("expected a name before the points") }
   points = @arguments[1..].map(word => read_point(word))
   corners = Polygon.of(geometry.true_corners(points))
     else fail name.mistake("{name.text} needs three points that aren't in a line")
 
-  // A carving keeps its tips, since bridges have to avoid all that's marked.
-  if @keyword.text == "carving" { return Shape { name: name.text, corners } }
-  Shape {
-    name: name.text,
-    corners: tips.shortened(corners),
-    is_piercing: @keyword.text == "piercing",
+  match kind {
+    :outline => Shape { name: name.text, corners: tips.shortened(corners) }
+    :piercing => Shape { name: name.text, corners: tips.shortened(corners), is_piercing: true }
+    // A carving keeps its tips, since bridges have to avoid all that's marked.
+    :carving => Shape { name: name.text, corners }
   }
 }
 
-fn Word.use_once(self, edit used: Set<Text>, what: Str) {
-  if used.has(what) { fail @mistake("{what} is given twice") }
-  used.add(what)
+fn Settings.set(edit self, statement: Statement) {
+  match statement.keyword.text {
+    "bridges" => @bridges = statement.bridge_count()
+    "bridge-width" => @bridge_width = statement.length()
+    "cutter" => @cutter = statement.length()
+    "clearance" => @clearance = statement.length()
+    "least-wood" => @least_wood = statement.length()
+    "allowance" => @allowance = statement.length(least: 0)
+    "order" => @order = statement.order()
+    else => fail statement.keyword.mistake("{statement.keyword.text} isn't a keyword")
+  }
+}
+
+// Notes the name that this keyword gives, which may not be in use already.
+fn Word.name_once(self, edit used: Set<Text>, name: Str) {
+  if used.has(name) { fail @mistake("{@text} {name} is given twice") }
+  used.add(name)
 }
 
 fn read_panel(heading: Statement, body: [Statement]) -> Panel {
-  var panel = Panel { name: heading.panel_name() }, used = Set<Text>()
+  var panel = Panel { name: heading.panel_name() }, settings_given = Set<Text>()
+
+  // Outlines and piercings share their names, and carvings have their own.
+  var shape_names = Set<Text>(), carving_names = Set<Text>()
   for statement in body {
     keyword = statement.keyword
-    match keyword.text {
-      "outline" | "piercing" | "carving" => {
-        shape = statement.shape()
-        keyword.use_once(edit used, "{keyword.text} {shape.name}")
-        if keyword.text == "carving" {
-          panel.carvings.push(shape)
-        } else {
-          // Outlines and piercings share their names.
-          used.add(if shape.is_piercing { "outline {shape.name}" } else { "piercing {shape.name}" })
-          panel.shapes.push(shape)
+    match Kind.from_name(keyword.text) {
+      some(:carving) => {
+        carving = statement.shape(:carving)
+        keyword.name_once(edit carving_names, carving.name)
+        panel.carvings.push(carving)
+      }
+      some(kind) => {
+        shape = statement.shape(kind)
+        keyword.name_once(edit shape_names, shape.name)
+        panel.shapes.push(shape)
+      }
+      none => {
+        panel.settings.set(statement)
+        if settings_given.has(keyword.text) {
+          fail keyword.mistake("{keyword.text} is given twice")
         }
 
-        continue
+        settings_given.add(keyword.text)
       }
-      "bridges" => panel.settings.bridges = statement.bridge_count()
-      "bridge-width" => panel.settings.bridge_width = statement.length()
-      "cutter" => panel.settings.cutter = statement.length()
-      "clearance" => panel.settings.clearance = statement.length()
-      "least-wood" => panel.settings.least_wood = statement.length()
-      "allowance" => panel.settings.allowance = statement.length(least: 0)
-      "order" => panel.settings.order = statement.order()
-      else => fail keyword.mistake("{keyword.text} isn't a keyword")
     }
-
-    keyword.use_once(edit used, keyword.text)
   }
 
   if panel.shapes.is_empty() { fail heading.keyword.mistake("{panel.name} has no outline") }
@@ -213,7 +225,7 @@ pub fn read(text: Str) -> List<Panel> {
     panel = read_panel(heading, below[..end])
 
     // A machine's memory card may not tell the cases of letters apart.
-    heading.keyword.use_once(edit used, "panel {panel.name.lower_ascii()}")
+    heading.keyword.name_once(edit used, panel.name.lower_ascii())
     panels.push(panel)
     rest = below[end..]
   }

@@ -85,6 +85,12 @@ test "piercings share the outlines' names, but not the carvings'" {
   expect mistake_in("panel a\npiercing t 0,0 9,0 0,9\ncarving t 0,0 9,0 0,9") == "none"
 }
 
+test "a carving's name may not be given twice, but a shape may be named after a setting" {
+  carving = "carving c 0,0 9,0 0,9"
+  expect mistake_in("panel a\n{carving}\n{carving}") == "3: carving c is given twice"
+  expect mistake_in("panel a\ncutter 1\noutline cutter 0,0 9,0 0,9") == "none"
+}
+
 test "the allowance is half a millimetre unless it's given, and may be 0" {
   expect read("panel a\n{triangle}")[0].settings.allowance == 50
   expect read("panel a\nallowance 0\n{triangle}")[0].settings.allowance == 0
