@@ -1,10 +1,9 @@
 // Finds where a cut of some width leaves wood beside a shape. The wood's border, or bank, runs
 // straight beside each edge and curves round the outside of each corner, wherever no other edge's
 // cut takes it away.
-import vectors { Vec2, vec2 }
+import vectors { vec2 }
+import ./floats { Vector }
 import ./geometry { Point, Polygon, Segment }
-
-pub type Vector = Vec2<F64>
 
 // The sides of a shape, as seen on the way round it.
 pub table Hand | sign: F64 {
@@ -23,18 +22,6 @@ pub fn outside_hand(corners: Polygon) -> Hand {
   outer_hand(geometry.edge_before(corners, leftmost), geometry.edge(corners, leftmost))
 }
 
-// Positions are taken from a nearby origin, so that floats are as precise all over a panel.
-pub fn offset(origin: Point, point: Point) -> Vector {
-  vec2(F64(point.x - origin.x), F64(point.y - origin.y))
-}
-
-// Returns the way from a place, which is given from the origin, to the segment's closest point.
-pub fn way_to(segment: Segment, origin: Point, place: Vector) -> Vector {
-  start = offset(origin, segment.from) - place
-  run = offset(segment.from, segment.to)
-  start + run * (-start.dot(run) / run.length_squared()).clamp(0, 1)
-}
-
 // A bank lies this many steps beyond the cut, so a slot that's exactly as wide as the cut
 // has none. It has to be under half a step, since a bridge may stand on a sliver one step
 // wide.
@@ -47,7 +34,7 @@ const finest = 0.01
 pub type Bank { origin: Point, radius: F64, heading: F64, run: Vector, turn: F64 }
 
 pub fn Bank.beside(edge: Segment, hand: Hand, width: Int) -> Bank {
-  run = offset(edge.from, edge.to)
+  run = floats.offset(edge.from, edge.to)
   heading = (run.x * hand.sign).atan2(-run.y * hand.sign)
   Bank { origin: edge.from, radius: F64(width) / 2 + depth, heading, run, turn: 0 }
 }
@@ -55,8 +42,8 @@ pub fn Bank.beside(edge: Segment, hand: Hand, width: Int) -> Bank {
 // The bank on the outer hand of the corner between two edges.
 pub fn Bank.round(arriving: Segment, leaving: Segment, width: Int) -> Bank {
   before = Bank.beside(arriving, outer_hand(arriving, leaving), width)
-  after = offset(leaving.from, leaving.to)
-  turn = before.run.cross(after).atan2(before.run.dot(after))
+  after = floats.offset(leaving.from, leaving.to)
+  turn = floats.angle_between(before.run, after)
   Bank { ..before, origin: leaving.from, run: vec2(0.0, 0.0), turn }
 }
 
@@ -66,7 +53,7 @@ fn Bank.at(self, share: F64, radius: F64) -> Vector {
 }
 
 fn Bank.is_cut_by(self, edge: Segment, place: Vector) -> Bool {
-  way_to(edge, @origin, place).length_squared() < @radius * @radius
+  floats.way_to(edge, @origin, place).length_squared() < @radius * @radius
 }
 
 // Whether the other edges' cuts leave any of the bank between two shares of its length.

@@ -1,6 +1,7 @@
 // Chooses where an outline's bridges go, and routes the cutter over them.
 import ./design { BridgeCount }
 import ./edges { Edge }
+import ./floats
 import ./geometry { Polygon, Segment }
 import ./legacy { Stroke }
 import ./room { Board, Span }
@@ -81,10 +82,10 @@ fn Ring.new(board: Board, outline: Size, fit: Fit) -> Ring {
       :to_the_limit => board.spans_to_the_limit(edge, length)
     }
 
-    lanes.append(lanes_in(edge, room.whole(distances[corner].round()), spans, length, spacing))
+    lanes.append(lanes_in(edge, floats.whole(distances[corner].round()), spans, length, spacing))
   }
 
-  Ring { lanes, perimeter: room.whole(distances[corners.size].round()) }
+  Ring { lanes, perimeter: floats.whole(distances[corners.size].round()) }
 }
 
 // A start for a bridge, and its distance from the nearer end of its lane.

@@ -4,16 +4,15 @@ import ./design { Shape }
 import ./distance
 import ./edges { Edge, Edges, edge_of }
 import ./geometry { Point }
-import ./shadows { Stretch }
-import ./tips
+import ./tips { Stem }
 
 // Whether the place where another edge crosses this one is outside any fine tip on this one.
-fn is_in_stem(edge: Edge, other: Edge, stems: Map<Size, Stretch>) -> Bool {
+fn is_in_stem(edge: Edge, other: Edge, stems: Map<Size, Stem>) -> Bool {
   stem = stems.get(edge.corner) else return true
   stem.start < edge.segment.share_at_crossing(other.segment) < stem.end
 }
 
-fn cross_outside_tips(edge: Edge, other: Edge, stems: Map<Size, Stretch>) -> Bool {
+fn cross_outside_tips(edge: Edge, other: Edge, stems: Map<Size, Stem>) -> Bool {
   edge.segment.crosses(other.segment)
     and is_in_stem(edge, other, stems)
     and is_in_stem(other, edge, stems)

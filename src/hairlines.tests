@@ -1,7 +1,7 @@
 // Helpers that draw shapes with fine tips, for the tests of tips and of crossings.
 import random
 import vectors { vec2 }
-import ./banks { Vector }
+import ./floats { Vector }
 import ./geometry { Point }
 
 pub fn on_grid(origin: Point, place: Vector) -> Point {

@@ -3,9 +3,10 @@
 // bridge. The width needn't be the cutter's: one that includes the least wood finds thin necks, and
 // a piercing's thin stalks.
 import vectors { vec2 }
-import ./banks { Bank, Hand, Vector }
+import ./banks { Bank, Hand }
 import ./design { Shape }
 import ./edges { Edge, Edges }
+import ./floats { Vector, rounding }
 import ./geometry { Point, Reach, Segment }
 
 // A shape's corners and edges are numbered together, in the order that they're drawn.
@@ -19,12 +20,9 @@ fn previous(corners: [Point], corner: Size) -> Size { (corner + corners.size - 1
 // The line starts at `point`, and runs along `way`.
 pub type Pinch { corner: Size, facing: Int, hand: Hand, point: Point, way: Vector }
 
-// A float that's this many steps short of a distance may have been rounded from it.
-const rounding = 0.000_001
-
 // Whether an edge enters the circle that the line spans. If so, this isn't the narrowest place.
 pub fn Pinch.is_entered_by(self, edge: Segment) -> Bool {
-  banks.way_to(edge, @point, @way / 2).length() < @way.length() / 2 - rounding
+  floats.way_to(edge, @point, @way / 2).length() < @way.length() / 2 - rounding
 }
 
 // All of that circle is within this distance of the corner.
@@ -71,7 +69,7 @@ pub fn pinches_at(corners: [Point], edge: Edge, near: [Edge], width: Int) -> Lis
       },
       hand: banks.outer_hand(arriving, edge.segment),
       point,
-      way: banks.way_to(facing, point, vec2(0.0, 0.0)),
+      way: floats.way_to(facing, point, vec2(0.0, 0.0)),
     }
 
     if near.any(third => pinch.is_entered_by(third.segment)) { none } else { pinch }

@@ -1,17 +1,14 @@
 // Works out the cutter's passes over a piercing, which keep a given depth inside its edge. Those
 // that keep as far outside it aren't told apart here, but no pass crosses the edge.
 import vectors { vec2 }
-import ./banks { Vector }
+import ./banks
 import ./edges { Edge, Edges }
+import ./floats { Vector, rounding }
 import ./geometry { Point, Polygon, Reach, Segment, max_position }
 import ./shadows { Stretch }
 
 // The points that the cutter goes through, each rounded to the grid.
 pub type Pass = List<Point> where it.size >= 2
-
-// An edge shades what's this many steps nearer than the depth, so that rounding in floats can't
-// shade the very places that are at that depth from it.
-const rounding = 0.000_001
 
 // Returns none for a place that's off the board, and so outside the piercing.
 fn on_grid(origin: Point, place: Vector) -> Point? {
@@ -27,8 +24,10 @@ fn through(origin: Point, places: [Vector]) -> Pass? {
 }
 
 // Returns the parts of a line, `aside` steps to the segment's left, that keep `depth` from `near`.
+// An edge only shades what's `rounding` nearer, so that it can't shade the places at just that
+// depth.
 fn beside(segment: Segment, aside: F64, near: [Edge], depth: F64) -> List<Pass> {
-  along = banks.offset(segment.from, segment.to) / segment.length()
+  along = floats.offset(segment.from, segment.to) / segment.length()
   start = vec2(-along.y, along.x) * aside
   Stretch { start: 0, end: segment.length() }.without(
     near.filter_map(edge => shadows.on_line(segment, aside, edge.segment, depth - rounding))
@@ -42,9 +41,9 @@ fn beside(segment: Segment, aside: F64, near: [Edge], depth: F64) -> List<Pass> 
 // Returns the parts of the arc round the outside of a corner that keep `depth` from `near`.
 fn round(arriving: Segment, leaving: Segment, near: [Edge], depth: F64) -> List<Pass> {
   corner = leaving.from
-  run = banks.offset(arriving.from, corner)
+  run = floats.offset(arriving.from, corner)
   heading = vec2(-run.y, run.x) * (banks.outer_hand(arriving, leaving).sign / arriving.length())
-  turn = shadows.angle_between(run, banks.offset(corner, leaving.to))
+  turn = floats.angle_between(run, floats.offset(corner, leaving.to))
   shaded = near
     .filter(edge => edge.segment != arriving and edge.segment != leaving)
     .flat_map(edge => shadows.on_circle(corner, depth, heading, edge.segment, depth - rounding))

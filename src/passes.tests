@@ -44,7 +44,7 @@ test "a rim is at its depth, and misses no place that's at that depth" (seed: u3
     }))
 
   for stroke in strokes {
-    (from, to) = (banks.offset(Point(0, 0), stroke.from), banks.offset(Point(0, 0), stroke.to))
+    (from, to) = (floats.offset(Point(0, 0), stroke.from), floats.offset(Point(0, 0), stroke.to))
     for share in [0.0, 0.3, 0.5, 1.0] {
       place = from.mix(to, share)
       expect -1.71 < wood.distance_to(sides, place.x, place.y) - F64(depth) < 0.71
@@ -54,8 +54,8 @@ test "a rim is at its depth, and misses no place that's at that depth" (seed: u3
   // Each place that's deep enough leads to one at just that depth, on the way to its closest edge.
   for _ in 0..100 {
     point = Point(size + rng.below(size), size + rng.below(size))
-    place = banks.offset(Point(0, 0), point)
-    way = sides.map(side => banks.way_to(side, point, vec2(0.0, 0.0))).min_by(way => way.length())
+    place = floats.offset(Point(0, 0), point)
+    way = sides.map(side => floats.way_to(side, point, vec2(0.0, 0.0))).min_by(way => way.length())
       else panic("it has sides")
 
     if geometry.surrounds(corners, point) and way.length() > F64(depth) {

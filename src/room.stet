@@ -3,6 +3,7 @@
 import ./bounds { Bounds, Tree }
 import ./design { Panel }
 import ./edges { Edge, Edges }
+import ./floats { rounding }
 import ./geometry { Point, Reach, Segment }
 import ./inside
 import ./shadows
@@ -52,16 +53,11 @@ data Obstacle { segment: Segment, reach: Reach }
 
 fn Obstacle.shadow(self, edge: Segment, spare: F64) -> Span? {
   shaded = try shadows.on_line(edge, 0, @segment, F64(@reach) + spare)
-  Span { start: whole(shaded.start.floor()), end: whole(shaded.end.ceil()) }
+  Span { start: floats.whole(shaded.start.floor()), end: floats.whole(shaded.end.ceil()) }
 }
-
-pub fn whole(steps: F64) -> Int { steps.to_int() else panic("distances on a panel are finite") }
 
 // Rounding a point to the grid moves it less than this many steps.
 const slack = 1
-
-// A float that's this many steps over a distance may have been rounded from it.
-const rounding = 0.000_001
 
 fn Board.obstacles(self, edge: Edge) -> List<Obstacle> {
   from_cuts = @panel.settings.safe_distance()
@@ -115,12 +111,12 @@ pub fn Board.spans_to_the_limit(self, edge: Edge, length: Int) -> List<Span> {
       }
     }
 
-    span.without(too_near, length)
+    span.avoiding_starts(too_near, length)
   })
 }
 
 // Splits the span, so that no gap of this length in it can begin at any of these starts.
-fn Span.without(self, starts: [Int], length: Int) -> List<Span> {
+fn Span.avoiding_starts(self, starts: [Int], length: Int) -> List<Span> {
   var parts = List<Span>(), first = @start
   for start in starts.sorted() + [@end - length + 1] {
     if first < start { parts.push(Span { start: first, end: start - 1 + length }) }

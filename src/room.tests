@@ -72,7 +72,7 @@ test "the spans with a step to spare agree with a look at each step" (
 
   edge = board.shape_edges.all[0]
   spans = board.spans_with_a_step_to_spare(edge)
-  for distance in 0..=whole(edge.segment.length().floor()) {
+  for distance in 0..=floats.whole(edge.segment.length().floor()) {
     point = edge.segment.point_at(distance)
 
     // A free step has to be clear, and one that's clear by three more steps has to be free. The

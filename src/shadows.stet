@@ -3,7 +3,7 @@
 // enters and leaves it by those.
 import math { tau }
 import vectors { vec2 }
-import ./banks { Vector }
+import ./floats { Vector }
 import ./geometry { Point, Segment }
 
 // Part of a path, in steps along a line or in radians round a circle.
@@ -38,9 +38,6 @@ pub fn on_line(edge: Segment, aside: F64, obstacle: Segment, reach: F64) -> Stre
   spanning(crossings)
 }
 
-// Positive if it's anticlockwise, and at most half a turn.
-pub fn angle_between(from: Vector, to: Vector) -> F64 { from.cross(to).atan2(from.dot(to)) }
-
 // Returns the places on a circle round the origin that are `height` along a unit direction.
 fn at_height(radius: F64, direction: Vector, height: F64) -> List<Vector> {
   if height.abs() >= radius { return [] }
@@ -59,24 +56,24 @@ pub fn on_circle(
 ) -> List<Stretch> {
   var crossings = List<Vector>()
   for end in [obstacle.from, obstacle.to] {
-    way = banks.offset(centre, end)
+    way = floats.offset(centre, end)
     height = (way.length_squared() + radius * radius - reach * reach) / (2 * way.length())
     crossings.append(at_height(radius, way / way.length(), height))
   }
 
   // The obstacle's far side is beyond the circle.
-  along = banks.offset(obstacle.from, obstacle.to) / obstacle.length()
+  along = floats.offset(obstacle.from, obstacle.to) / obstacle.length()
   side = F64(obstacle.side(centre)) / obstacle.length()
   towards = if side > 0 { vec2(along.y, -along.x) } else { vec2(-along.y, along.x) }
   for place in at_height(radius, towards, side.abs() - reach) {
-    progress = (place - banks.offset(centre, obstacle.from)).dot(along)
+    progress = (place - floats.offset(centre, obstacle.from)).dot(along)
     if 0 <= progress <= obstacle.length() { crossings.push(place) }
   }
 
   // The shadow reaches less than half a turn to either side of the obstacle's closest point.
-  closest = banks.way_to(obstacle, centre, vec2(0.0, 0.0))
-  shaded = spanning(crossings.map(place => angle_between(closest, place))) else return []
-  base = angle_between(heading, closest)
+  closest = floats.way_to(obstacle, centre, vec2(0.0, 0.0))
+  shaded = spanning(crossings.map(place => floats.angle_between(closest, place))) else return []
+  base = floats.angle_between(heading, closest)
   [base - tau, base, base + tau].map(at => Stretch {
     start: at + shaded.start,
     end: at + shaded.end,

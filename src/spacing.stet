@@ -4,11 +4,11 @@
 part spacing_proofs
 
 import vectors { vec2 }
-import ./banks
 import ./bounds { Bounds, Tree }
 import ./design { Panel }
 import ./distance
 import ./edges { Edge, Edges, edge_of }
+import ./floats
 import ./geometry { Point, Reach, Segment }
 import ./legacy { Track }
 import ./necks { Pinch }
@@ -41,7 +41,7 @@ fn are_within(one: Segment, other: Segment, twice: Int) -> Bool {
   // Nothing on the grid is exactly a half step's distance away, so floats can settle the rest.
   twice % 2 == 1
     and [(one, other.from), (one, other.to), (other, one.from), (other, one.to)].any(
-      ((segment, end)) => 2 * banks.way_to(segment, end, vec2(0.0, 0.0)).length() < F64(twice)
+      ((segment, end)) => 2 * floats.way_to(segment, end, vec2(0.0, 0.0)).length() < F64(twice)
     )
 }
 

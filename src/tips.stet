@@ -1,17 +1,13 @@
 // Finds a shape's fine tips, whose two sides are so close that they meet or cross. Rounding to the
 // grid does that to the cusps of a finely drawn heart or ogee.
-import ./banks { Vector }
+import ./floats { rounding }
 import ./geometry { Point, Polygon, Segment }
-import ./shadows { Stretch }
 
 // A fine tip's sides meet within this many steps of its end,
 const longest = 500
 
 // and keep within this many of each other from there to the end.
 const widest = 2
-
-// A float that's this many steps over a distance may have been rounded from it.
-const rounding = 0.000_001
 
 // Where a tip's sides meet, and at what shares of the lengths of their two edges.
 data Meeting { point: Point, on_arriving: F64, on_leaving: F64 }
@@ -33,21 +29,17 @@ fn crossing_of(arriving: Segment, leaving: Segment) -> Meeting {
   longer = if is_arriving_longer { arriving } else { leaving }
   other_side = longer.side(if is_arriving_longer { leaving.to } else { arriving.from }).sign()
 
-  place = way_along(Point(0, 0), arriving, on_arriving)
+  place = floats.way_along(Point(0, 0), arriving, on_arriving)
   var around = List<Point>()
   for x in [place.x.floor(), place.x.ceil()] {
     for y in [place.y.floor(), place.y.ceil()] { around.push(Point(position(x), position(y))) }
   }
 
   around.retain(point => longer.side(point).sign() != other_side)
-  nearest = around.min_by(point => (banks.offset(Point(0, 0), point) - place).length_squared())
+  nearest = around.min_by(point => (floats.offset(Point(0, 0), point) - place).length_squared())
     else panic("the edge passes between those points")
 
   Meeting { point: nearest, on_arriving, on_leaving }
-}
-
-fn way_along(origin: Point, segment: Segment, share: F64) -> Vector {
-  banks.offset(origin, segment.from) + banks.offset(segment.from, segment.to) * share
 }
 
 fn position(steps: F64) -> geometry.Position {
@@ -69,7 +61,7 @@ fn meeting_of(end: Point, arriving: Segment, leaving: Segment) -> Meeting? {
 
   if not arriving.crosses(leaving) { return none }
   crossing = crossing_of(arriving, leaving)
-  distance = way_along(end, arriving, crossing.on_arriving).length()
+  distance = floats.way_along(end, arriving, crossing.on_arriving).length()
   if distance <= F64(longest) + rounding { crossing } else { none }
 }
 
@@ -132,13 +124,15 @@ pub fn shortened(corners: Polygon) -> Polygon {
   Polygon.of(geometry.true_corners(moved)) else corners
 }
 
-// For each edge that's at least partly in a fine tip, returns the part that isn't, in shares of its
-// length. That may be empty.
-pub fn stems(corners: Polygon) -> Map<Size, Stretch> {
-  var parts = Map<Size, Stretch>()
+// The part of an edge that's in no fine tip, in shares of its length. It may be empty.
+pub data Stem { start: F64, end: F64 }
+
+// Returns the stem of each edge that's at least partly in a fine tip.
+pub fn stems(corners: Polygon) -> Map<Size, Stem> {
+  var parts = Map<Size, Stem>()
   for tip in fine_tips(corners) {
     for number in tip.arriving..=tip.leaving {
-      edit part = parts.get_or_insert(number.floor_mod(corners.size), Stretch { start: 0, end: 1 })
+      edit part = parts.get_or_insert(number.floor_mod(corners.size), Stem { start: 0, end: 1 })
       if number == tip.leaving {
         part.start = max(part.start, tip.meeting.on_leaving)
       } else {

@@ -1,9 +1,9 @@
 import math { pi, tau }
 import random
 import vectors { vec2 }
-import ./banks { Vector }
 import ./design { Panel }
 import ./designs { listing_of, prepare_text, problems_of }
+import ./floats { Vector }
 import ./geometry { Point }
 import ./hairlines { hairline, heading, on_grid, plain, redrawn }
 import ./job { Refused }
@@ -51,7 +51,7 @@ fn cuts_curve(seed: Int) -> Bool {
 
   for point in points {
     expect wood.distance_to(read_sides, F64(point.x), F64(point.y)) < 1.5
-      or [0, count / 2].any(end => banks.offset(points[end], point).length() <= 500)
+      or [0, count / 2].any(end => floats.offset(points[end], point).length() <= 500)
   }
 
   corners != geometry.true_corners(drawn)
@@ -69,7 +69,7 @@ test "many of those curves have fine tips" {
 // Gives one of the plain shape's corners a hairline, which points in or out.
 fn with_hairline(edit rng: random.Rng, length: F64) -> List<Point> {
   at = rng.below(plain.size)
-  way = banks.offset(Point(5000, 4000), plain[at]).normalize_or_zero()
+  way = floats.offset(Point(5000, 4000), plain[at]).normalize_or_zero()
   tip = hairline(edit rng, plain[at], if rng.chance(0.5) { way } else { -way }, length)
   redrawn(edit rng, plain[..at] + tip + plain[at + 1..])
 }
