@@ -245,8 +245,10 @@ fn check_outwards(shapes: [Shape], order: [Size], tracks: [Track]) {
   proved require rules.has_each_once(shapes, order) and tracks.size == order.size
   claim if succeeds { rules.goes_outwards(shapes, order, tracks) }
 
-  tree = Tree(order.map(id => Bounds.around(shapes[id].corners)))
+  tree = Tree.around(shapes)
+  var is_cut = List.filled(shapes.size, false)
   for later, track in tracks {
+    invariant is_cut.size == shapes.size and every earlier in 0..later { is_cut[order[earlier]] }
     invariant every done in 0..later {
       every earlier in 0..done {
         not inside.is_inside(shapes[order[earlier]].corners, tracks[done].start)
@@ -255,16 +257,17 @@ fn check_outwards(shapes: [Shape], order: [Size], tracks: [Track]) {
 
     prove every earlier in 0..later {
       if inside.is_inside(shapes[order[earlier]].corners, track.start) {
-        tree.items[earlier].meets(Bounds.at(track.start))
+        tree.items[order[earlier]].meets(Bounds.at(track.start))
       }
     } by {
       inside.lies_between_corners(shapes[order[earlier]].corners, track.start)
     }
 
     is_late = tree.search(Bounds.at(track.start))
-      .any(earlier => earlier < later and goes_round(shapes[order[earlier]].corners, track.start))
+      .any(id => is_cut[id] and goes_round(shapes[id].corners, track.start))
 
     if is_late { fail Fault.too_late }
+    is_cut[order[later]] = true
   }
 }
 

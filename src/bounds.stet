@@ -1,4 +1,5 @@
 // Upright rectangles, and a tree that finds those in an area without looking at all the others.
+import ./design { Shape }
 import ./geometry { Point }
 
 // It includes its sides.
@@ -154,6 +155,17 @@ pub fn Tree.new(items: [Bounds]) -> Tree {
 
   entries = List.filled_by(items.size, id => Entry { id, bounds: items[id] })
   Tree { items, root: build(entries) }
+}
+
+// Its items are the shapes' bounds, at the shapes' own positions.
+pub spec fn Tree.is_around(self, shapes: [Shape]) -> Bool {
+  @items == shapes.map(shape => Bounds.around(shape.corners))
+}
+
+pub fn Tree.around(shapes: [Shape]) -> Tree {
+  claim result.is_around(shapes)
+
+  Tree(shapes.map(shape => Bounds.around(shape.corners)))
 }
 
 // Returns the positions of the items that meet the area, in no particular order.

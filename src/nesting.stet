@@ -58,15 +58,13 @@ fn is_within(inner: Bounds, outer: Bounds) -> Bool {
     and outer.bottom < inner.bottom <= inner.top < outer.top
 }
 
-// Returns the positions of the shapes around this one. The tree holds the shapes' bounds.
-fn enclosers(shapes: [Shape], tree: Tree, inner: Size) -> List<Size> {
-  proved require inner < shapes.size
-  proved require tree.items == shapes.map(shape => Bounds.around(shape.corners))
+// Returns the positions of the shapes whose bounds are around this one's.
+fn may_enclose(shapes: [Shape], tree: Tree, inner: Size) -> List<Size> {
+  proved require inner < shapes.size and tree.is_around(shapes)
   claim every outer in result {
     outer < shapes.size and tree.items[outer].left < tree.items[inner].left
   }
 
-  claim every outer in result { has_first_corner(shapes[outer], shapes[inner]) }
   claim every outer in 0..shapes.size {
     if encloses(shapes[outer], shapes[inner]) { result.has(outer) }
   }
@@ -77,11 +75,7 @@ fn enclosers(shapes: [Shape], tree: Tree, inner: Size) -> List<Size> {
     bounds_are_nested(shapes[outer], shapes[inner])
   }
 
-  // Shapes that don't touch are nested or apart, so one point of the inner one tells which.
-  tree.search(tree.items[inner]).filter(outer => {
-    is_within(tree.items[inner], tree.items[outer])
-      and geometry.surrounds(shapes[outer].corners, shapes[inner].corners[0])
-  })
+  tree.search(tree.items[inner]).filter(outer => is_within(tree.items[inner], tree.items[outer]))
 }
 
 // For shapes that may still cross, where one point doesn't tell.
@@ -97,7 +91,7 @@ pub fn inside_piercings(shapes: [Shape]) -> List<(Size, Size)> {
 
   var found = List<(Size, Size)>()
   if not shapes.any(shape => shape.is_piercing) { return found }
-  tree = Tree(shapes.map(shape => Bounds.around(shape.corners)))
+  tree = Tree.around(shapes)
   for inner in 0..shapes.size {
     invariant if found.is_empty() {
       every done in 0..inner {
@@ -107,13 +101,54 @@ pub fn inside_piercings(shapes: [Shape]) -> List<(Size, Size)> {
       }
     }
 
-    piercings = enclosers(shapes, tree, inner)
+    piercings = may_enclose(shapes, tree, inner)
       .filter(outer => shapes[outer].is_piercing and has_every_corner(shapes[outer], shapes[inner]))
 
     found.append(piercings.sorted().map(outer => (inner, outer)))
   }
 
   found
+}
+
+// Returns the positions of the shapes around this one.
+fn enclosers(shapes: [Shape], tree: Tree, inner: Size) -> List<Size> {
+  proved require inner < shapes.size and tree.is_around(shapes)
+  claim every outer in result {
+    outer < shapes.size and tree.items[outer].left < tree.items[inner].left
+  }
+
+  claim every outer in result { has_first_corner(shapes[outer], shapes[inner]) }
+  claim every outer in 0..shapes.size {
+    if encloses(shapes[outer], shapes[inner]) { result.has(outer) }
+  }
+
+  // Shapes that don't touch are nested or apart, so one point of the inner one tells which.
+  may_enclose(shapes, tree, inner)
+    .filter(outer => geometry.surrounds(shapes[outer].corners, shapes[inner].corners[0]))
+}
+
+// For each shape, `outers` has the positions of those around it.
+type Nesting { shapes: [Shape], tree: Tree, outers: List<List<Size>> }
+  claim @tree.is_around(@shapes) and @outers.size == @shapes.size
+  claim every inner in 0..@shapes.size {
+    every outer in @outers[inner] {
+      outer < @shapes.size
+        and @tree.items[outer].left < @tree.items[inner].left
+        and has_first_corner(@shapes[outer], @shapes[inner])
+    }
+  }
+  claim every inner in 0..@shapes.size {
+    every outer in 0..@shapes.size {
+      if encloses(@shapes[outer], @shapes[inner]) { @outers[inner].has(outer) }
+    }
+  }
+
+fn Nesting.new(shapes: [Shape]) -> Nesting {
+  claim result.shapes == shapes
+
+  tree = Tree.around(shapes)
+  outers = List.filled_by(shapes.size, inner => enclosers(shapes, tree, inner))
+  Nesting { shapes, tree, outers }
 }
 
 // Returns a depth that's greater than that of each of the outer shapes.
@@ -154,23 +189,22 @@ fn depths_from(outers: [List<Size>], bounds: [Bounds]) -> List<Int> {
 }
 
 // Returns how many shapes each one is inside.
-pub fn depths(shapes: [Shape]) -> List<Int> {
-  claim result.size == shapes.size
-  claim every inner in 0..shapes.size {
-    every outer in 0..shapes.size {
-      if encloses(shapes[outer], shapes[inner]) { result[inner] > result[outer] }
+fn Nesting.depths(self) -> List<Int> {
+  claim result.size == @shapes.size
+  claim every inner in 0..@shapes.size {
+    every outer in 0..@shapes.size {
+      if encloses(@shapes[outer], @shapes[inner]) { result[inner] > result[outer] }
     }
   }
 
-  tree = Tree(shapes.map(shape => Bounds.around(shape.corners)))
-  depths_from(List.filled_by(shapes.size, inner => enclosers(shapes, tree, inner)), tree.items)
+  depths_from(@outers, @tree.items)
 }
 
 fn positions(count: Size) -> List<Size> { List.filled_by(count, id => id) }
 
-fn deepest_first(shapes: [Shape]) -> List<Size> {
-  depth = depths(shapes)
-  positions(shapes.size).sorted_by(id => -depth[id])
+fn Nesting.deepest_first(self) -> List<Size> {
+  depth = @depths()
+  positions(@shapes.size).sorted_by(id => -depth[id])
 }
 
 // A shape that's never ready would have an uncut one inside it, and so on without end, though each
@@ -195,28 +229,28 @@ proof fn gets_its_turn(outers: [List<Size>], bounds: [Bounds], order: [Size], id
   }
 }
 
-fn nearest_first(shapes: [Shape]) -> List<Size> {
-  claim result.size == shapes.size and every id in result { id < shapes.size }
-  claim every id in 0..shapes.size { result.has(id) }
+fn Nesting.nearest_first(self) -> List<Size> {
+  claim result.size == @shapes.size and every id in result { id < @shapes.size }
+  claim every id in 0..@shapes.size { result.has(id) }
   claim every later in 0..result.size {
-    every earlier in 0..later { not encloses(shapes[result[earlier]], shapes[result[later]]) }
+    every earlier in 0..later {
+      not encloses(@shapes[result[earlier]], @shapes[result[later]])
+    }
   }
 
-  claim goes_to_nearest(shapes, result)
+  claim goes_to_nearest(@shapes, result)
 
-  tree = Tree(shapes.map(shape => Bounds.around(shape.corners)))
-  outers = List.filled_by(shapes.size, inner => enclosers(shapes, tree, inner))
-  order = tour.nearest_first(shapes.map(shape => shape.corners[0]), outers)
-  prove every id in 0..shapes.size { order.has(id) } by {
-    gets_its_turn(outers, tree.items, order, id)
+  order = tour.nearest_first(@shapes.map(shape => shape.corners[0]), @outers)
+  prove every id in 0..@shapes.size { order.has(id) } by {
+    gets_its_turn(@outers, @tree.items, order, id)
   }
 
   prove every later in 0..order.size {
     every earlier in 0..later { order[earlier] != order[later] }
   }
 
-  proof pigeonhole_in_range(order, id => id, 0, shapes.size)
-  proof pigeonhole(range_list(0, shapes.size), id => id, order.map(id => Int(id)))
+  proof pigeonhole_in_range(order, id => id, 0, @shapes.size)
+  proof pigeonhole(range_list(0, @shapes.size), id => id, order.map(id => Int(id)))
   order
 }
 
@@ -235,8 +269,9 @@ pub fn cut_order(panel: Panel) -> List<Size> {
 
   claim if panel.settings.order == :nearest { goes_to_nearest(panel.shapes, result) }
 
+  nesting = Nesting(panel.shapes)
   match panel.settings.order {
-    :drawn => deepest_first(panel.shapes)
-    :nearest => nearest_first(panel.shapes)
+    :drawn => nesting.deepest_first()
+    :nearest => nesting.nearest_first()
   }
 }

@@ -66,7 +66,7 @@ test "shuffled outlines are found at the depths where they were drawn" (seed: u3
   draw(edit outlines, edit rng, "a", 5000, 5000, 5000)
   draw(edit outlines, edit rng, "b", 15_001, 5000, 5000)
   rng.shuffle(edit outlines)
-  expect depths(outlines) == outlines.map(outline => outline.name.size - 1)
+  expect Nesting(outlines).depths() == outlines.map(outline => outline.name.size - 1)
 
   panel = Panel { name: "p", settings: Settings { order: each(Order.all) }, shapes: outlines }
   names = cut_order(panel).map(id => outlines[id].name)

@@ -17,14 +17,14 @@ pub type Board {
 }
   claim edges.has_edges_of(@shape_edges.all, @panel.shapes)
   claim edges.has_edges_of(@carving_edges.all, @panel.carvings)
-  claim @carving_bounds.items == @panel.carvings.map(carving => Bounds.around(carving.corners))
+  claim @carving_bounds.is_around(@panel.carvings)
 
 pub fn Board.new(panel: Panel) -> Board {
   Board {
     panel,
     shape_edges: Edges(panel.shapes),
     carving_edges: Edges(panel.carvings),
-    carving_bounds: Tree(panel.carvings.map(carving => Bounds.around(carving.corners))),
+    carving_bounds: Tree.around(panel.carvings),
   }
 }
 

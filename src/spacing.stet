@@ -157,7 +157,7 @@ fn clash_within(panel: Panel, cuts: Edges, id: Size, border: Edges) -> Clash? {
 // Returns a shape's clashes with the later ones, in order. The tree holds the shapes' bounds.
 fn clashes_after(panel: Panel, borders: [Edges], tree: Tree, first: Size) -> List<Clash> {
   proved require first < panel.shapes.size and are_borders_of(borders, panel)
-  proved require tree.items == panel.shapes.map(shape => Bounds.around(shape.corners))
+  proved require tree.is_around(panel.shapes)
   claim if result.is_empty() {
     every second in first + 1..panel.shapes.size { rules.are_drawn_apart(panel, first, second) }
   }
@@ -195,7 +195,7 @@ pub fn clashes(panel: Panel, cuts: Edges) -> List<Clash> {
   claim if result.is_empty() { has_found_no_neck() }
 
   borders = panel.shapes.map(shape => Edges([shape]))
-  tree = Tree(panel.shapes.map(shape => Bounds.around(shape.corners)))
+  tree = Tree.around(panel.shapes)
   var found = List<Clash>()
   for id, border in borders {
     invariant if found.is_empty() {
