@@ -3,16 +3,15 @@
 // them.
 part spacing_proofs
 
-import vectors { vec2 }
 import ./bounds { Bounds, Tree }
 import ./design { Panel }
 import ./distance
 import ./edges { Edge, Edges, edge_of }
-import ./floats
 import ./geometry { Point, Reach, Segment }
 import ./legacy { Track }
 import ./necks { Pinch }
 import ./rules
+import ./separation { Separation }
 
 // Outlines and piercings are given by their positions in the panel.
 pub type Clash =
@@ -26,43 +25,24 @@ fn are_neighbours(earlier: Edge, later: Edge, corner_count: Size) -> Bool {
   later.corner - earlier.corner == 1 or later.corner - earlier.corner == corner_count - 1
 }
 
-// Returns twice the distance at which two shapes' edges leave just this much wood between them. An
-// outline's cut takes half of the cutter's width from it, and a piercing is carved to its edge.
-fn twice_distance(panel: Panel, first: Size, second: Size, wood: Reach) -> Int {
-  taken =
-    [first, second].map(id => if panel.shapes[id].is_piercing { 0 } else { panel.settings.cutter })
-  2 * wood + taken[0] + taken[1]
-}
-
-// Whether two edges are no further apart than half of `twice`.
-fn are_within(one: Segment, other: Segment, twice: Int) -> Bool {
-  if one.comes_within(other, twice / 2) { return true }
-
-  // Nothing on the grid is exactly a half step's distance away, so floats can settle the rest.
-  twice % 2 == 1
-    and [(one, other.from), (one, other.to), (other, one.from), (other, one.to)].any(
-      ((segment, end)) => 2 * floats.way_to(segment, end, vec2(0.0, 0.0)).length() < F64(twice)
-    )
-}
-
 spec fn keeps_from(border: Edges, segment: Segment, reach: Int) -> Bool {
   every edge in border.all { not distance.are_near(edge.segment, segment, reach) }
 }
 
-fn has_edge_within(border: Edges, segment: Segment, twice: Int) -> Bool {
-  claim result or keeps_from(border, segment, twice / 2)
+fn has_edge_within(border: Edges, segment: Segment, apart: Separation) -> Bool {
+  claim result or keeps_from(border, segment, apart.steps)
 
-  border.near(segment, twice.ceil_div(2)).any(edge => are_within(edge.segment, segment, twice))
+  border.near(segment, apart.rounded_up()).any(edge => apart.spans(edge.segment, segment))
 }
 
-// Returns the first edge of one shape that's no further than half of `twice` from the other shape.
-fn first_within(one: Edges, other: Edges, twice: Int) -> Segment? {
+// Returns the first edge of one shape that's no further than `apart` from the other shape.
+fn first_within(one: Edges, other: Edges, apart: Separation) -> Segment? {
   claim if result is none {
-    every edge in one.all { keeps_from(other, edge.segment, twice / 2) }
+    every edge in one.all { keeps_from(other, edge.segment, apart.steps) }
   }
 
-  one.facing(other, twice.ceil_div(2))
-    .first_where(edge => has_edge_within(other, edge.segment, twice))?.segment
+  one.facing(other, apart.rounded_up())
+    .first_where(edge => has_edge_within(other, edge.segment, apart))?.segment
 }
 
 // Each shape has its own edges.
@@ -70,6 +50,11 @@ spec fn are_borders_of(borders: [Edges], panel: Panel) -> Bool {
   borders.size == panel.shapes.size
     and every id, shape in panel.shapes { edges.has_edges_of(borders[id].all, [shape]) }
 }
+
+// Looks for a place that would be left with no wood, by a search that's given how much wood to ask
+// for. It's tried as the shapes are drawn, and then with what the cuts may take by straying. The
+// second doesn't cover the first, since a wider cut clears chips that a narrower one frees.
+fn place_with_no_wood<T>(search: fn(Reach) -> T?) -> T? { search(0) else search(design.straying) }
 
 fn clash_between(panel: Panel, borders: [Edges], first: Size, second: Size) -> Clash? {
   proved require first < second < panel.shapes.size and are_borders_of(borders, panel)
@@ -88,15 +73,13 @@ fn clash_between(panel: Panel, borders: [Edges], first: Size, second: Size) -> C
     prove other.all.has(edge_of([panel.shapes[second]], 0, b))
   }
 
-  safe = twice_distance(panel, first, second, panel.settings.safe_wood())
+  safe = separation.leaving(panel, first, second, panel.settings.safe_wood())
   thin = try first_within(one, other, safe)
 
-  // The cutter may stray, but it may not.
-  for wood in [0, design.straying] {
-    if first_within(one, other, twice_distance(panel, first, second, wood)) is some(along) {
-      return :too_close(first, second, along)
-    }
-  }
+  bare = place_with_no_wood(
+    wood => first_within(one, other, separation.leaving(panel, first, second, wood))
+  )
+  if bare is some(along) { return :too_close(first, second, along) }
 
   :thin_strip(first, second, thin)
 }
@@ -119,7 +102,7 @@ fn neck_of(panel: Panel, cuts: Edges, id: Size, border: Edges, wood: Reach) -> P
   claim if result is none { has_found_no_neck() }
 
   shape = panel.shapes[id]
-  width = twice_distance(panel, id, id, wood) / 2
+  width = separation.leaving(panel, id, id, wood).steps
   var pinches = List<Pinch>()
   for edge in border.all {
     corner = Segment { from: edge.segment.from, to: edge.segment.from }
@@ -128,7 +111,7 @@ fn neck_of(panel: Panel, cuts: Edges, id: Size, border: Edges, wood: Reach) -> P
       is_filled = cuts.near(corner, pinch.reach()).any(other => {
         other.shape != id
           and pinch.is_entered_by(other.segment)
-          and are_within(other.segment, edge.segment, twice_distance(panel, id, other.shape, wood))
+          and separation.leaving(panel, id, other.shape, wood).spans(other.segment, edge.segment)
       })
 
       if not is_filled { pinches.push(pinch) }
@@ -143,12 +126,10 @@ fn clash_within(panel: Panel, cuts: Edges, id: Size, border: Edges) -> Clash? {
 
   if first_touch(border) is some(along) { return :touches_itself(id, along) }
 
-  // Each narrower cut leaves chips that a wider one would clear, and its necks are the worse. But
-  // the cutter doesn't reach a piercing's stalks, so it leaves no chips beyond them.
-  if not panel.shapes[id].is_piercing {
-    for wood in [0, design.straying] {
-      if neck_of(panel, cuts, id, border, wood) is some(corner) { return :neck(id, corner) }
-    }
+  // The cutter doesn't reach a piercing's stalks, so they can only be thin.
+  if not panel.shapes[id].is_piercing
+      and place_with_no_wood(wood => neck_of(panel, cuts, id, border, wood)) is some(corner) {
+    return :neck(id, corner)
   }
 
   :thin_neck(id, try neck_of(panel, cuts, id, border, panel.settings.safe_wood()))
