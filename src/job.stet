@@ -4,12 +4,13 @@ import ./bridges { Bridge }
 import ./clearing
 import ./crossings
 import ./design { Panel }
-import ./edges
+import ./layout { Layout }
 import ./legacy { Legacy }
 import ./nesting
 import ./room { Board }
 import ./rules
 import ./spacing
+import ./strips
 import ./writer { Route }
 
 // The design can't be cut as it's drawn. Each problem is a line for the user.
@@ -26,15 +27,16 @@ pub type MachineFile {
 }
 
 // Describes each piercing that's too large to clear, and each shape that clearing would destroy.
-fn piercing_problems(panel: Panel) -> List<Text> {
-  claim if result.is_empty() { nesting.has_empty_piercings(panel.shapes) }
+fn piercing_problems(layout: Layout) -> List<Text> {
+  claim if result.is_empty() { nesting.has_empty_piercings(layout.panel.shapes) }
 
+  panel = layout.panel
   large =
     panel.shapes.filter(shape => shape.is_piercing and clearing.is_too_large(shape, panel.settings))
   large.map(
     shape => "{shape.name} is too large to clear, at over {clearing.most_cutters} times the cutter's width"
   )
-    + nesting.inside_piercings(panel.shapes).map(
+    + nesting.inside_piercings(layout).map(
       ((
         inner,
         outer,
@@ -135,9 +137,7 @@ fn prepare_panel(panel: Panel) -> MachineFile {
 
   // No file is made for a panel in which a clash or a neck was found.
   claim if succeeds {
-    any spacing.clashes(judged, searched) returned found {
-      judged == panel and edges.has_edges_of(searched.all, panel.shapes) and found.is_empty()
-    }
+    any spacing.clashes(judged) returned found { judged.panel == panel and found.is_empty() }
   }
 
   claim if succeeds { spacing.has_found_no_neck() }
@@ -173,12 +173,13 @@ fn prepare_panel(panel: Panel) -> MachineFile {
     }
   }
 
-  board = Board(panel)
-  problems = spacing.clashes(panel, board.shape_edges).map(clash => clash.describe(panel))
-    + piercing_problems(panel)
+  layout = Layout(panel)
+  problems = spacing.clashes(layout).map(clash => clash.describe(panel))
+    + piercing_problems(layout)
     + carving_problems(panel)
   if not problems.is_empty() { fail Refused { problems } }
 
+  board = Board(panel)
   plans = plan_cuts(board)
   order = nesting.cut_order(panel)
   bytes = writer.encode(order.map(id => plans[id].route))
@@ -186,7 +187,7 @@ fn prepare_panel(panel: Panel) -> MachineFile {
   prove every tracks: List<legacy.Track> {
     if rules.is_right(panel, order, tracks) { rules.leaves_wood_between(panel, order, tracks) }
   } by {
-    spacing.tracks_are_apart(panel, order, tracks)
+    strips.tracks_are_apart(panel, order, tracks)
   }
 
   name = "{panel.name}.cut"

@@ -4,10 +4,12 @@
 // a piercing's thin stalks.
 import vectors { vec2 }
 import ./banks { Bank, Hand }
-import ./design { Shape }
+import ./bounds { Bounds }
 import ./edges { Edge, Edges }
 import ./floats { Vector, rounding }
 import ./geometry { Point, Reach, Segment }
+import ./layout { Layout }
+import ./separation
 
 // A shape's corners and edges are numbered together, in the order that they're drawn.
 fn place_of_corner(corner: Size) -> Int { 2 * corner }
@@ -18,15 +20,15 @@ fn previous(corners: [Point], corner: Size) -> Size { (corner + corners.size - 1
 // A line from a corner to the place that faces it, where the shape is at its narrowest and the
 // cut takes all the wood. Any way from one piece of wood to another on that hand crosses one.
 // The line starts at `point`, and runs along `way`.
-pub type Pinch { corner: Size, facing: Int, hand: Hand, point: Point, way: Vector }
+type Pinch { corner: Size, facing: Int, hand: Hand, point: Point, way: Vector }
 
 // Whether an edge enters the circle that the line spans. If so, this isn't the narrowest place.
-pub fn Pinch.is_entered_by(self, edge: Segment) -> Bool {
+fn Pinch.is_entered_by(self, edge: Segment) -> Bool {
   floats.way_to(edge, @point, @way / 2).length() < @way.length() / 2 - rounding
 }
 
 // All of that circle is within this distance of the corner.
-pub fn Pinch.reach(self) -> Reach {
+fn Pinch.reach(self) -> Reach {
   @way.length().ceil().to_int(0, 2 * geometry.max_position) else panic("it's on the board")
 }
 
@@ -45,7 +47,7 @@ fn points_at(arriving: Segment, leaving: Segment, facing: Segment) -> Bool {
 
 // Returns the pinches at the corner that an edge leaves. `near` has the shape's edges within
 // `width` of that edge.
-pub fn pinches_at(corners: [Point], edge: Edge, near: [Edge], width: Int) -> List<Pinch> {
+fn pinches_at(corners: [Point], edge: Edge, near: [Edge], width: Int) -> List<Pinch> {
   point = edge.segment.from
   arriving = geometry.edge_before(corners, edge.corner)
   near.filter_map(other => {
@@ -106,17 +108,37 @@ fn Pinch.parts(self, wood: [Int]) -> Bool {
   next < high and (wood[0] < low or high < wood[wood.size - 1])
 }
 
-// Returns the corner of a pinch that has wood on both sides. `border` has the shape's own edges,
-// which may not touch each other.
-pub fn find(shape: Shape, pinches: [Pinch], border: Edges, width: Int) -> Point? {
-  corners = shape.corners
+// Whether another shape is in the pinch, and leaves no more than this much wood there. That strip
+// is reported in the neck's place.
+fn Pinch.is_filled(self, layout: Layout, id: Size, wood: Reach) -> Bool {
+  own_edge = geometry.edge(layout.panel.shapes[id].corners, @corner)
+  layout.bounds.search(Bounds.at(@point).grown(@reach())).any(other => {
+    apart = separation.leaving(layout.panel, id, other, wood)
+    other != id
+      and layout.borders[other].near(Segment { from: @point, to: @point }, @reach())
+        .any(edge => @is_entered_by(edge.segment) and apart.spans(edge.segment, own_edge))
+  })
+}
+
+// Returns the corner of a neck that has no more than this much wood, and has wood on both sides.
+// The shape may not touch itself.
+pub fn find(layout: Layout, id: Size, wood: Reach) -> Point? {
+  (shape, border) = (layout.panel.shapes[id], layout.borders[id])
+  width = separation.leaving(layout.panel, id, id, wood).steps
+  pinches = border.all.flat_map(
+    edge => pinches_at(shape.corners, edge, border.near(edge.segment, width), width)
+  )
   for hand in Hand.all {
     // A piercing only has wood outside it.
-    if shape.is_piercing and hand != banks.outside_hand(corners) { continue }
+    if shape.is_piercing and hand != banks.outside_hand(shape.corners) { continue }
     on_hand = pinches.filter(pinch => pinch.hand == hand)
-    if on_hand.is_empty() { continue }
-    wood = places_with_wood(corners, border, hand, width)
-    if on_hand.first_where(pinch => pinch.parts(wood)) is some(neck) { return corners[neck.corner] }
+
+    // Finding the wood is slow, and so is searching the other shapes for every pinch.
+    first_open = on_hand.find_where(pinch => not pinch.is_filled(layout, id, wood)) else continue
+    places = places_with_wood(shape.corners, border, hand, width)
+    for pinch in on_hand[first_open..] {
+      if pinch.parts(places) and not pinch.is_filled(layout, id, wood) { return pinch.point }
+    }
   }
 
   none

@@ -4,6 +4,7 @@ import ./bounds { Bounds, Tree }
 import ./design { Panel, Shape }
 import ./geometry
 import ./inside
+import ./layout { Layout }
 import ./pool
 import ./tour
 
@@ -86,12 +87,12 @@ fn has_every_corner(outer: Shape, inner: Shape) -> Bool {
 }
 
 // Returns the positions of each shape that's inside a piercing, and of that piercing.
-pub fn inside_piercings(shapes: [Shape]) -> List<(Size, Size)> {
-  claim if result.is_empty() { has_empty_piercings(shapes) }
+pub fn inside_piercings(layout: Layout) -> List<(Size, Size)> {
+  claim if result.is_empty() { has_empty_piercings(layout.panel.shapes) }
 
+  shapes = layout.panel.shapes
   var found = List<(Size, Size)>()
   if not shapes.any(shape => shape.is_piercing) { return found }
-  tree = Tree.around(shapes)
   for inner in 0..shapes.size {
     invariant if found.is_empty() {
       every done in 0..inner {
@@ -101,7 +102,7 @@ pub fn inside_piercings(shapes: [Shape]) -> List<(Size, Size)> {
       }
     }
 
-    piercings = may_enclose(shapes, tree, inner)
+    piercings = may_enclose(shapes, layout.bounds, inner)
       .filter(outer => shapes[outer].is_piercing and has_every_corner(shapes[outer], shapes[inner]))
 
     found.append(piercings.sorted().map(outer => (inner, outer)))

@@ -8,7 +8,7 @@ import ./geometry { Point, Reach, Segment }
 import ./inside
 import ./shadows
 
-// A panel, made ready for searching.
+// A panel, made ready for finding what a bridge has to keep away from.
 pub type Board {
   pub readonly panel: Panel,
   pub readonly shape_edges: Edges,

@@ -4,7 +4,7 @@ import ./wood { Sheet }
 
 fn clashes_among(lines: [Text]) -> List<Text> {
   panel = design.read("panel p\n{lines.join("\n")}")[0]
-  clashes(panel, Edges(panel.shapes)).map(clash => clash.describe(panel))
+  clashes(Layout(panel)).map(clash => clash.describe(panel))
 }
 
 fn clashes_in(shapes: [Str]) -> List<Text> { clashes_among(shapes.map(shape => "outline {shape}")) }
@@ -155,9 +155,9 @@ test "a slender, finely drawn leaf has no neck at its tips" {
 
 fn is_cut_through(corners: geometry.Polygon, cutter: design.Length) -> Bool {
   panel = Panel { name: "p", settings: Settings { cutter }, shapes: [Shape { name: "a", corners }] }
-  border = Edges(panel.shapes)
-  expect first_touch(border) is none
-  neck_of(panel, border, 0, border, 0) is not none
+  layout = Layout(panel)
+  expect touches.find(layout.borders[0]) is none
+  necks.find(layout, 0, 0) is not none
 }
 
 // Whether two of the pieces are on the same side of the outline.
@@ -276,7 +276,7 @@ fn judges_stalks_rightly(seed: Int) -> Bool {
   corners = wood.tangle(edit rng, 6, 46)
   settings = Settings { least_wood: 1 + rng.below(4) }
   panel = Panel { name: "p", settings, shapes: [Shape { name: "a", corners, is_piercing: true }] }
-  found = clashes(panel, Edges(panel.shapes))
+  found = clashes(Layout(panel))
 
   // Half of a stalk is pared from each side of all the wood, and the waste is left out.
   sheet = Sheet(wood.edges_of(corners), 52, 6, 5)
@@ -347,7 +347,6 @@ test "strips are those that a look at every two edges finds, however large the s
   }
 
   panel = Panel { name: "p", settings, shapes: cuts }
-  expect clashes(panel, Edges(cuts))
-      .filter(clash => clash is :too_close(_, _, _) | :thin_strip(_, _, _))
+  expect clashes(Layout(panel)).filter(clash => clash is :too_close(_, _, _) | :thin_strip(_, _, _))
     == strips_by_hand(panel)
 }

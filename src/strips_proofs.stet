@@ -1,5 +1,5 @@
 // Lemmas about the space between drawn shapes, and that carry it over to the paths in a file.
-part of spacing
+part of strips
 
 proof fn far_ones_are_apart(panel: Panel, first: Size, second: Size) {
   require first < second < panel.shapes.size
