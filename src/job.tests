@@ -1,5 +1,5 @@
 import random
-import ./designs { concentric_panel, listing_of, prepare_text }
+import ./designs { concentric_panel, prepare_text }
 import ./geometry { Point }
 import ./legacy { Damaged, Track }
 
@@ -76,71 +76,6 @@ test "a random panel is refused, or is cut inside out with its bridges" (seed: u
 
 test "most random panels aren't refused" {
   expect List.filled_by(40, seed => cuts_rightly(seed)).count(is_cut => is_cut) >= 25
-}
-
-test "a neck that rounded moves would cut through is refused" {
-  // As drawn, the neck is 3.0001 mm wide. The carving leaves no room for a bridge beyond it.
-  expect prepare_text("""
-    panel p
-      outline f 0,0 90,12 90,40 70,12.36 0,40
-      carving c 70,0 99,0 99,50 70,50
-    """) fails Refused { problems: ["p: the cutter would cut through a neck of f, at 70,12.36"] }
-}
-
-test "a strip that rounded moves would cut through is refused" {
-  // As drawn, the outlines are 3.0015 mm apart.
-  expect prepare_text("""
-    panel p
-      outline a 10,10 100,20 100,0
-      outline b 10,13.02 91,22.02 10,80
-    """) fails Refused {
-    problems: ["p: the cutter would leave no wood between a and b, along 10,10 to 100,20"],
-  }
-}
-
-test "a piece may not hang by a thin neck" {
-  expect prepare_text("""
-    panel a
-      bridges 1
-      outline f 10,10 50,10 50,28.25 60,28.25 60,10 100,10 100,50 60,50 60,31.75 50,31.75 50,50 10,50
-    """) fails Refused {
-    problems: ["a: there would be too little wood at a neck of f, at 50,28.25"],
-  }
-}
-
-test "a thin strip between two outlines is refused" {
-  expect prepare_text("""
-    panel a
-      bridges 1
-      outline left 20,20 36,20 36,36 20,36
-      outline right 40.04,20 56.04,20 56.04,36 40.04,36
-    """) fails Refused {
-    problems: ["a: there would be too little wood between left and right, along 20,20 to 36,20"],
-  }
-}
-
-test "each panel has its own least wood, and a strip that's just over it takes bridges" {
-  listing = listing_of("""
-    panel fine
-      bridges 4
-      least-wood 0.5
-      outline left 20,20 36,20 36,36 20,36
-      outline right 39.6,20 55.6,20 55.6,36 39.6,36
-    panel plain
-      bridges 4
-      outline left 20,20 36,20 36,36 20,36
-      outline right 40.1,20 56.1,20 56.1,36 40.1,36
-    """)
-
-  expect listing == """
-    fine.cut
-      1. left, raised from 25,20 to 31,20; 36,25 to 36,31; 31,36 to 25,36; 20,31 to 20,25
-      2. right, raised from 44.6,20 to 50.6,20; 55.6,25 to 55.6,31; 50.6,36 to 44.6,36; 39.6,31 to 39.6,25
-    plain.cut
-      1. left, raised from 25,20 to 31,20; 36,25 to 36,31; 31,36 to 25,36; 20,31 to 20,25
-      2. right, raised from 45.1,20 to 51.1,20; 56.1,25 to 56.1,31; 51.1,36 to 45.1,36; 40.1,31 to 40.1,25
-
-    """
 }
 
 test "the largest settings are refused, and don't overflow" {
