@@ -7,6 +7,7 @@ import ./design { Panel }
 import ./layout { Layout }
 import ./legacy { Legacy }
 import ./nesting
+import ./problems { Problem }
 import ./room { Board }
 import ./rules
 import ./spacing
@@ -26,32 +27,37 @@ pub type MachineFile {
   pub readonly listing: Text,
 }
 
-// Describes each piercing that's too large to clear, and each shape that clearing would destroy.
-fn piercing_problems(layout: Layout) -> List<Text> {
-  claim if result.is_empty() { nesting.has_empty_piercings(layout.panel.shapes) }
+// One panel can't be cut.
+data Unfit { problems: List<Problem> }
 
-  panel = layout.panel
-  large =
-    panel.shapes.filter(shape => shape.is_piercing and clearing.is_too_large(shape, panel.settings))
-  large.map(
-    shape => "{shape.name} is too large to clear, at over {clearing.most_cutters} times the cutter's width"
-  )
-    + nesting.inside_piercings(layout).map(
-      ((
-        inner,
-        outer,
-      )) => "{panel.shapes[inner].name} is inside the piercing {panel.shapes[outer].name}, and would be ground away"
-    )
+fn oversized_piercings(panel: Panel) -> List<Problem> {
+  var found = List<Problem>()
+  for id, shape in panel.shapes {
+    if shape.is_piercing and clearing.is_too_large(shape, panel.settings) {
+      found.push(:too_large(id))
+    }
+  }
+
+  found
 }
 
-fn carving_problems(panel: Panel) -> List<Text> {
+fn shapes_ground_away(layout: Layout) -> List<Problem> {
+  claim if result.is_empty() { nesting.has_empty_piercings(layout.panel.shapes) }
+
+  nesting.inside_piercings(layout).map(((shape, piercing)) => Problem.ground_away(shape, piercing))
+}
+
+fn crossed_carvings(panel: Panel) -> List<Problem> {
   claim if result.is_empty() {
     every carving in panel.carvings { crossings.find(carving) is none }
   }
 
-  panel.carvings.filter_map(
-    carving => "the carving {carving.name} crosses itself, at {try crossings.find(carving)}"
-  )
+  var found = List<Problem>()
+  for id, carving in panel.carvings {
+    if crossings.find(carving) is some(at) { found.push(:crosses_itself(id, at)) }
+  }
+
+  found
 }
 
 // How one outline or piercing is cut.
@@ -85,13 +91,13 @@ fn plan_cuts(board: Board) -> List<Plan> {
     }
   }
 
-  var plans = List<Plan>(), problems = List<Text>()
-  for id, shape in board.panel.shapes {
+  var plans = List<Plan>(), problems = List<Problem>()
+  for id in 0..board.panel.shapes.size {
     plan = plan_cut(board, id) catch e {
       problems.push(match e {
-        bridges.NoRoom(lack) => "{shape.name} has room for {lack.room_for.with_noun("bridge", "bridges")}, and needs {board.panel.settings.bridges}"
-        bridges.Hinge(_) => "the bridges of {shape.name} would be too close together"
-        TooNarrow(_) => "{shape.name} is too narrow for the cutter and the allowance"
+        bridges.NoRoom(lack) => :no_room(id, lack.room_for)
+        bridges.Hinge(_) => :hinge(id)
+        TooNarrow(_) => :too_narrow(id)
       })
 
       continue
@@ -100,7 +106,7 @@ fn plan_cuts(board: Board) -> List<Plan> {
     plans.push(plan)
   }
 
-  if not problems.is_empty() { fail Refused { problems } }
+  if not problems.is_empty() { fail Unfit { problems } }
   plans
 }
 
@@ -174,10 +180,11 @@ fn prepare_panel(panel: Panel) -> MachineFile {
   }
 
   layout = Layout(panel)
-  problems = spacing.clashes(layout).map(clash => clash.describe(panel))
-    + piercing_problems(layout)
-    + carving_problems(panel)
-  if not problems.is_empty() { fail Refused { problems } }
+  problems = spacing.clashes(layout)
+    + oversized_piercings(panel)
+    + shapes_ground_away(layout)
+    + crossed_carvings(panel)
+  if not problems.is_empty() { fail Unfit { problems } }
 
   board = Board(panel)
   plans = plan_cuts(board)
@@ -206,8 +213,8 @@ pub fn prepare(panels: [Panel]) -> List<MachineFile> {
 
   var files = List<MachineFile>(), problems = List<Text>()
   for panel in panels {
-    file = prepare_panel(panel) catch Refused(refused) {
-      problems.append(refused.problems.map(problem => "{panel.name}: {problem}"))
+    file = prepare_panel(panel) catch Unfit(unfit) {
+      problems.append(unfit.problems.map(problem => "{panel.name}: {problem.describe(panel)}"))
       continue
     }
 

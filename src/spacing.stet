@@ -1,27 +1,20 @@
 // Decides which shapes clash, with themselves or with each other. Cuts that run into each other
 // could free wood that no bridge holds, and those that nearly do leave too little.
-import ./design { Panel }
-import ./geometry { Point, Reach, Segment }
+import ./design
+import ./geometry { Reach }
 import ./layout { Layout }
 import ./necks
+import ./problems { Problem }
 import ./rules
 import ./strips
 import ./touches
-
-// Outlines and piercings are given by their positions in the panel.
-pub type Clash =
-  | too_close(first: Size, second: Size, along: Segment)
-  | touches_itself(shape: Size, along: Segment)
-  | neck(shape: Size, at: Point)
-  | thin_strip(first: Size, second: Size, along: Segment)
-  | thin_neck(shape: Size, at: Point)
 
 // Looks for a place that would be left with no wood, by a search that's given how much wood to ask
 // for. It's tried as the shapes are drawn, and then with what the cuts may take by straying. The
 // second doesn't cover the first, since a wider cut clears chips that a narrower one frees.
 fn place_with_no_wood<T>(search: fn(Reach) -> T?) -> T? { search(0) else search(design.straying) }
 
-fn clash_between(layout: Layout, first: Size, second: Size) -> Clash? {
+fn clash_between(layout: Layout, first: Size, second: Size) -> Problem? {
   proved require first < second < layout.panel.shapes.size
   claim if result is none { rules.are_drawn_apart(layout.panel, first, second) }
 
@@ -36,7 +29,7 @@ pub spec fn has_found_no_neck() -> Bool {
   every necks.find returned neck { neck is none }
 }
 
-fn clash_within(layout: Layout, id: Size) -> Clash? {
+fn clash_within(layout: Layout, id: Size) -> Problem? {
   claim if result is none { has_found_no_neck() }
 
   if touches.find(layout.borders[id]) is some(along) { return :touches_itself(id, along) }
@@ -51,7 +44,7 @@ fn clash_within(layout: Layout, id: Size) -> Clash? {
 }
 
 // Returns a shape's clashes with the later ones, in order.
-fn clashes_after(layout: Layout, first: Size) -> List<Clash> {
+fn clashes_after(layout: Layout, first: Size) -> List<Problem> {
   proved require first < layout.panel.shapes.size
   claim if result.is_empty() {
     every second in first + 1..layout.panel.shapes.size {
@@ -60,7 +53,7 @@ fn clashes_after(layout: Layout, first: Size) -> List<Clash> {
   }
 
   later = strips.shapes_to_compare(layout, first)
-  var found = List<Clash>()
+  var found = List<Problem>()
   for at, second in later {
     invariant if found.is_empty() {
       every done in 0..at { rules.are_drawn_apart(layout.panel, first, later[done]) }
@@ -73,11 +66,11 @@ fn clashes_after(layout: Layout, first: Size) -> List<Clash> {
 }
 
 // Returns at most one clash for each shape or pair of them.
-pub fn clashes(layout: Layout) -> List<Clash> {
+pub fn clashes(layout: Layout) -> List<Problem> {
   claim if result.is_empty() { rules.is_drawn_apart(layout.panel) }
   claim if result.is_empty() { has_found_no_neck() }
 
-  var found = List<Clash>()
+  var found = List<Problem>()
   for id in 0..layout.panel.shapes.size {
     invariant if found.is_empty() {
       every first in 0..id {
@@ -92,15 +85,4 @@ pub fn clashes(layout: Layout) -> List<Clash> {
   }
 
   found
-}
-
-pub fn Clash.describe(self, panel: Panel) -> Text {
-  match self {
-    :too_close(first, second, along) => "the cutter would leave no wood between {panel.shapes[first].name} and {panel.shapes[second].name}, along {along}"
-    :touches_itself(shape, along) => "{panel.shapes[shape].name} touches itself, along {along}"
-    :neck(shape, at) => "the cutter would cut through a neck of {panel.shapes[shape].name}, at {at}"
-    :thin_strip(first, second, along) => "there would be too little wood between {panel.shapes[first].name} and {panel.shapes[second].name}, along {along}"
-    :thin_neck(shape, at) =>
-      "there would be too little wood at a neck of {panel.shapes[shape].name}, at {at}"
-  }
 }

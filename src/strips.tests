@@ -4,7 +4,8 @@ import ./design { Settings, Shape }
 import ./designs { listing_of, prepare_text }
 import ./geometry { Point }
 import ./job { Refused }
-import ./spacing { Clash }
+import ./problems { Problem }
+import ./spacing
 import ./wood
 
 test "outlines have to be further apart than the cutter is wide, with room for rounding" {
@@ -114,8 +115,8 @@ test "each panel has its own least wood, and a strip that's just over it takes b
 }
 
 // Compares every edge of each shape with every edge of each later one, in floats.
-fn strips_by_hand(panel: Panel) -> List<Clash> {
-  var found = List<Clash>()
+fn strips_by_hand(panel: Panel) -> List<Problem> {
+  var found = List<Problem>()
   for first, one in panel.shapes {
     for second in first + 1..panel.shapes.size {
       other = panel.shapes[second]
