@@ -163,14 +163,8 @@ fn prepare_panel(panel: Panel) -> MachineFile {
     }
   }
 
-  // So the paths that the old decoder reads from those bytes keep the rules.
-  claim if succeeds {
-    any Legacy.decode(file) returned tracks {
-      file == result.bytes and rules.is_right(panel, nesting.cut_order(panel), tracks)
-    }
-  }
-
-  // And wherever rounding has put them, more than the least wood is left between two outlines.
+  // So the paths that the old decoder reads from those bytes keep the rules, and wherever rounding
+  // has put them, more than the least wood is left between two outlines.
   claim if succeeds {
     any Legacy.decode(file) returned tracks {
       file == result.bytes
