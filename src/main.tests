@@ -156,6 +156,25 @@ test "the example is cut from the inside out" with scenarios {
   })
 }
 
+const readme: [u8] = embed "../README.md"
+
+// Returns the first indented block of README.md that begins with this line, without its indent.
+fn readme_block(first_line: Str) -> Text {
+  lines = readme.utf8_lossy().lines().map(line => "{line}\n")
+  block = lines[(lines.find("    {first_line}\n") else panic("expected the block"))..]
+  end = block.find("\n") else panic("expected a blank line")
+  block[..end].map(line => line.trim_prefix("    ")).join("")
+}
+
+test "README.md's first design runs as it's shown" with scenarios {
+  with_tool(() => {
+    write_file("tile.txt", readme_block("panel tile"))
+    command = readme_block("stet build").lines()[1].trim_prefix("tmp/main ")
+    expect run_command(command) == CommandResult { stdout: readme_block("tile.cut") }
+    expect io.list_names("cuts") == ["tile.cut"]
+  })
+}
+
 test "bridges in a bunch stop every file, and are reported with the pieces that lack room"
     with scenarios {
   with_tool(() => {
