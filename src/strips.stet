@@ -42,14 +42,10 @@ pub fn find(layout: Layout, first: Size, second: Size, wood: Reach) -> Segment? 
   (one, other) = (layout.borders[first], layout.borders[second])
   prove every a in 0..shapes[first].corners.size {
     one.all.has(Edge { ..edge_of(shapes, first, a), shape: 0 })
-  } by {
-    prove one.all.has(edge_of([shapes[first]], 0, a))
   }
 
   prove every b in 0..shapes[second].corners.size {
     other.all.has(Edge { ..edge_of(shapes, second, b), shape: 0 })
-  } by {
-    prove other.all.has(edge_of([shapes[second]], 0, b))
   }
 
   first_within(one, other, separation.leaving(layout.panel, first, second, wood))
